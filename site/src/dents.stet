@@ -1,0 +1,60 @@
+// How strokes press through to the sheets below. Dents are never stored. They're worked out from
+// the strokes, so no dent can outlast the stroke that made it.
+import ./grid { Direction, Edge, Step }
+
+pub type Pressure = light | hard
+
+// Pages are counted from 0, at the top of the pad.
+pub data Stroke { page: Int, pressure: Pressure, path: List<Step> }
+
+// How deep this stroke's dent is on a page. Each sheet that it goes through takes one off.
+pub fn Stroke.depth_on(self, page: Int) -> Int {
+  // A light stroke dents exactly one sheet below, and a hard stroke dents two.
+  claim if @pressure == :light { (result > 0) == (page == @page + 1) }
+  claim if @pressure == :hard { (result > 0) == (page == @page + 1 or page == @page + 2) }
+  claim 0 <= result <= 2 and (result == 2) == (@pressure == :hard and page == @page + 1)
+
+  force = if @pressure == :hard { 2 } else { 1 }
+  sheets_between = page - @page - 1
+  if sheets_between < 0 { 0 } else { max(force - sheets_between, 0) }
+}
+
+// The dent between two cells. `drawn` is the step that the latest stroke to dent it took there.
+pub data Groove { depth: Int, drawn: Step }
+
+// All of the dents on one page.
+pub data Dents { grooves: Map<Edge, Groove> = Map() }
+
+pub fn Dents.depth(self, edge: Edge) -> Int { @grooves.get(edge)?.depth else 0 }
+
+// Whether this step is along a groove, in the direction that the groove was drawn.
+pub fn Dents.leads(self, step: Step) -> Bool { @grooves.get(step.edge())?.drawn == step }
+
+spec fn dent_from(stroke: Stroke, page: Int, edge: Edge) -> Int {
+  stroke.depth_on(page) * stroke.path.count(step => step.edge() == edge)
+}
+
+pub fn dents_on(page: Int, strokes: [Stroke]) -> Dents {
+  // A groove is as deep as the dents of the strokes that ran along it, and has no other cause.
+  claim every edge: Edge {
+    result.depth(edge) == strokes.sum(stroke => dent_from(stroke, page, edge))
+  }
+
+  var dents = Dents {}
+  for stroke in strokes {
+    depth = stroke.depth_on(page)
+    if depth > 0 { dents.press(stroke.path, depth) }
+  }
+
+  dents
+}
+
+fn Dents.press(edit self, path: [Step], depth: Int) {
+  claim every edge: Edge {
+    @depth(edge) == (old self).depth(edge) + depth * path.count(step => step.edge() == edge)
+  }
+
+  for step in path {
+    @grooves[step.edge()] = Groove { depth: @depth(step.edge()) + depth, drawn: step }
+  }
+}
