@@ -20,7 +20,7 @@ pub fn Stroke.depth_on(self, page: Int) -> Int {
 }
 
 // The dent between two cells. `drawn` is the step that the latest stroke to dent it took there.
-pub data Groove { depth: Int, drawn: Step }
+pub data Groove { depth: Int, drawn: Step } where depth > 0
 
 // All of the dents on one page.
 pub data Dents { grooves: Map<Edge, Groove> = Map() }
