@@ -1,11 +1,13 @@
 // How strokes press through to the sheets below. Dents are never stored. They're worked out from
 // the strokes, so no dent can outlast the stroke that made it.
-import ./grid { Direction, Edge, Step }
+import ./grid { Cell, Edge, Step }
 
 pub type Pressure = light | hard
 
 // Pages are counted from 0, at the top of the pad.
-pub data Stroke { page: Int, pressure: Pressure, path: List<Step> }
+pub data Stroke { page: Int, pressure: Pressure, path: List<Step> } where path.size > 0
+
+pub fn Stroke.end(self) -> Cell { @path[@path.size - 1].to() }
 
 // How deep this stroke's dent is on a page. Each sheet that it goes through takes one off.
 pub fn Stroke.depth_on(self, page: Int) -> Int {
@@ -30,7 +32,7 @@ pub fn Dents.depth(self, edge: Edge) -> Int { @grooves.get(edge)?.depth else 0 }
 // Whether this step is along a groove, in the direction that the groove was drawn.
 pub fn Dents.leads(self, step: Step) -> Bool { @grooves.get(step.edge())?.drawn == step }
 
-spec fn dent_from(stroke: Stroke, page: Int, edge: Edge) -> Int {
+pub spec fn dent_from(stroke: Stroke, page: Int, edge: Edge) -> Int {
   stroke.depth_on(page) * stroke.path.count(step => step.edge() == edge)
 }
 

@@ -1,0 +1,139 @@
+// One try at a pad: the strokes so far, and the sheet that's on top.
+import ./dents { Pressure, Stroke, dent_from, dents_on }
+import ./grid { Cell, Direction, Edge, Step }
+import ./maze { Maze }
+import ./slide { Sheet }
+
+// `fewest` is the smallest number of strokes that can finish the pad.
+pub data Pad { title: Text, note: Text, allowance: Size, fewest: Size, mazes: List<Maze> }
+  where mazes.size > 0
+
+// What the player chooses for a stroke.
+pub data Move { heading: Direction, pressure: Pressure }
+
+pub fn move_of(stroke: Stroke) -> Move {
+  Move { heading: stroke.path[0].heading, pressure: stroke.pressure }
+}
+
+pub type Phase = unshaded | drawing | page_solved | out_of_strokes | finished
+
+pub type Game {
+  pub readonly pad: Pad,
+  pub readonly strokes: List<Stroke> = [],
+  pub readonly page: Int = 0,
+  // The first page has nothing above it, so it needs no shading.
+  pub readonly needs_shading: Bool = false,
+}
+  // Every page draws on the one allowance.
+  claim @strokes.size <= @pad.allowance
+  claim 0 <= @page < @pad.mazes.size
+  // No sheet is skipped: a stroke had reached each one's goal before any below it came to the top.
+  claim solves_all_above(@page, @pad, @strokes)
+  claim every i, stroke in @strokes {
+    0 <= stroke.page < @pad.mazes.size and solves_all_above(stroke.page, @pad, @strokes[..i])
+  }
+
+spec fn solves_all_above(page: Int, pad: Pad, strokes: [Stroke]) -> Bool {
+  every above, maze in pad.mazes {
+    if above < page {
+      any stroke in strokes { stroke.page == above and stroke.end() == maze.goal }
+    }
+  }
+}
+
+pub fn Game.new(pad: Pad) -> Game { Game { pad } }
+
+pub fn Game.maze(self) -> read Maze { @pad.mazes[@page] }
+
+pub fn Game.sheet(self, page: Int) -> Sheet {
+  Sheet { maze: @pad.mazes[page], dents: dents_on(page, @strokes) }
+}
+
+pub fn Game.pencil(self) -> Cell {
+  if @strokes.last() is some(last) and last.page == @page { last.end() } else { @maze().start }
+}
+
+pub fn Game.strokes_left(self) -> Int { @pad.allowance - @strokes.size }
+
+pub fn Game.phase(self) -> Phase {
+  claim if result == :finished { solves_all_above(@pad.mazes.size, @pad, @strokes) }
+
+  is_solved = @strokes.last() is some(last) and last.page == @page and last.end() == @maze().goal
+  if is_solved and @page == @pad.mazes.size - 1 { return :finished }
+  if @strokes_left() == 0 { return :out_of_strokes }
+  if is_solved { return :page_solved }
+  if @needs_shading { :unshaded } else { :drawing }
+}
+
+// The stroke that a move would make now, or none if it can't be made.
+pub fn Game.preview(self, move: Move) -> Stroke? {
+  if @phase() != :drawing { return none }
+  path = @sheet(@page).slide(Step { from: @pencil(), heading: move.heading })
+  if path.is_empty() { return none }
+  Stroke { page: @page, pressure: move.pressure, path }
+}
+
+// Returns whether a stroke was made. A push into a wall costs nothing.
+pub fn Game.draw(edit self, move: Move) -> ignorable Bool {
+  spec push = Step { from: old @pencil(), heading: move.heading }
+  claim result == (old @phase() == :drawing and (old self).maze().allows(push))
+  claim if not result { identical(self, old self) }
+  claim if result {
+    @strokes.size == old @strokes.size + 1
+      and @strokes[..@strokes.size - 1] == old @strokes
+      and @strokes.last() == old @preview(move)
+  }
+
+  @strokes.push(@preview(move) else return false)
+  true
+}
+
+pub fn Game.tear(edit self) -> ignorable Bool {
+  claim result == (old @phase() == :page_solved)
+  claim if result { @page == old @page + 1 and @needs_shading } else { identical(self, old self) }
+  claim @strokes == old @strokes
+
+  if @phase() != :page_solved { return false }
+  @page += 1
+  @needs_shading = true
+  true
+}
+
+pub fn Game.shade(edit self) { @needs_shading = false }
+
+// Takes back the last stroke. If its sheet has been torn off, that goes back on the pad.
+pub fn Game.undo(edit self) {
+  claim if old @strokes.last() is some(undone) {
+    @strokes + [undone] == old @strokes and @page == undone.page
+  } else {
+    identical(self, old self)
+  }
+
+  // Its dents go from every page, and all the other dents stay.
+  claim if old @strokes.last() is some(undone) {
+    every page in 0..@pad.mazes.size {
+      every edge: Edge {
+        dents_on(page, @strokes).depth(edge)
+          == dents_on(page, old @strokes).depth(edge) - dent_from(undone, page, edge)
+      }
+    }
+  }
+
+  last = @strokes.pop() else return
+  @page = last.page
+  @needs_shading = false
+}
+
+// Takes back strokes until only `count` are left.
+pub fn Game.rewind(edit self, count: Size) {
+  while @strokes.size > count { @undo() }
+}
+
+// Makes each move in turn, and tears and shades on the way. It stops at one that can't be made.
+pub fn Game.replay(edit self, moves: [Move]) {
+  for move in moves {
+    @tear()
+    @shade()
+    if not @draw(move) { return }
+  }
+}
