@@ -1,0 +1,37 @@
+// The canvas that shows the pad.
+import browser
+import ./picture/layout { whole_picture }
+import ./picture/pen { pen_for }
+import ./picture/scene { Scene, draw_scene }
+import ./picture/textures { Textures }
+import ./play
+import ./words
+
+live scene = Scene { game: play.game, pressure: play.pressure }
+
+pub view Board() {
+  var canvas: HTMLCanvasElement? = none
+  var textures: Textures? = none
+  var width = 0
+
+  fn attach(element: HTMLCanvasElement) {
+    @canvas = element
+    @textures = Textures()
+    ResizeObserver(_ => @width = element.client_width).observe(element)
+  }
+
+  task paint {
+    restart on @scene, @width
+
+    if @canvas is some(canvas) and @textures is some(textures) {
+      draw_scene(pen_for(canvas, whole_picture) else return, textures, @scene)
+    }
+  }
+
+  <canvas
+    id="board"
+    role="img"
+    aria-label={words.description(play.game)}
+    on.mount={attach(element)}
+  ></canvas>
+}

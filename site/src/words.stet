@@ -1,0 +1,30 @@
+// What the page says about a game.
+import ./game { Game }
+import ./grid { Cell, Direction, Step }
+
+const days = ["Monday", "Tuesday", "Wednesday", "Thursday", "Friday", "Saturday", "Sunday"]
+
+// Each page is named for a day, so that its dents are yesterday's.
+pub fn day(page: Int) -> Text { days[page % days.size] }
+
+// What has happened, and what to do next.
+pub fn prompt(game: Game) -> Text {
+  match game.phase() {
+    :unshaded => "Shade {day(game.page)} to reveal its dents."
+    :drawing if game.page == 0 => "Slide the pencil to the red ring."
+    :drawing => "The pale grooves will catch the pencil and steer it."
+    :page_solved => "{day(game.page)} is done."
+    :out_of_strokes => "You're out of strokes. Take some back, and leave better dents."
+    :finished => "You finished the pad in {game.strokes.size} strokes."
+  }
+}
+
+// The picture in words, for someone who can't see it.
+pub fn description(game: Game) -> Text {
+  maze = game.maze()
+  exits = Direction.all.filter(heading => maze.allows(Step { from: game.pencil(), heading }))
+  "{day(game.page)}'s maze. The pencil is at {place(game.pencil())}, and the ring is at "
+    + "{place(maze.goal)}. Open ways: {exits.map(it => it.name).join(", ")}."
+}
+
+fn place(cell: Cell) -> Text { "column {cell.column + 1}, row {cell.row + 1}" }
