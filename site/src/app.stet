@@ -1,3 +1,5 @@
+import widgets/tooltips
+import ./panel { Panel }
 import ./board { Board }
 import ./keys
 import ./play
@@ -12,6 +14,8 @@ view Page() {
       <Board/>
       <Prompt/>
     </div>
+    <Panel/>
+    <tooltips.Tooltips/>
   </main>
 }
 

@@ -1,15 +1,21 @@
 // The keyboard's commands.
 import widgets/shortcuts { Command }
+import ./dents { Pressure }
 import ./grid { Direction }
 import ./play
 
-pub type Action = push(Direction)
+pub type Action = push(Direction) | choose(Pressure) | undo | restart
 
 pub const commands: List<Command<Action>> = [
   Command { id: :push(:up), label: "Stroke up", keys: "up" },
   Command { id: :push(:down), label: "Stroke down", keys: "down" },
   Command { id: :push(:left), label: "Stroke left", keys: "left" },
   Command { id: :push(:right), label: "Stroke right", keys: "right" },
+  Command { id: :choose(:light), label: "Press lightly", keys: "l" },
+  Command { id: :choose(:hard), label: "Press hard", keys: "h" },
+  Command { id: :undo, label: "Undo", keys: "z" },
+  Command { id: :undo, label: "Undo, as usual", keys: "mod+z" },
+  Command { id: :restart, label: "Restart the pad", keys: "r" },
 ]
 
 var listener = shortcuts.Listener()
@@ -21,5 +27,8 @@ pub fn press(event: KeyEvent) {
   if event.repeat { return }
   match chosen {
     :push(heading) => play.push(heading)
+    :choose(pressure) => play.choose_pressure(pressure)
+    :undo => play.undo()
+    :restart => play.rewind(0)
   }
 }

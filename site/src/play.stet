@@ -7,6 +7,8 @@ import ./pads { pads }
 pub var game = Game(pads[0])
 pub var pressure = Pressure.light
 
+pub fn choose_pressure(chosen: Pressure) { @pressure = chosen }
+
 pub fn push(heading: Direction) { @game.draw(Move { heading, pressure: @pressure }) }
 
 // Does whatever comes between one page's strokes and the next's.
@@ -17,3 +19,8 @@ pub fn go_on() {
     else => return
   }
 }
+
+pub fn undo() { rewind(max(@game.strokes.size - 1, 0)) }
+
+// Takes back strokes until only `count` are left.
+pub fn rewind(count: Size) { @game.rewind(count) }

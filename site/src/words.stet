@@ -1,11 +1,13 @@
 // What the page says about a game.
-import ./game { Game }
+import ./game { Game, Move }
 import ./grid { Cell, Direction, Step }
 
 const days = ["Monday", "Tuesday", "Wednesday", "Thursday", "Friday", "Saturday", "Sunday"]
 
 // Each page is named for a day, so that its dents are yesterday's.
 pub fn day(page: Int) -> Text { days[page % days.size] }
+
+pub fn move(it: Move) -> Text { "{it.pressure.name} {it.heading.name}" }
 
 // What has happened, and what to do next.
 pub fn prompt(game: Game) -> Text {

@@ -1,0 +1,117 @@
+.panel {
+  grid-area: panel;
+  display: grid;
+  gap: 1.25rem;
+  align-content: start;
+}
+
+.note {
+  font: 1.1rem/1.35 var(--font-heading);
+}
+
+.tally h2 {
+  margin-bottom: 0.5rem;
+  font-size: 1.1rem;
+  font-weight: 400;
+  color: var(--faded);
+}
+
+.tally strong {
+  font-size: 2rem;
+  line-height: 1;
+  color: var(--cream);
+}
+
+.tally ol {
+  display: grid;
+  grid-template-columns: repeat(7, 1fr);
+  grid-auto-rows: 2.6rem;
+  gap: 0.25rem;
+  padding: 0;
+  list-style: none;
+}
+
+.tally li { margin: 0 }
+
+.unspent {
+  border: 1px dashed rgb(248 241 222 / 0.4);
+  border-radius: 4px;
+}
+
+.spent {
+  display: grid;
+  gap: 0;
+  place-content: center;
+  place-items: center;
+  width: 100%;
+  height: 100%;
+  border-radius: 4px;
+  color: #26252a;
+  background: var(--cream);
+}
+
+.spent:hover { outline: 2px solid var(--yellow) }
+
+.spent small {
+  font-size: 0.65rem;
+  line-height: 1.2;
+  color: inherit;
+}
+
+.spent.hard {
+  color: var(--cream);
+  background: #121114;
+  box-shadow: inset 0 0 0 1px var(--cream);
+}
+
+.spent.hard :global(svg) { stroke-width: 4 }
+.spent.right :global(svg) { rotate: 90deg }
+.spent.down :global(svg) { rotate: 180deg }
+.spent.left :global(svg) { rotate: 270deg }
+
+.pressures, .tools {
+  display: flex;
+  gap: 0.4rem;
+}
+
+.pressures button {
+  flex: 1;
+  display: grid;
+  gap: 0;
+  justify-content: center;
+  justify-items: center;
+  padding: 0.6rem 0.25rem;
+  border: 1px solid var(--line);
+  border-radius: 8px;
+}
+
+.pressures [aria-pressed="true"] {
+  color: #26252a;
+  background: var(--cream);
+}
+
+.pressures small { color: inherit }
+
+.pressures svg {
+  width: 5rem;
+  height: 1rem;
+  fill: none;
+  stroke: currentColor;
+  stroke-width: 2;
+  stroke-linecap: round;
+}
+
+.pressures .hard svg { stroke-width: 6 }
+
+.tools button {
+  flex: 1;
+  gap: 0.3rem;
+  padding-inline: 0.3rem;
+  border: 1px solid var(--line);
+  color: inherit;
+  background: none;
+}
+
+.tools button:enabled:hover, .pressures [aria-pressed="false"]:hover {
+  background: rgb(248 241 222 / 0.1);
+}

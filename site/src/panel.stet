@@ -1,0 +1,71 @@
+// The controls beside the pad.
+import icons { Icon }
+import ./dents { Pressure, Stroke }
+import ./game { move_of }
+import ./play
+import ./words
+
+pub view Panel() {
+  <div class="panel">
+    <p class="note">{play.game.pad.note}</p>
+    <Tally/>
+    <div class="pressures" role="group" aria-label="Pressure">
+      <PressureButton pressure={:light} label="Light" effect="dents 1 sheet"/>
+      <PressureButton pressure={:hard} label="Hard" effect="dents 2 sheets"/>
+    </div>
+    <div class="tools">
+      <button disabled={play.game.strokes.is_empty()} on.click={play.undo()}>
+        <Icon name={icons.undo_2}/>
+        "Undo"
+      </button>
+      <button disabled={play.game.strokes.is_empty()} on.click={play.rewind(0)}>
+        <Icon name={icons.rotate_ccw}/>
+        "Restart"
+      </button>
+    </div>
+  </div>
+}
+
+// A box for each stroke of the allowance.
+view Tally() {
+  <div class="tally">
+    <h2>
+      <strong>{play.game.strokes_left()}</strong>
+      " of {play.game.pad.allowance} strokes left"
+    </h2>
+    <ol>
+      for i, stroke in play.game.strokes key i {
+        <li><SpentStroke index={i} stroke={stroke}/></li>
+      }
+      for i in 0..play.game.strokes_left() key i { <li class="unspent" aria-hidden="true"></li> }
+    </ol>
+  </div>
+}
+
+view SpentStroke(index: Int, stroke: Stroke) {
+  live move = move_of(stroke)
+  live label = "Take back from stroke {index + 1}: {words.move(@move)} on {words.day(stroke.page)}"
+
+  <button
+    class="plain spent {@move.heading.name} {@move.pressure.name}"
+    aria-label={@label}
+    data-tip={@label}
+    on.click={play.rewind(index)}
+  >
+    <Icon name={icons.arrow_up}/>
+    <small>{words.day(stroke.page).first_bytes(3)}</small>
+  </button>
+}
+
+view PressureButton(pressure: Pressure, label: Str, effect: Str) {
+  <button
+    class="plain {pressure.name}"
+    aria-label={label}
+    aria-pressed={play.pressure == pressure}
+    on.click={play.choose_pressure(pressure)}
+  >
+    <svg viewBox="0 0 80 16" aria-hidden="true"><path d="M5 10Q22 2 40 8T75 6"/></svg>
+    <strong>{label}</strong>
+    <small>{effect}</small>
+  </button>
+}

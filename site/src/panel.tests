@@ -1,0 +1,53 @@
+import test_tabs { css, open_tab }
+import ./page_helpers { play_keys, prompt, tally }
+
+with test_tabs
+
+test "the tally counts the strokes of every page, but not a push into a wall" {
+  tab = open_tab("/")
+  play_keys(tab, "ld")
+  expect tally(tab) == "7 of 7 strokes left" and tab.is_disabled("Undo")
+  play_keys(tab, "rUld u")
+  expect tally(tab) == "2 of 7 strokes left" and tab.count(css(".unspent")) == 2
+  expect tab.texts(css(".spent")) == ["Mon", "Mon", "Mon", "Mon", "Tue"]
+  expect tab.attribute(css(".spent.hard.up"), "aria-label")
+    == "Take back from stroke 2: hard up on Monday"
+}
+
+test "the pressure that's chosen lasts until another is" {
+  tab = open_tab("/")
+  tab.click("Hard")
+  tab.press("right")
+  tab.press("up")
+  expect tab.attribute("Hard", "aria-pressed") == "true"
+  tab.click("Light")
+  tab.press("left")
+  expect tab.count(css(".spent.hard")) == 2 and tab.count(css(".spent.light.left")) == 1
+}
+
+test "once the strokes are spent the pencil stays put, until one is undone" {
+  tab = open_tab("/")
+  play_keys(tab, "rlrlrlrlr")
+  expect tally(tab) == "0 of 7 strokes left" and prompt(tab).starts_with("You're out of strokes.")
+  tab.press("z")
+  expect tally(tab) == "1 of 7 strokes left" and prompt(tab).starts_with("Slide the pencil")
+}
+
+test "Undo puts back a sheet that was just torn off" {
+  tab = open_tab("/")
+  play_keys(tab, "ruld")
+  tab.click("Tear it off")
+  tab.click("Undo")
+  expect tally(tab) == "4 of 7 strokes left"
+  play_keys(tab, "d")
+  expect prompt(tab) == "Monday is done."
+}
+
+test "a box in the tally takes back its stroke and the later ones, and Restart takes them all" {
+  tab = open_tab("/")
+  play_keys(tab, "ruld u")
+  tab.click("Take back from stroke 3: light left on Monday")
+  expect tally(tab) == "5 of 7 strokes left"
+  tab.click("Restart")
+  expect tally(tab) == "7 of 7 strokes left"
+}
