@@ -59,6 +59,10 @@ button.primary {
   display: block;
   width: 100%;
   aspect-ratio: 640 / 720;
+  cursor: pointer;
+  touch-action: none;
+  user-select: none;
+  -webkit-tap-highlight-color: transparent;
 }
 
 .prompt {

@@ -1,5 +1,6 @@
 // The canvas that shows the pad.
 import browser
+import ./hand
 import ./picture/layout { whole_picture }
 import ./picture/pen { pen_for }
 import ./picture/scene { Scene, draw_scene }
@@ -7,7 +8,7 @@ import ./picture/textures { Textures }
 import ./play
 import ./words
 
-live scene = Scene { game: play.game, pressure: play.pressure }
+live scene = Scene { game: play.game, pressure: play.pressure, preview: hand.preview }
 
 pub view Board() {
   var canvas: HTMLCanvasElement? = none
@@ -33,5 +34,10 @@ pub view Board() {
     role="img"
     aria-label={words.description(play.game)}
     on.mount={attach(element)}
+    on.pointerdown={hand.put_down(event)}
+    on.pointermove={hand.move(event)}
+    on.pointerup={hand.lift(event)}
+    on.pointercancel={hand.withdraw(event)}
+    on.pointerleave={hand.withdraw(event)}
   ></canvas>
 }

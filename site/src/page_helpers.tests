@@ -20,3 +20,29 @@ pub fn play_keys(tab: BrowserTab, letters: Str) {
 pub fn prompt(tab: BrowserTab) -> Text { tab.texts(css(".prompt p")).join("") }
 
 pub fn tally(tab: BrowserTab) -> Text { tab.texts(css(".tally h2")).join("") }
+
+pub const board = css("#board")
+
+// Converts from the picture's units, of which it's 640 wide, to the pixels of the canvas.
+pub fn on_board(tab: BrowserTab, x: F64, y: F64) -> (F64, F64) {
+  scale = tab.bounding_box(board).width / 640.0
+  (x * scale, y * scale)
+}
+
+pub fn point_at(tab: BrowserTab, x: F64, y: F64) {
+  (left, top) = on_board(tab, x, y)
+  tab.point_at(board, left, top)
+}
+
+pub type Look = paper | shading | lead | blue_ink | red_ink | guide
+
+// What the pad shows at a point. It averages a few pixels, since the textures are speckled.
+pub fn look_at(tab: BrowserTab, x: F64, y: F64) -> Look {
+  (left, top) = on_board(tab, x, y)
+  colors = [-1.0, 0.0, 1.0].map(shift => tab.color_at(board, left + shift, top))
+  (red, green) = (colors.sum(it => it.r) / 3, colors.sum(it => it.g) / 3)
+  if colors.sum(it => it.b) / 3 > green + 50 { return :blue_ink }
+  if red > green + 80 { return :red_ink }
+  if green > red + 60 { return :guide }
+  if red > 210 { :paper } else if red > 105 { :shading } else { :lead }
+}

@@ -13,7 +13,8 @@ pub fn move(it: Move) -> Text { "{it.pressure.name} {it.heading.name}" }
 pub fn prompt(game: Game) -> Text {
   match game.phase() {
     :unshaded => "Shade {day(game.page)} to reveal its dents."
-    :drawing if game.page == 0 => "Slide the pencil to the red ring."
+    :drawing if game.page == 0 =>
+      "Slide the pencil to the ring: click, swipe or use the arrow keys."
     :drawing => "The pale grooves will catch the pencil and steer it."
     :page_solved => "{day(game.page)} is done."
     :out_of_strokes => "You're out of strokes. Take some back, and leave better dents."

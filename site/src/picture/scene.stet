@@ -1,6 +1,7 @@
 // Puts the whole picture together.
 import browser
-import ../dents { Pressure }
+import ./guides
+import ../dents { Pressure, Stroke }
 import ../game { Game }
 import ../words
 import ./layout { center, waypoints }
@@ -11,13 +12,15 @@ import ./pencil { draw_pencil, draw_pencil_line }
 import ./textures { Textures }
 
 // Everything that the picture depends on.
-pub data Scene { game: Game, pressure: Pressure }
+pub data Scene { game: Game, pressure: Pressure, preview: Stroke? }
 
 pub fn draw_scene(pen: Pen, textures: Textures, scene: Scene) {
   game = scene.game
   notepad.draw_back(pen, game.pad.mazes.size - game.page - 1)
   draw_top_sheet(pen, textures, scene)
   notepad.draw_binding(pen, textures, game.pad.title, game.page)
+  if scene.preview is some(stroke) { guides.draw_preview(pen, game.maze(), stroke) }
+  if game.phase() == :drawing { guides.draw_exits(pen, game.maze(), game.pencil()) }
   draw_pencil(pen, center(game.maze(), game.pencil()), scene.pressure)
 }
 

@@ -1,0 +1,66 @@
+import test_tabs { css, open_tab }
+import ./page_helpers { board, look_at, play_keys, point_at, prompt, tally }
+
+with test_tabs
+
+// The first pad's cells are 120 wide, and the pencil starts at (140, 576).
+
+test "pointing shows where the pencil would stop, and a click sends it there" {
+  tab = open_tab("/")
+  expect look_at(tab, 500.0, 565.0) == :paper
+  point_at(tab, 300.0, 540.0)
+  expect look_at(tab, 500.0, 565.0) == :guide and tally(tab) == "7 of 7 strokes left"
+  tab.pointer_down()
+  tab.pointer_up()
+  expect tab.count(css(".spent.right")) == 1
+}
+
+test "a swipe goes its own way, wherever on the pad it's made" {
+  tab = open_tab("/")
+  tab.finger_down(board, 500.0, 560.0)
+  tab.finger_move(board, 510.0, 480.0)
+  tab.finger_up()
+  expect tab.count(css(".spent.up")) == 1 and tally(tab) == "6 of 7 strokes left"
+}
+
+test "a swipe that comes back to its start is called off, and a right click does nothing" {
+  tab = open_tab("/")
+  point_at(tab, 300.0, 560.0)
+  tab.pointer_down()
+  point_at(tab, 400.0, 560.0)
+  point_at(tab, 305.0, 560.0)
+  tab.pointer_up()
+  tab.right_click(board)
+  expect tally(tab) == "7 of 7 strokes left"
+}
+
+test "a press is dropped if a key moves the pencil first" {
+  tab = open_tab("/")
+  point_at(tab, 300.0, 560.0)
+  tab.pointer_down()
+  tab.press("right")
+  tab.pointer_up()
+  expect tally(tab) == "6 of 7 strokes left"
+}
+
+test "a second finger neither draws nor spoils the first one's swipe" {
+  tab = open_tab("/")
+  tab.finger_down(board, 200.0, 400.0)
+  tab.finger_move(board, 300.0, 400.0)
+  tab.finger_down(board, 140.0, 200.0, finger: 2)
+  tab.finger_up(finger: 2)
+  expect tally(tab) == "7 of 7 strokes left"
+  tab.finger_up()
+  expect tab.count(css(".spent.right")) == 1
+}
+
+test "a swipe tears off a finished sheet, but a stray click doesn't" {
+  tab = open_tab("/")
+  play_keys(tab, "ruld")
+  tab.click(board)
+  expect prompt(tab) == "Monday is done."
+  tab.finger_down(board, 300.0, 500.0)
+  tab.finger_move(board, 400.0, 300.0)
+  tab.finger_up()
+  expect tab.is_visible("Shade it")
+}
