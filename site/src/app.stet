@@ -1,4 +1,5 @@
 import widgets/tooltips
+import ./sheets { Sheets }
 import ./panel { Panel }
 import ./board { Board }
 import ./keys
@@ -15,6 +16,7 @@ view Page() {
       <Prompt/>
     </div>
     <Panel/>
+    <Sheets/>
     <tooltips.Tooltips/>
   </main>
 }

@@ -2,7 +2,10 @@
 // the strokes, so no dent can outlast the stroke that made it.
 import ./grid { Cell, Edge, Step }
 
-pub type Pressure = light | hard
+pub table Pressure | sheets_dented: Int {
+  light            | 1
+  hard             | 2
+}
 
 // Pages are counted from 0, at the top of the pad.
 pub data Stroke { page: Int, pressure: Pressure, path: List<Step> } where path.size > 0
@@ -16,9 +19,8 @@ pub fn Stroke.depth_on(self, page: Int) -> Int {
   claim if @pressure == :hard { (result > 0) == (page == @page + 1 or page == @page + 2) }
   claim 0 <= result <= 2 and (result == 2) == (@pressure == :hard and page == @page + 1)
 
-  force = if @pressure == :hard { 2 } else { 1 }
   sheets_between = page - @page - 1
-  if sheets_between < 0 { 0 } else { max(force - sheets_between, 0) }
+  if sheets_between < 0 { 0 } else { max(@pressure.sheets_dented - sheets_between, 0) }
 }
 
 // The dent between two cells. `drawn` is the step that the latest stroke to dent it took there.

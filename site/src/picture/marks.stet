@@ -56,12 +56,12 @@ pub fn draw_shading(pen: Pen, textures: Textures, sheet: Sheet) {
 }
 
 // Before it's shaded, a groove shows only as a faint shadow on one side and a glint on the other.
-pub fn draw_faint_grooves(pen: Pen, sheet: Sheet, weight: F64 = 1.0) {
-  pen.stroke_style = "#d9ceb0"
+pub fn draw_faint_grooves(pen: Pen, sheet: Sheet, floor_color: Str, weight: F64 = 1.0) {
+  pen.stroke_style = "#b9aa82"
   stroke_grooves(pen, sheet, point(-weight, -weight))
   pen.stroke_style = "#fffdf5"
   stroke_grooves(pen, sheet, point(weight, weight))
-  pen.stroke_style = "#f0e8d2"
+  pen.stroke_style = floor_color
   stroke_grooves(pen, sheet, point(0.0, 0.0))
 }
 

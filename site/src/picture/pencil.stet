@@ -6,7 +6,13 @@ import ./pen { Pen, fill_shape, lead_color, stroke_line }
 
 // Each leg bows a little, by an amount that depends on `seed`, so that lines look drawn by hand
 // and one that's gone over twice shows as two.
-pub fn draw_pencil_line(pen: Pen, points: [Point], pressure: Pressure, seed: Int) {
+pub fn draw_pencil_line(
+  pen: Pen,
+  points: [Point],
+  pressure: Pressure,
+  seed: Int,
+  weight: F64 = 1.0,
+) {
   var wavering = List<Point>()
   for i in 1..points.size {
     for part in 0..=6 {
@@ -17,7 +23,7 @@ pub fn draw_pencil_line(pen: Pen, points: [Point], pressure: Pressure, seed: Int
 
   pen.save()
   pen.global_alpha *= if pressure == :hard { 1.0 } else { 0.75 }
-  stroke_line(pen, wavering, if pressure == :hard { 8.5 } else { 3.8 })
+  stroke_line(pen, wavering, weight * (if pressure == :hard { 8.5 } else { 3.8 }))
   pen.restore()
 }
 

@@ -39,7 +39,7 @@ fn draw_top_sheet(pen: Pen, textures: Textures, scene: Scene) {
 fn draw_dents(pen: Pen, textures: Textures, scene: Scene) {
   sheet = scene.game.sheet(scene.game.page)
   if scene.game.needs_shading {
-    marks.draw_faint_grooves(pen, sheet)
+    marks.draw_faint_grooves(pen, sheet, "#f2ead5", weight: 0.4)
   } else {
     marks.draw_shading(pen, textures, sheet)
   }

@@ -1,0 +1,51 @@
+.sheets {
+  grid-area: sheets;
+  display: grid;
+  grid-template-columns: minmax(0, max(8rem, (100dvh - 10rem) / 3));
+  gap: 1rem 0.75rem;
+  align-content: start;
+  padding: 0.7rem 0 0;
+  list-style: none;
+}
+
+.many { grid-template-columns: repeat(2, minmax(0, 1fr)) }
+
+li { margin: 0 }
+
+canvas {
+  display: block;
+  width: 100%;
+  aspect-ratio: 1;
+  border-radius: 2px;
+  box-shadow: 0 3px 10px rgb(0 0 0 / 0.4);
+  transition: opacity 0.4s, rotate 0.4s;
+}
+
+p {
+  display: flex;
+  flex-wrap: wrap;
+  column-gap: 0.25rem;
+  align-items: baseline;
+  justify-content: space-between;
+  margin-top: 0.35rem;
+  line-height: 1.2;
+}
+
+strong { font: italic 1rem var(--font-heading) }
+
+small {
+  font-size: 0.7rem;
+  color: var(--faded);
+}
+
+.sheet-torn canvas {
+  opacity: 0.45;
+  rotate: -2deg;
+}
+
+.sheet-top canvas {
+  outline: 2px solid var(--cream);
+  outline-offset: 2px;
+}
+
+.sheet-reached small { color: var(--yellow) }
