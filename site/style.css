@@ -22,6 +22,7 @@ main {
   gap: 1.25rem 1rem;
   justify-content: center;
   min-height: 100dvh;
+  overflow: clip;
   padding: 0.75rem 1.5rem 0;
   color: var(--cream);
   background: radial-gradient(ellipse at 50% 35%, #34564a, #1f3a31 55%, #14261f);
@@ -53,16 +54,9 @@ button.primary {
   background: var(--yellow);
 }
 
-.desk { grid-area: desk }
-
-#board {
-  display: block;
-  width: 100%;
-  aspect-ratio: 640 / 720;
-  cursor: pointer;
-  touch-action: none;
-  user-select: none;
-  -webkit-tap-highlight-color: transparent;
+.desk {
+  grid-area: desk;
+  position: relative;
 }
 
 .prompt {

@@ -1,14 +1,20 @@
 // The canvas that shows the pad.
 import browser
+import ./motion
 import ./hand
 import ./picture/layout { whole_picture }
 import ./picture/pen { pen_for }
-import ./picture/scene { Scene, draw_scene }
+import ./picture/scene { Scene, draw_scene, draw_top_sheet }
 import ./picture/textures { Textures }
 import ./play
 import ./words
 
-live scene = Scene { game: play.game, pressure: play.pressure, preview: hand.preview }
+live scene = Scene {
+  game: play.game,
+  pressure: play.pressure,
+  preview: hand.preview,
+  motion: motion.current,
+}
 
 pub view Board() {
   var canvas: HTMLCanvasElement? = none
@@ -19,6 +25,12 @@ pub view Board() {
     @canvas = element
     @textures = Textures()
     ResizeObserver(_ => @width = element.client_width).observe(element)
+  }
+
+  fn paint_torn(element: HTMLCanvasElement, torn: Scene) {
+    if @textures is some(textures) {
+      draw_top_sheet(pen_for(element, whole_picture) else return, textures, torn)
+    }
   }
 
   task paint {
@@ -40,4 +52,12 @@ pub view Board() {
     on.pointercancel={hand.withdraw(event)}
     on.pointerleave={hand.withdraw(event)}
   ></canvas>
+  if motion.torn is some(game) {
+    <canvas
+      class="torn"
+      key={game.page}
+      aria-hidden="true"
+      on.mount={paint_torn(element, Scene { game })}
+    ></canvas>
+  }
 }

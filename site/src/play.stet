@@ -1,4 +1,5 @@
 // The game that's being played, and everything that the player can do to it.
+import ./motion
 import ./dents { Pressure }
 import ./game { Game, Move }
 import ./grid { Direction }
@@ -9,18 +10,34 @@ pub var pressure = Pressure.light
 
 pub fn choose_pressure(chosen: Pressure) { @pressure = chosen }
 
-pub fn push(heading: Direction) { @game.draw(Move { heading, pressure: @pressure }) }
+pub fn push(heading: Direction) {
+  if @game.phase() != :drawing { return }
+  if @game.draw(Move { heading, pressure: @pressure }) and @game.strokes.last() is some(stroke) {
+    motion.start(:slide, 140ms + 65ms * stroke.path.size)
+  } else {
+    motion.start(:bump(heading), 160ms)
+  }
+}
 
 // Does whatever comes between one page's strokes and the next's.
 pub fn go_on() {
   match @game.phase() {
-    :page_solved => @game.tear()
+    :page_solved => tear()
     :unshaded => @game.shade()
     else => return
   }
 }
 
+fn tear() {
+  motion.stop()
+  motion.toss(@game)
+  @game.tear()
+}
+
 pub fn undo() { rewind(max(@game.strokes.size - 1, 0)) }
 
 // Takes back strokes until only `count` are left.
-pub fn rewind(count: Size) { @game.rewind(count) }
+pub fn rewind(count: Size) {
+  motion.stop()
+  @game.rewind(count)
+}

@@ -36,3 +36,17 @@ pub fn center(maze: Maze, cell: Cell) -> Point {
 pub fn waypoints(maze: Maze, path: [Step]) -> List<Point> {
   [center(maze, path[0].from)] + path.map(step => center(maze, step.to()))
 }
+
+// The first share of a line whose legs are all the same length.
+pub fn first_part(line: [Point], share: F64) -> List<Point> {
+  legs = share * F64(line.size - 1)
+  whole = legs.to_int_clamped(0, line.size - 2)
+  line[..whole + 1] + [line[whole].toward(line[whole + 1], legs - F64(whole))]
+}
+
+test "part of a line follows its corners" {
+  corner = [point(0.0, 0.0), point(4.0, 0.0), point(4.0, 4.0)]
+  expect first_part(corner, 0.375) == [point(0.0, 0.0), point(3.0, 0.0)]
+  expect first_part(corner, 0.75) == [point(0.0, 0.0), point(4.0, 0.0), point(4.0, 2.0)]
+  expect first_part(corner, 1.0) == corner
+}

@@ -1,38 +1,53 @@
 // Puts the whole picture together.
 import browser
-import ./guides
+import math { pi }
 import ../dents { Pressure, Stroke }
 import ../game { Game }
+import ../grid { Direction }
 import ../words
-import ./layout { center, waypoints }
+import ./guides
+import ./layout { Point, center, first_part, unit, waypoints }
 import ./marks
 import ./notepad
 import ./pen { Pen }
 import ./pencil { draw_pencil, draw_pencil_line }
 import ./textures { Textures }
 
+// A bump is a push into a wall.
+pub type Movement = slide | bump(Direction)
+
+// `progress` runs from 0 to 1.
+pub data Motion { movement: Movement, progress: F64 }
+
 // Everything that the picture depends on.
-pub data Scene { game: Game, pressure: Pressure, preview: Stroke? }
+pub data Scene {
+  game: Game,
+  pressure: Pressure = :light,
+  preview: Stroke? = none,
+  motion: Motion? = none,
+}
 
 pub fn draw_scene(pen: Pen, textures: Textures, scene: Scene) {
   game = scene.game
   notepad.draw_back(pen, game.pad.mazes.size - game.page - 1)
   draw_top_sheet(pen, textures, scene)
   notepad.draw_binding(pen, textures, game.pad.title, game.page)
-  if scene.preview is some(stroke) { guides.draw_preview(pen, game.maze(), stroke) }
-  if game.phase() == :drawing { guides.draw_exits(pen, game.maze(), game.pencil()) }
-  draw_pencil(pen, center(game.maze(), game.pencil()), scene.pressure)
+  if scene.motion is none and game.phase() == :drawing {
+    if scene.preview is some(stroke) { guides.draw_preview(pen, game.maze(), stroke) }
+    guides.draw_exits(pen, game.maze(), game.pencil())
+  }
+
+  draw_pencil(pen, scene.pencil_tip(), scene.pressure)
 }
 
-fn draw_top_sheet(pen: Pen, textures: Textures, scene: Scene) {
+pub fn draw_top_sheet(pen: Pen, textures: Textures, scene: Scene) {
   game = scene.game
   notepad.draw_blank_sheet(pen, textures, words.day(game.page))
   if game.page > 0 { draw_dents(pen, textures, scene) }
   marks.draw_maze(pen, game.maze())
   pen.stroke_style = textures.lead
   for i, stroke in game.strokes {
-    if stroke.page != game.page { continue }
-    draw_pencil_line(pen, waypoints(game.maze(), stroke.path), stroke.pressure, i)
+    if stroke.page == game.page { draw_pencil_line(pen, scene.line(i), stroke.pressure, i) }
   }
 }
 
@@ -42,5 +57,24 @@ fn draw_dents(pen: Pen, textures: Textures, scene: Scene) {
     marks.draw_faint_grooves(pen, sheet, "#f2ead5", weight: 0.4)
   } else {
     marks.draw_shading(pen, textures, sheet)
+  }
+}
+
+// As much of a stroke as has been drawn by now.
+fn Scene.line(self, index: Int) -> List<Point> {
+  whole = waypoints(@game.maze(), @game.strokes[index].path)
+  if index == @game.strokes.size - 1 and @motion is some(Motion { movement: :slide, progress }) {
+    first_part(whole, (1.0 - (progress * pi).cos()) / 2.0)
+  } else {
+    whole
+  }
+}
+
+fn Scene.pencil_tip(self) -> Point {
+  at_rest = center(@game.maze(), @game.pencil())
+  motion = @motion else return at_rest
+  match motion.movement {
+    :slide => @line(@game.strokes.size - 1).last() else at_rest
+    :bump(heading) => at_rest + unit(heading) * (14.0 * (motion.progress * pi).sin())
   }
 }

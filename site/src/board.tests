@@ -1,0 +1,54 @@
+import test_tabs { css, open_tab, wait }
+import ./page_helpers { look_at, play_keys }
+
+with test_tabs
+
+// The centers of the first pad's cells are at x = 140, 260, 380, 500 and y = 216, 336, 456, 576.
+
+test "the maze is drawn with its walls, its start and its ring" {
+  tab = open_tab("/")
+  walls = [(200.0, 216.0), (200.0, 336.0), (440.0, 336.0), (320.0, 456.0), (380.0, 516.0)]
+  for (x, y) in walls { expect look_at(tab, x, y) == :blue_ink }
+  expect look_at(tab, 260.0, 278.0) == :paper
+  expect look_at(tab, 137.0, 579.0) == :blue_ink and look_at(tab, 260.0, 367.0) == :red_ink
+
+  // There's a badge for the way to the right, and none for the wall on the left.
+  expect look_at(tab, 176.0, 584.0) == :guide and look_at(tab, 104.0, 584.0) == :paper
+}
+
+test "a line is drawn as the pencil slides, and goes when it's undone" {
+  tab = open_tab("/")
+  play_keys(tab, "R")
+  wait(180ms)
+  expect look_at(tab, 190.0, 576.0) == :lead and look_at(tab, 430.0, 576.0) == :paper
+  wait(300ms)
+  expect look_at(tab, 430.0, 576.0) == :lead
+  tab.press("z")
+  expect look_at(tab, 430.0, 576.0) == :paper
+}
+
+test "an undo in the middle of a slide or a tear leaves nothing moving" {
+  tab = open_tab("/")
+  play_keys(tab, "R")
+  wait(180ms)
+  tab.press("z")
+  wait(50ms)
+  expect look_at(tab, 220.0, 576.0) == :paper
+
+  play_keys(tab, "ruld")
+  tab.click("Tear it off")
+  expect tab.count(css(".torn")) == 1
+  tab.press("z")
+  expect tab.count(css(".torn")) == 0
+}
+
+test "a torn sheet flies off, unless less motion is wanted" {
+  tab = open_tab("/")
+  is_reduced = each(false, true)
+  tab.set_reduced_motion(is_reduced)
+  play_keys(tab, "ruld")
+  tab.click("Tear it off")
+  expect tab.is_visible(css(".torn")) == not is_reduced
+  wait(1s)
+  expect not tab.is_visible(css(".torn"))
+}
