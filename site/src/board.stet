@@ -14,6 +14,9 @@ live scene = Scene {
   pressure: play.pressure,
   preview: hand.preview,
   motion: motion.current,
+  rubbing: play.rubbing,
+  // The pencil follows the pointer only while shading, so other moves need no repaint.
+  pointer: if play.game.needs_shading { hand.pointer } else { none },
 }
 
 pub view Board() {

@@ -1,5 +1,5 @@
 import test_tabs { css, open_tab, wait }
-import ./page_helpers { look_at, play_keys }
+import ./page_helpers { look_at, play_keys, point_at, tally }
 
 with test_tabs
 
@@ -51,4 +51,44 @@ test "a torn sheet flies off, unless less motion is wanted" {
   expect tab.is_visible(css(".torn")) == not is_reduced
   wait(1s)
   expect not tab.is_visible(css(".torn"))
+}
+
+test "shading leaves the grooves pale, and a deeper one wider" {
+  tab = open_tab("/")
+  play_keys(tab, "Ruld ")
+  wait(1100ms)
+  expect look_at(tab, 405.0, 576.0) == :paper and look_at(tab, 405.0, 585.0) == :paper
+  expect look_at(tab, 405.0, 216.0) == :paper and look_at(tab, 405.0, 226.0) == :shading
+  expect look_at(tab, 140.0, 420.0) == :shading
+}
+
+test "a stroke that was undone leaves no groove" {
+  tab = open_tab("/")
+  play_keys(tab, "U")
+  tab.press("z")
+  play_keys(tab, "ruld ")
+  wait(1100ms)
+  expect look_at(tab, 140.0, 420.0) == :shading
+}
+
+test "rubbing shades just where it goes, until most is done, and spends no stroke" {
+  tab = open_tab("/")
+  play_keys(tab, "ruld")
+  tab.click("Tear it off")
+  point_at(tab, 140.0, 620.0)
+  point_at(tab, 80.0, 180.0)
+  tab.pointer_down()
+  point_at(tab, 560.0, 180.0)
+  expect look_at(tab, 140.0, 190.0) == :shading and look_at(tab, 140.0, 620.0) == :paper
+  expect tab.is_visible("Shade it")
+
+  for y in [260.0, 340.0, 420.0, 500.0] {
+    point_at(tab, 560.0, y)
+    point_at(tab, 80.0, y)
+  }
+
+  point_at(tab, 80.0, 600.0)
+  tab.pointer_up()
+  wait(1100ms)
+  expect look_at(tab, 140.0, 620.0) == :shading and tally(tab) == "3 of 7 strokes left"
 }

@@ -10,7 +10,7 @@ const least_reach = 24.0
 // `game` is as it was when the press began.
 data Press { id: Int, origin: Point, game: Game, is_swipe: Bool = false }
 
-var pointer: Point? = none
+pub var pointer: Point? = none
 var last_press: Press? = none
 
 // A press is dropped if the game changes under it, so that letting go does nothing unforeseen.
@@ -49,11 +49,13 @@ pub fn put_down(event: PointerEvent) {
   if event.button != 0 or is_second_finger(event) { return }
   @pointer = position(event)
   @last_press = Press { id: event.id, origin: position(event), game: play.game }
+  play.rub(position(event), position(event))
 }
 
 pub fn move(event: PointerEvent) {
   if is_second_finger(event) { return }
   at = position(event)
+  if @press is not none { play.rub(@pointer else at, at) }
   @pointer = at
   if edit @last_press is some(held) and (at - held.origin).length() >= least_reach {
     held.is_swipe = true

@@ -1,4 +1,6 @@
 // The game that's being played, and everything that the player can do to it.
+import ./picture/layout { Point }
+import ./picture/rubbing { Rubbing }
 import ./motion
 import ./dents { Pressure }
 import ./game { Game, Move }
@@ -7,6 +9,7 @@ import ./pads { pads }
 
 pub var game = Game(pads[0])
 pub var pressure = Pressure.light
+pub var rubbing = Rubbing()
 
 pub fn choose_pressure(chosen: Pressure) { @pressure = chosen }
 
@@ -23,7 +26,7 @@ pub fn push(heading: Direction) {
 pub fn go_on() {
   match @game.phase() {
     :page_solved => tear()
-    :unshaded => @game.shade()
+    :unshaded => shade()
     else => return
   }
 }
@@ -32,6 +35,18 @@ fn tear() {
   motion.stop()
   motion.toss(@game)
   @game.tear()
+  @rubbing = Rubbing()
+}
+
+pub fn rub(from: Point, to: Point) {
+  if @game.phase() != :unshaded { return }
+  @rubbing.rub(from, to)
+  if @rubbing.is_mostly_done() { shade() }
+}
+
+fn shade() {
+  @game.shade()
+  motion.start(:sweep, 1s)
 }
 
 pub fn undo() { rewind(max(@game.strokes.size - 1, 0)) }

@@ -12,7 +12,7 @@ pub fn move(it: Move) -> Text { "{it.pressure.name} {it.heading.name}" }
 // What has happened, and what to do next.
 pub fn prompt(game: Game) -> Text {
   match game.phase() {
-    :unshaded => "Shade {day(game.page)} to reveal its dents."
+    :unshaded => "Rub the page to reveal yesterday's dents."
     :drawing if game.page == 0 =>
       "Slide the pencil to the ring: click, swipe or use the arrow keys."
     :drawing => "The pale grooves will catch the pencil and steer it."

@@ -55,6 +55,18 @@ pub fn draw_shading(pen: Pen, textures: Textures, sheet: Sheet) {
   for _, groove in sheet.dents.grooves { draw_depth(pen, sheet.maze, groove) }
 }
 
+// Each patch is a sliver that slants as the hatching does, so the edge of the shading is ragged.
+pub fn clip_to_patches(pen: Pen, patches: [Point]) {
+  pen.begin_path()
+  for patch in patches {
+    along = point(1.0, -1.0) * (34.0 + 12.0 * (patch.x * patch.y).sin())
+    across = point(7.0, 7.0)
+    add_line(pen, [patch - along, patch - across, patch + along, patch + across])
+  }
+
+  pen.clip()
+}
+
 // Before it's shaded, a groove shows only as a faint shadow on one side and a glint on the other.
 pub fn draw_faint_grooves(pen: Pen, sheet: Sheet, floor_color: Str, weight: F64 = 1.0) {
   pen.stroke_style = "#b9aa82"

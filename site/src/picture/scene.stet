@@ -1,6 +1,7 @@
 // Puts the whole picture together.
 import browser
 import math { pi }
+import ./rubbing { Rubbing, sweep_tip }
 import ../dents { Pressure, Stroke }
 import ../game { Game }
 import ../grid { Direction }
@@ -13,8 +14,8 @@ import ./pen { Pen }
 import ./pencil { draw_pencil, draw_pencil_line }
 import ./textures { Textures }
 
-// A bump is a push into a wall.
-pub type Movement = slide | bump(Direction)
+// A bump is a push into a wall, and a sweep is the pencil shading a sheet by itself.
+pub type Movement = slide | bump(Direction) | sweep
 
 // `progress` runs from 0 to 1.
 pub data Motion { movement: Movement, progress: F64 }
@@ -25,6 +26,8 @@ pub data Scene {
   pressure: Pressure = :light,
   preview: Stroke? = none,
   motion: Motion? = none,
+  rubbing: Rubbing = Rubbing(),
+  pointer: Point? = none,
 }
 
 pub fn draw_scene(pen: Pen, textures: Textures, scene: Scene) {
@@ -53,11 +56,20 @@ pub fn draw_top_sheet(pen: Pen, textures: Textures, scene: Scene) {
 
 fn draw_dents(pen: Pen, textures: Textures, scene: Scene) {
   sheet = scene.game.sheet(scene.game.page)
-  if scene.game.needs_shading {
+  pen.save()
+  if scene.sweep() is some(sweep) {
     marks.draw_faint_grooves(pen, sheet, "#f2ead5", weight: 0.4)
-  } else {
-    marks.draw_shading(pen, textures, sheet)
+    marks.clip_to_patches(pen, scene.rubbing.shaded_patches(sweep))
   }
+
+  marks.draw_shading(pen, textures, sheet)
+  pen.restore()
+}
+
+// How far the pencil's sweep has got, or none once the whole sheet is shaded.
+fn Scene.sweep(self) -> F64? {
+  if @game.needs_shading { return 0.0 }
+  if @motion is some(Motion { movement: :sweep, progress }) { progress } else { none }
 }
 
 // As much of a stroke as has been drawn by now.
@@ -72,9 +84,11 @@ fn Scene.line(self, index: Int) -> List<Point> {
 
 fn Scene.pencil_tip(self) -> Point {
   at_rest = center(@game.maze(), @game.pencil())
+  if @game.needs_shading { return @pointer else at_rest }
   motion = @motion else return at_rest
   match motion.movement {
     :slide => @line(@game.strokes.size - 1).last() else at_rest
+    :sweep => sweep_tip(motion.progress)
     :bump(heading) => at_rest + unit(heading) * (14.0 * (motion.progress * pi).sin())
   }
 }
