@@ -33,6 +33,8 @@ main > header {
   padding-top: 0.5rem;
 }
 
+p { margin: 0 }
+
 h1 {
   font-size: 3.25rem;
   line-height: 1;
@@ -57,19 +59,36 @@ button.primary {
 .desk {
   grid-area: desk;
   position: relative;
+  container-type: inline-size;
 }
 
-.prompt {
+nav {
   display: flex;
-  gap: 0.75rem;
-  align-items: center;
-  justify-content: center;
-  min-height: 3.25rem;
-  padding: 0 1rem;
-  font: 1.15rem/1.25 var(--font-heading);
+  gap: 0.4rem;
 }
 
-.prompt button {
-  flex: none;
-  font-family: var(--font-sans);
+nav button:first-child { flex: 1 }
+
+/* A button that sits quietly on the desk. */
+.quiet {
+  border: 1px solid var(--line);
+  color: inherit;
+  background: none;
 }
+
+.quiet:enabled:hover { background: rgb(248 241 222 / 0.1) }
+
+dialog {
+  width: 44rem;
+  max-width: calc(100vw - 1.5rem);
+  color: #26252a;
+  background: var(--cream);
+}
+
+dialog header {
+  display: flex;
+  align-items: start;
+  justify-content: space-between;
+}
+
+dialog h2 { font: 700 1.75rem var(--font-heading) }

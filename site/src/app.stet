@@ -1,37 +1,35 @@
+import icons { Icon }
 import widgets/tooltips
-import ./sheets { Sheets }
-import ./panel { Panel }
 import ./board { Board }
 import ./keys
+import ./pads { pads }
+import ./panel { Panel }
 import ./play
-import ./words
+import ./prompt { Prompt, Stamp }
+import ./sheets { Sheets }
+import ./shelf { Shelf }
 
 view Page() {
+  var shows_shelf = false
+
   <main class="dark" on.keydown={keys.press(event)}>
     <header>
       <h1>"Dents " <span>"from yesterday's page"</span></h1>
+      <nav>
+        <button class="quiet" aria-haspopup="dialog" on.click={@shows_shelf = true}>
+          <Icon name={icons.layout_grid}/>
+          "Pad {play.pad_index + 1} of {pads.size}"
+        </button>
+      </nav>
     </header>
     <div class="desk">
       <Board/>
-      <Prompt/>
+      <Stamp/>
+      <Prompt on.browse={@shows_shelf = true}/>
     </div>
     <Panel/>
     <Sheets/>
+    if @shows_shelf { <Shelf on.close={@shows_shelf = false}/> }
     <tooltips.Tooltips/>
   </main>
-}
-
-view Prompt() {
-  live next_step: Text? = match play.game.phase() {
-    :page_solved => "Tear it off"
-    :unshaded => "Shade it"
-    else => none
-  }
-
-  <div class="prompt">
-    <p role="status">{words.prompt(play.game)}</p>
-    if @next_step is some(label) {
-      <button class="primary" autofocus on.click={play.go_on()}>{label}</button>
-    }
-  </div>
 }

@@ -11,5 +11,5 @@ test "the first pad is played from start to finish" {
   expect tab.attribute(css("#board"), "aria-label")
     == "Tuesday's maze. The pencil is at column 3, row 3, and the ring is at column 1, row 4. Open ways: up, down."
   tab.press("down")
-  expect tab.is_visible("You finished the pad in 5 strokes.")
+  expect tab.is_visible("Finished in 5 strokes, the fewest possible.")
 }

@@ -1,11 +1,14 @@
 // How strokes press through to the sheets below. Dents are never stored. They're worked out from
 // the strokes, so no dent can outlast the stroke that made it.
+import json { Json }
 import ./grid { Cell, Edge, Step }
 
 pub table Pressure | sheets_dented: Int {
   light            | 1
   hard             | 2
 }
+
+pub Pressure is Json
 
 // Pages are counted from 0, at the top of the pad.
 pub data Stroke { page: Int, pressure: Pressure, path: List<Step> } where path.size > 0

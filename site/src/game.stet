@@ -1,4 +1,5 @@
 // One try at a pad: the strokes so far, and the sheet that's on top.
+import json { Json }
 import ./dents { Pressure, Stroke, dent_from, dents_on }
 import ./grid { Cell, Direction, Edge, Step }
 import ./maze { Maze }
@@ -10,6 +11,7 @@ pub data Pad { title: Text, note: Text, allowance: Size, fewest: Size, mazes: Li
 
 // What the player chooses for a stroke.
 pub data Move { heading: Direction, pressure: Pressure }
+pub Move is Json
 
 pub fn move_of(stroke: Stroke) -> Move {
   Move { heading: stroke.path[0].heading, pressure: stroke.pressure }

@@ -1,4 +1,5 @@
 // The squared paper that every maze is drawn on.
+import json { Json }
 
 pub table Direction | across: Int | downward: Int {
   up                | 0           | -1
@@ -6,6 +7,8 @@ pub table Direction | across: Int | downward: Int {
   down              | 0           | 1
   left              | -1          | 0
 }
+
+pub Direction is Json
 
 pub fn Direction.clockwise(self) -> Direction {
   match self {

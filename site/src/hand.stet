@@ -67,7 +67,7 @@ pub fn lift(event: PointerEvent) {
   if @press is some(press) and aim() is some(heading) {
     match play.game.phase() {
       :drawing => play.push(heading)
-      :page_solved if press.is_swipe => play.go_on()
+      :page_solved if press.is_swipe => play.tear()
       else => {}
     }
   }

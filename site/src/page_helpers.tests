@@ -46,3 +46,8 @@ pub fn look_at(tab: BrowserTab, x: F64, y: F64) -> Look {
   if green > red + 60 { return :guide }
   if red > 210 { :paper } else if red > 105 { :shading } else { :lead }
 }
+
+pub fn open_pad(tab: BrowserTab, title: Str) {
+  tab.click(css("nav button:first-child"))
+  tab.click(css(".cover strong", text: title))
+}

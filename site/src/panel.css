@@ -107,11 +107,8 @@
   flex: 1;
   gap: 0.3rem;
   padding-inline: 0.3rem;
-  border: 1px solid var(--line);
-  color: inherit;
-  background: none;
 }
 
-.tools button:enabled:hover, .pressures [aria-pressed="false"]:hover {
+.pressures [aria-pressed="false"]:hover {
   background: rgb(248 241 222 / 0.1);
 }

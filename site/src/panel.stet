@@ -14,11 +14,11 @@ pub view Panel() {
       <PressureButton pressure={:hard} label="Hard" effect="dents 2 sheets"/>
     </div>
     <div class="tools">
-      <button disabled={play.game.strokes.is_empty()} on.click={play.undo()}>
+      <button class="quiet" disabled={play.game.strokes.is_empty()} on.click={play.undo()}>
         <Icon name={icons.undo_2}/>
         "Undo"
       </button>
-      <button disabled={play.game.strokes.is_empty()} on.click={play.rewind(0)}>
+      <button class="quiet" disabled={play.game.strokes.is_empty()} on.click={play.rewind(0)}>
         <Icon name={icons.rotate_ccw}/>
         "Restart"
       </button>

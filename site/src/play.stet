@@ -1,15 +1,37 @@
 // The game that's being played, and everything that the player can do to it.
+import storage
+import ./progress { Progress }
 import ./picture/layout { Point }
 import ./picture/rubbing { Rubbing }
 import ./motion
 import ./dents { Pressure }
-import ./game { Game, Move }
+import ./game { Game, Move, Pad }
 import ./grid { Direction }
 import ./pads { pads }
 
-pub var game = Game(pads[0])
+live saved = storage.slot("progress", Progress {})
+pub live progress = @saved.value
+
+pub var game = last_game(@progress)
 pub var pressure = Pressure.light
 pub var rubbing = Rubbing()
+
+pub live pad_index = pads.find_where(pad => pad.title == @game.pad.title) else 0
+
+fn last_game(from: Progress) -> Game {
+  from.resume(pads.first_where(pad => pad.title == from.last_pad) else pads[0])
+}
+
+fn save() {
+  played = @game
+  @saved.change(it => it.record(played))
+}
+
+// A pad is found as it was left, unless it was finished, and then it starts afresh.
+pub fn open(pad: Pad) {
+  @game = @progress.resume(pad)
+  rewind(if @game.phase() == :finished { 0 } else { @game.strokes.size })
+}
 
 pub fn choose_pressure(chosen: Pressure) { @pressure = chosen }
 
@@ -17,21 +39,14 @@ pub fn push(heading: Direction) {
   if @game.phase() != :drawing { return }
   if @game.draw(Move { heading, pressure: @pressure }) and @game.strokes.last() is some(stroke) {
     motion.start(:slide, 140ms + 65ms * stroke.path.size)
+    save()
   } else {
     motion.start(:bump(heading), 160ms)
   }
 }
 
-// Does whatever comes between one page's strokes and the next's.
-pub fn go_on() {
-  match @game.phase() {
-    :page_solved => tear()
-    :unshaded => shade()
-    else => return
-  }
-}
-
-fn tear() {
+pub fn tear() {
+  if @game.phase() != :page_solved { return }
   motion.stop()
   motion.toss(@game)
   @game.tear()
@@ -44,7 +59,8 @@ pub fn rub(from: Point, to: Point) {
   if @rubbing.is_mostly_done() { shade() }
 }
 
-fn shade() {
+pub fn shade() {
+  if @game.phase() != :unshaded { return }
   @game.shade()
   motion.start(:sweep, 1s)
 }
@@ -55,4 +71,5 @@ pub fn undo() { rewind(max(@game.strokes.size - 1, 0)) }
 pub fn rewind(count: Size) {
   motion.stop()
   @game.rewind(count)
+  save()
 }

@@ -1,5 +1,5 @@
 import test_tabs { BrowserTab, TestColor, css, open_tab }
-import ./page_helpers { play_keys, point_at }
+import ./page_helpers { open_pad, play_keys, point_at }
 
 with test_tabs
 
@@ -31,4 +31,20 @@ test "each sheet says where it stands" {
   expect tab.texts(css(".sheets small")) == ["on top", "gets dented"]
   play_keys(tab, "ruld ")
   expect tab.texts(css(".sheets small")) == ["torn off", "on top"]
+}
+
+test "a light stroke dents one of the sheets below, and a hard one two, as their captions say" {
+  tab = open_tab("/")
+  open_pad(tab, "Carbon Copy")
+  play_keys(tab, "l")
+  expect [1, 2, 3].map(page => color_on(tab, page, 246.0, 396.0)) == [dented, flat, flat]
+  expect tab.texts(css(".sheets small"))[1..] == ["gets dented", "out of reach", "out of reach"]
+
+  tab.press("z")
+  play_keys(tab, "L")
+  expect [1, 2, 3].map(page => color_on(tab, page, 246.0, 396.0)) == [dented, dented, flat]
+  expect tab.texts(css(".sheets small"))[1..] == ["gets dented", "gets dented", "out of reach"]
+
+  tab.press("z")
+  expect [1, 2, 3].map(page => color_on(tab, page, 246.0, 396.0)) == [flat, flat, flat]
 }

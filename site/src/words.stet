@@ -18,7 +18,9 @@ pub fn prompt(game: Game) -> Text {
     :drawing => "The pale grooves will catch the pencil and steer it."
     :page_solved => "{day(game.page)} is done."
     :out_of_strokes => "You're out of strokes. Take some back, and leave better dents."
-    :finished => "You finished the pad in {game.strokes.size} strokes."
+    :finished if game.strokes.size == game.pad.fewest =>
+      "Finished in {game.strokes.size} strokes, the fewest possible."
+    :finished => "Finished in {game.strokes.size} strokes. It can be done in {game.pad.fewest}."
   }
 }
 

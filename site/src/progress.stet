@@ -1,0 +1,33 @@
+// What's remembered between visits. Pads are known by their titles.
+import json { Json }
+import ./game { Game, Move, Pad, move_of }
+
+// Only moves are kept. They're played again through the rules, so no saved text can break those.
+pub data Progress {
+  last_pad: Text = "",
+  attempts: Map<Text, List<Move>> = Map(),
+  best: Map<Text, Int> = Map(),
+}
+
+pub Progress is Json
+
+pub fn Progress.record(edit self, game: Game) {
+  // A best score is never lost or made worse, and only a finished pad earns one.
+  claim every pad, before in old @best { @best.get(pad) is some(now) and now <= before }
+  claim if game.phase() != :finished { identical(@best, old @best) }
+
+  title = game.pad.title
+  @last_pad = title
+  @attempts[title] = game.strokes.map(move_of)
+  if game.phase() == :finished {
+    @best[title] = min(game.strokes.size, @best.get(title) else game.strokes.size)
+  }
+}
+
+pub fn Progress.resume(self, pad: Pad) -> Game {
+  var game = Game(pad)
+  if @attempts.get(pad.title) is some(moves) { game.replay(moves) }
+  game
+}
+
+pub fn Progress.has_star(self, pad: Pad) -> Bool { @best.get(pad.title) == pad.fewest }

@@ -1,0 +1,73 @@
+import test_tabs { css, open_tab, wait }
+import ./page_helpers { open_pad, play_keys, prompt, tally }
+
+with test_tabs
+
+test "a finished pad is stamped, and the shelf keeps its best score" {
+  tab = open_tab("/")
+  play_keys(tab, "rlruld d")
+  wait(1s)
+  expect prompt(tab) == "Finished in 7 strokes. It can be done in 5."
+  expect tab.texts(css(".stamp")) == ["Finished"]
+  tab.click("Next pad")
+  tab.click("Pad 2 of 12")
+  expect tab.texts(css(".score")) == ["Finished in 7"]
+  expect tab.is_visible("1 of 12 finished, 0 in the fewest strokes")
+}
+
+test "the fewest strokes earn a star, which a worse try doesn't take away" {
+  tab = open_tab("/")
+  play_keys(tab, "ruld d")
+  wait(1s)
+  expect tab.texts(css(".stamp")) == ["★ Perfect ★"]
+  open_pad(tab, "First Impression")
+  play_keys(tab, "rlruld d")
+  tab.click("Pad 1 of 12")
+  expect tab.texts(css(".score")) == ["★ Perfect in 5"]
+  expect tab.is_visible("1 of 12 finished, 1 in the fewest strokes")
+}
+
+test "a pad is found as it was left, after a reload or a look at another" {
+  tab = open_tab("/")
+  open_pad(tab, "Bear Down")
+  play_keys(tab, "LDrU l")
+  tab.reload()
+  expect tally(tab) == "3 of 8 strokes left" and tab.count(css(".spent.hard")) == 3
+  open_pad(tab, "First Impression")
+  expect tally(tab) == "7 of 7 strokes left"
+  open_pad(tab, "Bear Down")
+  play_keys(tab, "l u")
+  expect prompt(tab) == "Finished in 7 strokes, the fewest possible."
+}
+
+test "two tabs each keep their own game, and neither loses the other's score" {
+  first = open_tab("/")
+  second = open_tab("/")
+  play_keys(first, "ru")
+  open_pad(second, "Crossroads")
+  play_keys(second, "rulD ru")
+  play_keys(first, "ld d")
+  second.click("Pad 5 of 12")
+  expect second.texts(css(".score")) == ["★ Perfect in 5", "★ Perfect in 6"]
+}
+
+test "saved moves that can't be read, or can't be made, are left out" {
+  tab = open_tab("/")
+  tab.store(:local, "progress", "not JSON")
+  tab.reload()
+  expect tally(tab) == "7 of 7 strokes left"
+
+  right = `{"heading": "right", "pressure": "hard"}`
+  attempts = `"attempts": {"First Impression": [` + "{right}, {right}" + `]}`
+  tab.store(:local, "progress", `{"last_pad": "Gone", ` + attempts + `}`)
+  tab.reload()
+  expect tally(tab) == "6 of 7 strokes left"
+}
+
+test "the last pad leads back to the shelf" {
+  tab = open_tab("/")
+  open_pad(tab, "Palimpsest")
+  play_keys(tab, "DLd rUlD Ud lr l")
+  tab.click("See all pads")
+  expect tab.texts(css(".score")) == ["★ Perfect in 12"]
+}
