@@ -30,6 +30,8 @@ main {
 
 main > header {
   grid-area: header;
+  display: grid;
+  gap: 1.25rem;
   padding-top: 0.5rem;
 }
 

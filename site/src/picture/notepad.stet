@@ -17,15 +17,13 @@ pub fn draw_back(pen: Pen, sheets_below: Int) {
   pen.fill_style = "#a88b62"
   back_height = height + F64(sheets_below + 2) * sheet_thickness
   pen.fill_rect(sheet_area.left - 2.0, binding_bottom, sheet_area.width + 4.0, back_height)
-
-  cast_shadow(pen, 1.5, 1.0, 0.4)
-  pen.fill_style = "#eee5cd"
-  for below in reverse 0..=sheets_below {
-    sheet_height = height + F64(below) * sheet_thickness
-    pen.fill_rect(sheet_area.left, binding_bottom, sheet_area.width, sheet_height)
-  }
-
   pen.restore()
+
+  for below in 0..sheets_below {
+    top = sheet_area.bottom() + F64(below) * sheet_thickness
+    pen.fill_style = "#eee5cd"
+    pen.fill_rect(sheet_area.left, top + 0.8, sheet_area.width, sheet_thickness - 0.8)
+  }
 }
 
 pub fn draw_blank_sheet(pen: Pen, textures: Textures, heading: Str) {
