@@ -1,4 +1,5 @@
 // The canvas that shows the pad.
+import ./advice
 import browser
 import ./motion
 import ./hand
@@ -12,7 +13,7 @@ import ./words
 live scene = Scene {
   game: play.game,
   pressure: play.pressure,
-  preview: hand.preview,
+  preview: if hand.preview is none { advice.preview } else { hand.preview },
   motion: motion.current,
   rubbing: play.rubbing,
   // The pencil follows the pointer only while shading, so other moves need no repaint.

@@ -1,10 +1,11 @@
 // The keyboard's commands.
+import ./advice
 import widgets/shortcuts { Command }
 import ./dents { Pressure }
 import ./grid { Direction }
 import ./play
 
-pub type Action = push(Direction) | choose(Pressure) | undo | restart
+pub type Action = push(Direction) | choose(Pressure) | undo | restart | hint
 
 pub const commands: List<Command<Action>> = [
   Command { id: :push(:up), label: "Stroke up", keys: "up" },
@@ -16,6 +17,7 @@ pub const commands: List<Command<Action>> = [
   Command { id: :undo, label: "Undo", keys: "z" },
   Command { id: :undo, label: "Undo, as usual", keys: "mod+z" },
   Command { id: :restart, label: "Restart the pad", keys: "r" },
+  Command { id: :hint, label: "Hint", keys: "?" },
 ]
 
 var listener = shortcuts.Listener()
@@ -30,5 +32,6 @@ pub fn press(event: KeyEvent) {
     :choose(pressure) => play.choose_pressure(pressure)
     :undo => play.undo()
     :restart => play.rewind(0)
+    :hint => advice.ask()
   }
 }

@@ -1,5 +1,6 @@
 // The controls beside the pad.
 import icons { Icon }
+import ./advice
 import ./dents { Pressure, Stroke }
 import ./game { move_of }
 import ./play
@@ -21,6 +22,10 @@ pub view Panel() {
       <button class="quiet" disabled={play.game.strokes.is_empty()} on.click={play.rewind(0)}>
         <Icon name={icons.rotate_ccw}/>
         "Restart"
+      </button>
+      <button class="quiet" disabled={play.game.phase() == :finished} on.click={advice.ask()}>
+        <Icon name={icons.lightbulb}/>
+        "Hint"
       </button>
     </div>
   </div>

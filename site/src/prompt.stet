@@ -1,27 +1,46 @@
 // The line under the pad, which says what to do next, and the stamp on a finished pad.
+import ./advice
 import ./motion
 import ./pads { pads }
 import ./play
 import ./words
 
-// The button takes the focus, so Enter carries a keyboard player from one page to the next.
 pub view Prompt(on.browse) {
   <div class="prompt">
-    <p role="status">{words.prompt(play.game)}</p>
-    match play.game.phase() {
-      :page_solved => <Next on.click={play.tear()}>"Tear it off"</Next>
-      :unshaded => <Next on.click={play.shade()}>"Shade it"</Next>
-      :out_of_strokes => <Next on.click={play.rewind(0)}>"Start over"</Next>
-      :finished => if pads.get(play.pad_index + 1) is some(next) {
-        <Next on.click={play.open(next)}>"Next pad"</Next>
+    <p role="status">
+      if advice.ask.running {
+        "Thinking…"
+      } else if advice.hint is some(hint) {
+        {words.advice(play.game, hint)}
       } else {
-        <Next on.click={on.browse()}>"See all pads"</Next>
+        {words.prompt(play.game)}
       }
-      :drawing => {}
+    </p>
+    if advice.hint is some(:go_back(kept)) {
+      <Next on.click={play.rewind(kept)}>
+        "Take back {(play.game.strokes.size - kept).with_noun("stroke", "strokes")}"
+      </Next>
+    } else {
+      <NextStep on.browse={on.browse()}/>
     }
   </div>
 }
 
+view NextStep(on.browse) {
+  match play.game.phase() {
+    :page_solved => <Next on.click={play.tear()}>"Tear it off"</Next>
+    :unshaded => <Next on.click={play.shade()}>"Shade it"</Next>
+    :out_of_strokes => <Next on.click={advice.ask()}>"How far back?"</Next>
+    :finished => if pads.get(play.pad_index + 1) is some(next) {
+      <Next on.click={play.open(next)}>"Next pad"</Next>
+    } else {
+      <Next on.click={on.browse()}>"See all pads"</Next>
+    }
+    :drawing => {}
+  }
+}
+
+// The button takes the focus, so Enter carries a keyboard player from one page to the next.
 view Next(children: view(), ...button) {<button class="primary" autofocus ...>children()</button>}
 
 pub view Stamp() {

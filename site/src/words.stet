@@ -1,4 +1,5 @@
 // What the page says about a game.
+import ./solver { Hint }
 import ./game { Game, Move }
 import ./grid { Cell, Direction, Step }
 
@@ -17,10 +18,18 @@ pub fn prompt(game: Game) -> Text {
       "Slide the pencil to the ring: click, swipe or use the arrow keys."
     :drawing => "The pale grooves will catch the pencil and steer it."
     :page_solved => "{day(game.page)} is done."
-    :out_of_strokes => "You're out of strokes. Take some back, and leave better dents."
+    :out_of_strokes => "You're out of strokes. Go back, and leave better dents."
     :finished if game.strokes.size == game.pad.fewest =>
       "Finished in {game.strokes.size} strokes, the fewest possible."
     :finished => "Finished in {game.strokes.size} strokes. It can be done in {game.pad.fewest}."
+  }
+}
+
+pub fn advice(game: Game, hint: Hint) -> Text {
+  match hint {
+    :play(it) if game.phase() == :drawing => "Try a {it.pressure.name} stroke {it.heading.name}."
+    :play(_) => "So far, so good. The pad can still be finished."
+    :go_back(_) => "The pad can't be finished from here."
   }
 }
 

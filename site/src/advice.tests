@@ -1,0 +1,36 @@
+import test_tabs { BrowserTab, open_tab, wait }
+import ./page_helpers { look_at, open_pad, play_keys, prompt, tally }
+
+with test_tabs
+
+fn ask_hint(tab: BrowserTab) -> Text {
+  tab.click("Hint")
+  wait(50ms)
+  prompt(tab)
+}
+
+test "a hint names a stroke, shows it and picks its pressure, until the next move" {
+  tab = open_tab("/")
+  open_pad(tab, "Bear Down")
+  expect look_at(tab, 128.0, 289.0) == :paper
+  expect ask_hint(tab) == "Try a hard stroke left."
+  expect look_at(tab, 128.0, 289.0) == :guide and tab.attribute("Hard", "aria-pressed") == "true"
+  tab.press("left")
+  expect prompt(tab).starts_with("Slide the pencil")
+}
+
+test "a hint says when the pad is lost, and offers to go back just far enough" {
+  tab = open_tab("/")
+  play_keys(tab, "rlrlr")
+  expect ask_hint(tab) == "The pad can't be finished from here."
+  tab.click("Take back 2 strokes")
+  expect tally(tab) == "4 of 7 strokes left" and ask_hint(tab) == "Try a light stroke up."
+}
+
+test "between pages a hint only reassures, and a finished pad has none" {
+  tab = open_tab("/")
+  play_keys(tab, "ruld")
+  expect ask_hint(tab) == "So far, so good. The pad can still be finished."
+  play_keys(tab, " d")
+  expect tab.is_disabled("Hint")
+}
