@@ -1,6 +1,6 @@
 // The canvas that shows the pad.
-import ./advice
 import browser
+import ./advice
 import ./motion
 import ./hand
 import ./picture/layout { whole_picture }

@@ -1,6 +1,6 @@
 // The keyboard's commands.
-import ./advice
 import widgets/shortcuts { Command }
+import ./advice
 import ./dents { Pressure }
 import ./grid { Direction }
 import ./play

@@ -45,10 +45,9 @@ pub fn draw_binding(pen: Pen, textures: Textures, title: Str, stubs: Int) {
   pen.fill_style = textures.paper
   pen.fill_rect(sheet_area.left, binding_bottom, sheet_area.width, sheet_area.top - binding_bottom)
   draw_perforations(pen)
+  for stub in reverse 0..stubs { draw_stub(pen, textures, stub_outline(stub)) }
 
   pen.save()
-  cast_shadow(pen, 2.0, 1.0, 0.4)
-  for stub in reverse 0..stubs { fill_shape(pen, stub_outline(stub)) }
   cast_shadow(pen, 6.0, 2.0, 0.5)
   draw_tape(pen)
   pen.restore()
@@ -80,6 +79,14 @@ fn draw_tape(pen: Pen) {
   height = binding_bottom - binding_top
   pen.round_rect(sheet_area.left - 3.0, binding_top, sheet_area.width + 6.0, height, [7, 7, 1, 1])
   pen.fill()
+}
+
+// The shadow is a plain copy, since blurring this jagged shape cost more than the rest of a frame.
+fn draw_stub(pen: Pen, textures: Textures, outline: [Point]) {
+  pen.fill_style = "rgb(70 55 25 / 0.3)"
+  fill_shape(pen, outline.map(it => it + point(0.0, 1.5)))
+  pen.fill_style = textures.paper
+  fill_shape(pen, outline)
 }
 
 fn stub_outline(stub: Int) -> List<Point> {
