@@ -1,5 +1,6 @@
 import icons { Icon }
 import widgets/tooltips
+import ./sound
 import ./board { Board }
 import ./keys
 import ./pads { pads }
@@ -19,6 +20,15 @@ view Page() {
         <button class="quiet" aria-haspopup="dialog" on.click={@shows_shelf = true}>
           <Icon name={icons.layout_grid}/>
           "Pad {play.pad_index + 1} of {pads.size}"
+        </button>
+        <button
+          class="quiet icon"
+          aria-label="Sound"
+          data-tip="Sound"
+          aria-pressed={sound.is_on}
+          on.click={sound.toggle()}
+        >
+          <Icon name={if sound.is_on { icons.volume_2 } else { icons.volume_x }}/>
         </button>
       </nav>
     </header>

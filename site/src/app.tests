@@ -13,3 +13,11 @@ test "the first pad is played from start to finish" {
   tab.press("down")
   expect tab.is_visible("Finished in 5 strokes, the fewest possible.")
 }
+
+test "the sound stays off once it has been turned off" {
+  tab = open_tab("/")
+  expect tab.attribute("Sound", "aria-pressed") == "true"
+  tab.click("Sound")
+  tab.reload()
+  expect tab.attribute("Sound", "aria-pressed") == "false"
+}

@@ -1,5 +1,6 @@
 // The game that's being played, and everything that the player can do to it.
 import storage
+import ./sound
 import ./progress { Progress }
 import ./picture/layout { Point }
 import ./picture/rubbing { Rubbing }
@@ -38,10 +39,14 @@ pub fn choose_pressure(chosen: Pressure) { @pressure = chosen }
 pub fn push(heading: Direction) {
   if @game.phase() != :drawing { return }
   if @game.draw(Move { heading, pressure: @pressure }) and @game.strokes.last() is some(stroke) {
-    motion.start(:slide, 140ms + 65ms * stroke.path.size)
+    length = 140ms + 65ms * stroke.path.size
+    motion.start(:slide, length)
+    sound.scratch(length, @pressure == :hard)
+    if @game.phase() == :finished { sound.chime(length) }
     save()
   } else {
     motion.start(:bump(heading), 160ms)
+    sound.bump()
   }
 }
 
@@ -49,6 +54,7 @@ pub fn tear() {
   if @game.phase() != :page_solved { return }
   motion.stop()
   motion.toss(@game)
+  sound.rip()
   @game.tear()
   @rubbing = Rubbing()
 }
@@ -56,6 +62,7 @@ pub fn tear() {
 pub fn rub(from: Point, to: Point) {
   if @game.phase() != :unshaded { return }
   @rubbing.rub(from, to)
+  sound.rub()
   if @rubbing.is_mostly_done() { shade() }
 }
 
@@ -63,6 +70,7 @@ pub fn shade() {
   if @game.phase() != :unshaded { return }
   @game.shade()
   motion.start(:sweep, 1s)
+  sound.scribble(1s)
 }
 
 pub fn undo() { rewind(max(@game.strokes.size - 1, 0)) }
