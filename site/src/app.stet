@@ -1,5 +1,6 @@
 import icons { Icon }
 import widgets/tooltips
+import ./help { Help }
 import ./sound
 import ./board { Board }
 import ./keys
@@ -12,6 +13,7 @@ import ./shelf { Shelf }
 
 view Page() {
   var shows_shelf = false
+  var shows_help = false
 
   <main class="dark" on.keydown={keys.press(event)}>
     <header>
@@ -30,6 +32,14 @@ view Page() {
         >
           <Icon name={if sound.is_on { icons.volume_2 } else { icons.volume_x }}/>
         </button>
+        <button
+          class="quiet icon"
+          aria-label="How to play"
+          data-tip="How to play"
+          on.click={@shows_help = true}
+        >
+          <Icon name={icons.circle_question_mark}/>
+        </button>
       </nav>
     </header>
     <div class="desk">
@@ -40,6 +50,7 @@ view Page() {
     <Panel/>
     <Sheets/>
     if @shows_shelf { <Shelf on.close={@shows_shelf = false}/> }
+    if @shows_help { <Help on.close={@shows_help = false}/> }
     <tooltips.Tooltips/>
   </main>
 }

@@ -21,3 +21,14 @@ test "the sound stays off once it has been turned off" {
   tab.reload()
   expect tab.attribute("Sound", "aria-pressed") == "false"
 }
+
+test "keys make no strokes behind the rules, and work again once those are closed" {
+  tab = open_tab("/")
+  tab.click("How to play")
+  tab.press("right")
+  expect tab.is_visible("If they tie, it goes straight on.")
+  tab.press("escape")
+  expect tab.count(css(".spent")) == 0
+  tab.press("right")
+  expect tab.count(css(".spent")) == 1
+}
