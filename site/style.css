@@ -94,3 +94,24 @@ dialog header {
 }
 
 dialog h2 { font: 700 1.75rem var(--font-heading) }
+
+@media (width < 56rem) {
+  main {
+    grid-template: "header" "desk" "sheets" "panel" 1fr / minmax(0, min(36rem, var(--pad-width)));
+    gap: 0.4rem;
+    padding: 0.5rem 0.75rem 1.5rem;
+  }
+
+  main > header {
+    grid-template-columns: 1fr auto;
+    gap: 0.5rem;
+    align-items: center;
+    padding: 0;
+  }
+
+  h1 { font-size: 1.6rem }
+
+  h1 span { font-size: 0.85rem }
+
+  .desk { margin-inline: -0.6rem }
+}

@@ -1,4 +1,5 @@
 import test_tabs { css, open_tab }
+import ./page_helpers { open_pad, play_keys }
 
 with test_tabs
 
@@ -31,4 +32,15 @@ test "keys make no strokes behind the rules, and work again once those are close
   expect tab.count(css(".spent")) == 0
   tab.press("right")
   expect tab.count(css(".spent")) == 1
+}
+
+test "the thickest pad fits a phone, with the pressures on the first screen" {
+  tab = open_tab("/")
+  tab.resize(360, 740)
+  open_pad(tab, "Palimpsest")
+  expect not tab.overflows_horizontally(css("html"))
+  for control in ["Hard", "How to play"] {
+    box = tab.bounding_box(control)
+    expect box.x + box.width <= 360.0 and box.y + box.height <= 740.0
+  }
 }

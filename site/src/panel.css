@@ -112,3 +112,13 @@
 .pressures [aria-pressed="false"]:hover {
   background: rgb(248 241 222 / 0.1);
 }
+
+@media (width < 56rem) {
+  .panel { gap: 0.5rem }
+
+  .pressures, .tools { order: -1 }
+
+  .pressures button { padding-block: 0.25rem }
+
+  .pressures svg { display: none }
+}

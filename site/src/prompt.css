@@ -37,3 +37,7 @@
 @media (prefers-reduced-motion: reduce) {
   .stamp { animation: none }
 }
+
+@media (width < 56rem) {
+  .prompt { font-size: 1rem }
+}

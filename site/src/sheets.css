@@ -49,3 +49,24 @@ small {
 }
 
 .sheet-reached small { color: var(--yellow) }
+
+/* On a phone there's only room for the sheets that are still to come. */
+@media (width < 56rem) {
+  .sheets {
+    grid-template-columns: none;
+    grid-auto-columns: minmax(0, 6.5rem);
+    grid-auto-flow: column;
+    gap: 0.5rem;
+    justify-content: center;
+    padding: 0;
+  }
+
+  .sheet-torn, .sheet-top { display: none }
+
+  p {
+    display: grid;
+    margin-top: 0.2rem;
+  }
+
+  strong { font-size: 0.85rem }
+}

@@ -10,6 +10,12 @@ pub fn day(page: Int) -> Text { days[page % days.size] }
 
 pub fn move(it: Move) -> Text { "{it.pressure.name} {it.heading.name}" }
 
+// A finished pad has its stamp in this place.
+pub fn strokes_left(game: Game) -> Text {
+  if game.phase() == :finished { return "" }
+  "{game.strokes_left().with_noun("stroke", "strokes")} left"
+}
+
 // What has happened, and what to do next.
 pub fn prompt(game: Game) -> Text {
   match game.phase() {

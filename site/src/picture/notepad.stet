@@ -26,7 +26,7 @@ pub fn draw_back(pen: Pen, sheets_below: Int) {
   }
 }
 
-pub fn draw_blank_sheet(pen: Pen, textures: Textures, heading: Str) {
+pub fn draw_blank_sheet(pen: Pen, textures: Textures, heading: Str, aside: Str) {
   pen.fill_style = textures.paper
   pen.fill_rect(sheet_area.left, sheet_area.top, sheet_area.width, sheet_area.height)
   pen.stroke_style = "rgb(207 47 37 / 0.4)"
@@ -38,6 +38,8 @@ pub fn draw_blank_sheet(pen: Pen, textures: Textures, heading: Str) {
   pen.font = "italic 25px {serif}"
   pen.text_align = :left
   pen.fill_text(heading, 78, 106)
+  pen.text_align = :right
+  pen.fill_text(aside, 562, 106)
 }
 
 // The binding, with the stub of each sheet that has been torn off.

@@ -45,7 +45,7 @@ pub fn draw_scene(pen: Pen, textures: Textures, scene: Scene) {
 
 pub fn draw_top_sheet(pen: Pen, textures: Textures, scene: Scene) {
   game = scene.game
-  notepad.draw_blank_sheet(pen, textures, words.day(game.page))
+  notepad.draw_blank_sheet(pen, textures, words.day(game.page), words.strokes_left(game))
   if game.page > 0 { draw_dents(pen, textures, scene) }
   marks.draw_maze(pen, game.maze())
   pen.stroke_style = textures.lead
