@@ -17,6 +17,7 @@ figure svg {
 }
 
 figcaption {
+  padding-right: 0.5rem;
   font: italic 1rem/1.25 var(--font-heading);
   color: #1b3480;
 }
@@ -32,10 +33,9 @@ figcaption {
 }
 
 @media (prefers-reduced-motion: no-preference) {
-  .line { animation: slide 3s ease-in-out infinite }
+  .line { animation: slide 1.5s 0.3s ease-in-out backwards }
 }
 
 @keyframes slide {
-  0% { stroke-dashoffset: 1 }
-  50% { stroke-dashoffset: 0 }
+  from { stroke-dashoffset: 1 }
 }

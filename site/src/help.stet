@@ -29,8 +29,8 @@ pub view Help(on.close) {
         " one dents it 2 deep, and the sheet after that 1 deep. Dents add up."
       </li>
       <li>
-        "A groove shows one › for each unit of depth. If the pencil meets it side on, it turns the "
-        "way that those point."
+        "A groove shows one › for each unit of depth. They point the way that the pencil turns if "
+        "it meets the groove side on."
       </li>
       <li>"Undo takes a stroke's dents off every page, and puts torn sheets back."</li>
     </ul>

@@ -113,6 +113,23 @@
   background: rgb(248 241 222 / 0.1);
 }
 
+.keys {
+  display: flex;
+  justify-content: space-between;
+  font-size: 0.8rem;
+  color: var(--faded);
+}
+
+.keys kbd {
+  border-color: var(--line);
+  color: inherit;
+  background: none;
+}
+
+@media (pointer: coarse) {
+  .keys { display: none }
+}
+
 @media (width < 56rem) {
   .panel { gap: 0.5rem }
 

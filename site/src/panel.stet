@@ -28,6 +28,12 @@ pub view Panel() {
         "Hint"
       </button>
     </div>
+    <p class="keys">
+      <span><kbd>"L"</kbd> " light"</span>
+      <span><kbd>"H"</kbd> " hard"</span>
+      <span><kbd>"Z"</kbd> " undo"</span>
+      <span><kbd>"?"</kbd> " hint"</span>
+    </p>
   </div>
 }
 
