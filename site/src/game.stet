@@ -69,6 +69,12 @@ pub fn Game.phase(self) -> Phase {
 
 // The stroke that a move would make now, or none if it can't be made.
 pub fn Game.preview(self, move: Move) -> Stroke? {
+  claim if result is some(stroke) {
+    stroke.page == @page
+      and stroke.pressure == move.pressure
+      and stroke.path == @sheet(@page).slide(Step { from: @pencil(), heading: move.heading })
+  }
+
   if @phase() != :drawing { return none }
   path = @sheet(@page).slide(Step { from: @pencil(), heading: move.heading })
   if path.is_empty() { return none }
@@ -128,6 +134,8 @@ pub fn Game.undo(edit self) {
 
 // Takes back strokes until only `count` are left.
 pub fn Game.rewind(edit self, count: Size) {
+  claim @strokes == (old @strokes)[..min(count, old @strokes.size)]
+
   while @strokes.size > count { @undo() }
 }
 

@@ -11,7 +11,9 @@ pub view Help(on.close) {
         <h2>"How to play"</h2>
         <p>"Reach the red ring on every page. The whole pad shares one allowance of strokes."</p>
       </hgroup>
-      <button class="ghost icon" aria-label="Close" on.click={on.close()}><Icon name={icons.x}/></button>
+      <button class="ghost icon" aria-label="Close" on.click={on.close()}>
+        <Icon name={icons.x}/>
+      </button>
     </header>
     <div class="figures">
       <Figure shallow="M12 60H75V14" line="M12 60H75V14">
@@ -20,7 +22,9 @@ pub view Help(on.close) {
       <Figure shallow="M12 30H108" deep="M60 12V68" line="M12 30H60V68">
         "Where grooves cross, it takes the deeper one."
       </Figure>
-      <Figure shallow="M12 40H108M60 12V68" line="M12 40H108">"If they tie, it goes straight on."</Figure>
+      <Figure shallow="M12 40H108M60 12V68" line="M12 40H108">
+        "If they tie, it goes straight on."
+      </Figure>
     </div>
     <ul>
       <li>"A stroke slides until it meets a wall, the ring, or itself."</li>

@@ -66,6 +66,11 @@ pub fn Sheet.slide(self, push: Step) -> List<Step> {
   claim every i in 1..result.size { not @halts_after(result[..i]) }
   claim if result.last() is some(last) { @halts_after(result) or @steer(last) is none }
 
+  // It never overshoots the goal, and never leaves a cell twice.
+  claim every i in 1..result.size {
+    result[i].from != @maze.goal and (every j in 0..i { result[j].from != result[i].from })
+  }
+
   if not @maze.allows(push) { return [] }
   var path: List<Step> = [push]
   while not @halts_after(path) {
