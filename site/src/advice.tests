@@ -34,3 +34,12 @@ test "between pages a hint only reassures, and a finished pad has none" {
   play_keys(tab, " d")
   expect tab.is_disabled("Hint")
 }
+
+test "a player who's out of strokes can ask how far back to go" {
+  tab = open_tab("/")
+  play_keys(tab, "rlrlrlr")
+  tab.click("How far back?")
+  wait(50ms)
+  tab.click("Take back 4 strokes")
+  expect tally(tab) == "4 of 7 strokes left"
+}

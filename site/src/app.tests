@@ -44,3 +44,17 @@ test "the thickest pad fits a phone, with the pressures on the first screen" {
     expect box.x + box.width <= 360.0 and box.y + box.height <= 740.0
   }
 }
+
+test "Enter carries a keyboard player between pages, and on to the next pad" {
+  tab = open_tab("/")
+  for key in ["right", "up", "left", "down", "enter", "enter", "down", "enter"] { tab.press(key) }
+  expect tab.is_visible("Pad 2 of 12")
+}
+
+test "clicking about at random breaks nothing" {
+  set_time_limit(120s)
+  tab = open_tab("/")
+  tab.set_frame_rate(4)
+  play_keys(tab, "ruld")
+  tab.run_random_steps(40)
+}

@@ -1,5 +1,5 @@
-import test_tabs { css, open_tab, wait }
-import ./page_helpers { look_at, play_keys, point_at, tally }
+import test_tabs { BrowserTab, css, open_tab, wait }
+import ./page_helpers { board, look_at, on_board, play_keys, point_at, settle, tally }
 
 with test_tabs
 
@@ -49,17 +49,31 @@ test "a torn sheet flies off, unless less motion is wanted" {
   play_keys(tab, "ruld")
   tab.click("Tear it off")
   expect tab.is_visible(css(".torn")) == not is_reduced
-  wait(1s)
+  settle(tab)
   expect not tab.is_visible(css(".torn"))
 }
 
 test "shading leaves the grooves pale, and a deeper one wider" {
   tab = open_tab("/")
   play_keys(tab, "Ruld ")
-  wait(1100ms)
+  settle(tab)
   expect look_at(tab, 405.0, 576.0) == :paper and look_at(tab, 405.0, 585.0) == :paper
   expect look_at(tab, 405.0, 216.0) == :paper and look_at(tab, 405.0, 226.0) == :shading
   expect look_at(tab, 140.0, 420.0) == :shading
+}
+
+// How many dark marks there are from left to right along a groove, within 15 units of a point.
+fn marks_along(tab: BrowserTab, x: F64, y: F64) -> Int {
+  (left, top) = on_board(tab, x - 15.0, y)
+  is_dark = List.filled_by(30, i => tab.color_at(board, left + F64(i), top).r < 200)
+  List.filled_by(29, i => is_dark[i + 1] and not is_dark[i]).count(it => it)
+}
+
+test "a groove has a chevron for each unit of its depth" {
+  tab = open_tab("/")
+  play_keys(tab, "RlrUld ")
+  settle(tab)
+  expect marks_along(tab, 440.0, 576.0) == 4 and marks_along(tab, 440.0, 216.0) == 1
 }
 
 test "a stroke that was undone leaves no groove" {
@@ -67,7 +81,7 @@ test "a stroke that was undone leaves no groove" {
   play_keys(tab, "U")
   tab.press("z")
   play_keys(tab, "ruld ")
-  wait(1100ms)
+  settle(tab)
   expect look_at(tab, 140.0, 420.0) == :shading
 }
 
@@ -89,6 +103,6 @@ test "rubbing shades just where it goes, until most is done, and spends no strok
 
   point_at(tab, 80.0, 600.0)
   tab.pointer_up()
-  wait(1100ms)
+  settle(tab)
   expect look_at(tab, 140.0, 620.0) == :shading and tally(tab) == "3 of 7 strokes left"
 }

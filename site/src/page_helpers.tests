@@ -1,5 +1,5 @@
 // Steps and questions that the page tests share.
-import test_tabs { BrowserTab, css }
+import test_tabs { BrowserTab, css, wait }
 import ./helpers { moves }
 
 // Plays moves such as "rD l" by keyboard. At a space, it tears off the sheet and shades the next.
@@ -15,6 +15,12 @@ pub fn play_keys(tab: BrowserTab, letters: Str) {
       tab.press(move.heading.name)
     }
   }
+}
+
+// Lets the animations finish. Frames are slow to paint without a GPU, so it asks for few.
+pub fn settle(tab: BrowserTab) {
+  tab.set_frame_rate(2)
+  wait(2s)
 }
 
 pub fn prompt(tab: BrowserTab) -> Text { tab.texts(css(".prompt p")).join("") }

@@ -1,12 +1,12 @@
-import test_tabs { css, open_tab, wait }
-import ./page_helpers { open_pad, play_keys, prompt, tally }
+import test_tabs { css, open_tab }
+import ./page_helpers { open_pad, play_keys, prompt, settle, tally }
 
 with test_tabs
 
 test "a finished pad is stamped, and the shelf keeps its best score" {
   tab = open_tab("/")
   play_keys(tab, "rlruld d")
-  wait(1s)
+  settle(tab)
   expect prompt(tab) == "Finished in 7 strokes. It can be done in 5."
   expect tab.texts(css(".stamp")) == ["Finished"]
   tab.click("Next pad")
@@ -18,7 +18,7 @@ test "a finished pad is stamped, and the shelf keeps its best score" {
 test "the fewest strokes earn a star, which a worse try doesn't take away" {
   tab = open_tab("/")
   play_keys(tab, "ruld d")
-  wait(1s)
+  settle(tab)
   expect tab.texts(css(".stamp")) == ["★ Perfect ★"]
   open_pad(tab, "First Impression")
   play_keys(tab, "rlruld d")

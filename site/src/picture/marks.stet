@@ -101,3 +101,6 @@ pub fn chevron(middle: Point, heading: Direction, size: F64) -> List<Point> {
   sideways = unit(heading.clockwise()) * size
   [middle - forward - sideways, middle + forward, middle - forward + sideways]
 }
+
+expect chevron(point(0.0, 0.0), :right, 2.0)
+  == [point(-1.0, -2.0), point(1.0, 0.0), point(-1.0, 2.0)]
