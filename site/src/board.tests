@@ -106,3 +106,25 @@ test "rubbing shades just where it goes, until most is done, and spends no strok
   settle(tab)
   expect look_at(tab, 140.0, 620.0) == :shading and tally(tab) == "3 of 7 strokes left"
 }
+
+test "the pencil rests where its stroke ended" {
+  tab = open_tab("/")
+  expect look_at(tab, 182.0, 533.0) == :pencil
+  play_keys(tab, "u")
+  settle(tab)
+  expect look_at(tab, 182.0, 173.0) == :pencil and look_at(tab, 182.0, 533.0) == :paper
+}
+
+test "a sheet comes to the top clean, whatever was rubbed before" {
+  tab = open_tab("/")
+  play_keys(tab, "ruld")
+  tab.click("Tear it off")
+  point_at(tab, 140.0, 400.0)
+  tab.pointer_down()
+  tab.pointer_up()
+  expect look_at(tab, 130.0, 410.0) == :shading
+  tab.press("z")
+  play_keys(tab, "d")
+  tab.click("Tear it off")
+  expect look_at(tab, 130.0, 410.0) == :paper
+}

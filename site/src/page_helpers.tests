@@ -40,14 +40,16 @@ pub fn point_at(tab: BrowserTab, x: F64, y: F64) {
   tab.point_at(board, left, top)
 }
 
-pub type Look = paper | shading | lead | blue_ink | red_ink | guide
+pub type Look = paper | shading | lead | blue_ink | red_ink | guide | pencil
 
 // What the pad shows at a point. It averages a few pixels, since the textures are speckled.
 pub fn look_at(tab: BrowserTab, x: F64, y: F64) -> Look {
   (left, top) = on_board(tab, x, y)
   colors = [-1.0, 0.0, 1.0].map(shift => tab.color_at(board, left + shift, top))
   (red, green) = (colors.sum(it => it.r) / 3, colors.sum(it => it.g) / 3)
-  if colors.sum(it => it.b) / 3 > green + 50 { return :blue_ink }
+  blue = colors.sum(it => it.b) / 3
+  if green > blue + 100 { return :pencil }
+  if blue > green + 50 { return :blue_ink }
   if red > green + 80 { return :red_ink }
   if green > red + 60 { return :guide }
   if red > 210 { :paper } else if red > 105 { :shading } else { :lead }

@@ -48,3 +48,18 @@ test "a light stroke dents one of the sheets below, and a hard one two, as their
   tab.press("z")
   expect [1, 2, 3].map(page => color_on(tab, page, 246.0, 396.0)) == [flat, flat, flat]
 }
+
+test "an aimed stroke is previewed on just the sheets that it would dent" {
+  tab = open_tab("/")
+  open_pad(tab, "Carbon Copy")
+  point_at(tab, 200.0, 396.0)
+  expect [0, 1, 2, 3].filter(page => color_on(tab, page, 256.0, 396.0) != flat) == [1]
+  tab.press("h")
+  expect [0, 1, 2, 3].filter(page => color_on(tab, page, 256.0, 396.0) != flat) == [1, 2]
+}
+
+test "each miniature has its own page's walls" {
+  tab = open_tab("/")
+  expect [0, 1].filter(page => color_on(tab, page, 200.0, 216.0).r < 60) == [0]
+  expect [0, 1].filter(page => color_on(tab, page, 320.0, 576.0).r < 60) == [1]
+}
