@@ -16,6 +16,24 @@ pub fn Progress.record(edit self, game: Game) {
   claim every pad, before in old @best { @best.get(pad) is some(now) and now <= before }
   claim if game.phase() != :finished { identical(@best, old @best) }
 
+  // A finished game's score is kept if it's the pad's first, or better than the one before.
+  claim if game.phase() == :finished {
+    if (old @best).get(game.pad.title) is some(before) and before <= game.strokes.size {
+      @best.get(game.pad.title) == before
+    } else {
+      @best.get(game.pad.title) == game.strokes.size
+    }
+  }
+
+  // Its moves replace those that were kept for its pad, and no other pad is touched.
+  claim @last_pad == game.pad.title and @attempts.get(game.pad.title) == game.strokes.map(move_of)
+  claim every other: Text {
+    if other != game.pad.title {
+      @best.get(other) == (old @best).get(other)
+        and @attempts.get(other) == (old @attempts).get(other)
+    }
+  }
+
   title = game.pad.title
   @last_pad = title
   @attempts[title] = game.strokes.map(move_of)

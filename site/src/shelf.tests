@@ -15,6 +15,16 @@ test "a finished pad is stamped, and the shelf keeps its best score" {
   expect tab.is_visible("1 of 12 finished, 0 in the fewest strokes")
 }
 
+test "a second try in the fewest strokes earns the star that the first one missed" {
+  tab = open_tab("/")
+  play_keys(tab, "rlruld d")
+  tab.click("Restart")
+  play_keys(tab, "ruld d")
+  tab.reload()
+  tab.click("Pad 1 of 12")
+  expect tab.texts(css(".score")) == ["★ Perfect in 5"]
+}
+
 test "the fewest strokes earn a star, which a worse try doesn't take away" {
   tab = open_tab("/")
   play_keys(tab, "ruld d")
