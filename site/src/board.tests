@@ -1,4 +1,5 @@
 import test_tabs { BrowserTab, css, open_tab, wait }
+import ./grid { Direction }
 import ./page_helpers { board, look_at, on_board, play_keys, point_at, settle, tally }
 
 with test_tabs
@@ -74,6 +75,49 @@ test "a groove has a chevron for each unit of its depth" {
   play_keys(tab, "RlrUld ")
   settle(tab)
   expect marks_along(tab, 440.0, 576.0) == 4 and marks_along(tab, 440.0, 216.0) == 1
+}
+
+// Whether the chevrons at a point have their tips further this way than their arms.
+fn chevrons_point(tab: BrowserTab, x: F64, y: F64, way: Direction) -> Bool {
+  tips = middle_of_marks(tab, x, y, way)
+  [-3.5, 3.5].all(aside => {
+    arms = middle_of_marks(tab, x + aside * F64(way.downward), y + aside * F64(way.across), way)
+    tips > arms + 1.0
+  })
+}
+
+// How many pixels past a point, on average, the dark marks are on a short line through it.
+fn middle_of_marks(tab: BrowserTab, x: F64, y: F64, way: Direction) -> F64 {
+  (left, top) = on_board(tab, x, y)
+  dark = List.filled_by(21, i => i - 10).filter(along => {
+    tab.color_at(board, left + F64(along * way.across), top + F64(along * way.downward)).r < 180
+  })
+
+  expect not dark.is_empty()
+  F64(dark.sum()) / F64(dark.size)
+}
+
+test "chevrons point the way that their groove was last drawn" {
+  tab = open_tab("/")
+  play_keys(tab, "udruld ")
+  settle(tab)
+  expect chevrons_point(tab, 440.0, 576.0, :right) and chevrons_point(tab, 500.0, 516.0, :up)
+  expect chevrons_point(tab, 440.0, 216.0, :left) and chevrons_point(tab, 260.0, 276.0, :down)
+
+  // This one was drawn up, and then down.
+  expect chevrons_point(tab, 140.0, 396.0, :down) and not chevrons_point(tab, 140.0, 396.0, :up)
+}
+
+test "a pencil that meets a groove side on turns the way that its chevrons point" {
+  tab = open_tab("/")
+  play_keys(tab, "ruld ")
+  settle(tab)
+  expect chevrons_point(tab, 500.0, 276.0, :up) and chevrons_point(tab, 500.0, 396.0, :up)
+
+  // The second stroke comes in between those two, where both ways are open.
+  play_keys(tab, "uR")
+  settle(tab)
+  expect look_at(tab, 500.0, 300.0) == :lead and look_at(tab, 500.0, 372.0) == :paper
 }
 
 test "a stroke that was undone leaves no groove" {
