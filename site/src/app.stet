@@ -3,13 +3,21 @@ import widgets/tooltips
 import ./help { Help }
 import ./sound
 import ./board { Board }
+import ./game { Game }
 import ./keys
 import ./pads { pads }
 import ./panel { Panel }
 import ./play
+import ./progress { Progress }
 import ./prompt { Prompt, Stamp }
 import ./sheets { Sheets }
 import ./shelf { Shelf }
+import ./solver
+
+// `push` and `rewind` save what they do, so no handler may draw or undo in any other way. `resume`
+// only loads a game, and `hint` searches a copy.
+claim never uses Game.draw except [play.push, Progress.resume]
+claim never uses Game.undo except [play.rewind, solver.hint]
 
 view Page() {
   var shows_shelf = false

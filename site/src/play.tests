@@ -1,0 +1,91 @@
+import test_tabs { css, open_tab, wait }
+import ./page_helpers { look_at, open_pad, play_keys, prompt, settle, tally }
+
+with test_tabs
+
+// Each way to take strokes back, and how many it leaves to spend once five have been made.
+table WayBack    | strokes_left: Int {
+  undo_key       | 3
+  usual_undo_key | 3
+  undo_button    | 3
+  tally_box      | 6
+  hint           | 4
+  restart_key    | 7
+  restart_button | 7
+}
+
+test "strokes that were taken back stay gone after a reload" {
+  set_time_limit(120s)
+  way = WayBack.all[each(0..WayBack.all.size)]
+  tab = open_tab("/")
+  play_keys(tab, "rlrlr")
+  match way {
+    :undo_key => tab.press("z")
+    :usual_undo_key => tab.press("ctrl+z")
+    :undo_button => tab.click("Undo")
+    :tally_box => tab.click("Take back from stroke 2: light left on Monday")
+    :hint => {
+      tab.press("?")
+      wait(50ms)
+      tab.click("Take back 2 strokes")
+    }
+    :restart_key => tab.press("r")
+    :restart_button => tab.click("Restart")
+  }
+
+  expect tally(tab) == "{way.strokes_left} of 7 strokes left"
+  tab.reload()
+  expect tally(tab) == "{way.strokes_left} of 7 strokes left"
+}
+
+test "a reload brings back the dents of the strokes that were kept, and no others" {
+  tab = open_tab("/")
+  play_keys(tab, "Rlu")
+  tab.press("z")
+  tab.reload()
+  play_keys(tab, "ruld ")
+  settle(tab)
+  expect look_at(tab, 405.0, 587.0) == :paper and look_at(tab, 140.0, 420.0) == :shading
+}
+
+test "a reload returns to just after the last stroke, even on a finished pad" {
+  tab = open_tab("/")
+  play_keys(tab, "ruld ")
+  tab.reload()
+  expect prompt(tab) == "Monday is done."
+  play_keys(tab, " d")
+  tab.reload()
+  expect prompt(tab) == "Finished in 5 strokes, the fewest possible."
+}
+
+test "a reload returns to a pad that was opened and not yet drawn on" {
+  tab = open_tab("/")
+  play_keys(tab, "r")
+  open_pad(tab, "Crossroads")
+  tab.reload()
+  expect tab.is_visible("Pad 5 of 12") and tab.count(css(".spent")) == 0
+}
+
+test "a pad can be played when the browser has no room to save it" {
+  tab = open_tab("/")
+  tab.set_storage_full(true)
+  play_keys(tab, "u")
+  tab.press("z")
+  play_keys(tab, "ruld d")
+  expect prompt(tab) == "Finished in 5 strokes, the fewest possible."
+}
+
+test "of two tabs on one pad, the later one's strokes are kept, and the better one's score" {
+  set_time_limit(120s)
+  first = open_tab("/")
+  second = open_tab("/")
+  play_keys(first, "ru")
+  play_keys(second, "rlru")
+  play_keys(first, "ld d")
+  play_keys(second, "ld d")
+  expect tally(first) == "2 of 7 strokes left"
+  first.reload()
+  expect tally(first) == "0 of 7 strokes left"
+  first.click("Pad 1 of 12")
+  expect first.texts(css(".score")) == ["★ Perfect in 5"]
+}
