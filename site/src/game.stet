@@ -34,6 +34,18 @@ pub type Game {
   claim every i, stroke in @strokes {
     0 <= stroke.page < @pad.mazes.size and solves_all_above(stroke.page, @pad, @strokes[..i])
   }
+  // The pencil is never lifted: a stroke starts where the last one ended, or at its page's start.
+  claim every i, stroke in @strokes {
+    if i > 0 and @strokes[i - 1].page == stroke.page {
+      stroke.path[0].from == @strokes[i - 1].end()
+    } else {
+      stroke.path[0].from == @pad.mazes[stroke.page].start
+    }
+  }
+  // Pages are drawn on in order, and never one that's still under the top sheet.
+  claim every i, stroke in @strokes {
+    stroke.page <= @page and (every j in 0..i { @strokes[j].page <= stroke.page })
+  }
 
 spec fn solves_all_above(page: Int, pad: Pad, strokes: [Stroke]) -> Bool {
   every above, maze in pad.mazes {
@@ -43,15 +55,30 @@ spec fn solves_all_above(page: Int, pad: Pad, strokes: [Stroke]) -> Bool {
   }
 }
 
-pub fn Game.new(pad: Pad) -> Game { Game { pad } }
+pub fn Game.new(pad: Pad) -> Game {
+  claim identical(result.pad, pad) and result.strokes.is_empty()
+  claim result.page == 0 and not result.needs_shading
+
+  Game { pad }
+}
 
 pub fn Game.maze(self) -> read Maze { @pad.mazes[@page] }
 
 pub fn Game.sheet(self, page: Int) -> Sheet {
+  claim identical(result.maze, @pad.mazes[page])
+  claim identical(result.dents, dents_on(page, @strokes))
+
   Sheet { maze: @pad.mazes[page], dents: dents_on(page, @strokes) }
 }
 
 pub fn Game.pencil(self) -> Cell {
+  // It's at the page's start until that's drawn on, and then at the end of the latest stroke.
+  claim if (every stroke in @strokes { stroke.page != @page }) {
+    result == @pad.mazes[@page].start
+  } else {
+    result == @strokes[@strokes.size - 1].end()
+  }
+
   if @strokes.last() is some(last) and last.page == @page { last.end() } else { @maze().start }
 }
 
@@ -84,7 +111,8 @@ pub fn Game.preview(self, move: Move) -> Stroke? {
 // Returns whether a stroke was made. A push into a wall costs nothing.
 pub fn Game.draw(edit self, move: Move) -> ignorable Bool {
   spec push = Step { from: old @pencil(), heading: move.heading }
-  claim result == (old @phase() == :drawing and (old self).maze().allows(push))
+  claim result == (old @phase() == :drawing and @pad.mazes[@page].allows(push))
+  claim identical(@pad, old @pad) and @page == old @page
   claim if not result { identical(self, old self) }
   claim if result {
     @strokes.size == old @strokes.size + 1
