@@ -46,13 +46,25 @@ pub type Game {
   claim every i, stroke in @strokes {
     stroke.page <= @page and (every j in 0..i { @strokes[j].page <= stroke.page })
   }
+  // Nothing more is drawn on a page once its goal has been reached.
+  claim every i, stroke in @strokes {
+    every j in 0..i {
+      if @strokes[j].page == stroke.page { @strokes[j].end() != @pad.mazes[stroke.page].goal }
+    }
+  }
+  // A sheet is shaded before it's drawn on.
+  claim if @needs_shading {
+    @page > 0 and (every stroke in @strokes { stroke.page < @page })
+  }
 
 spec fn solves_all_above(page: Int, pad: Pad, strokes: [Stroke]) -> Bool {
   every above, maze in pad.mazes {
-    if above < page {
-      any stroke in strokes { stroke.page == above and stroke.end() == maze.goal }
-    }
+    if above < page { solves(above, maze, strokes) }
   }
+}
+
+spec fn solves(page: Int, maze: Maze, strokes: [Stroke]) -> Bool {
+  any stroke in strokes { stroke.page == page and stroke.end() == maze.goal }
 }
 
 pub fn Game.new(pad: Pad) -> Game {
@@ -85,7 +97,18 @@ pub fn Game.pencil(self) -> Cell {
 pub fn Game.strokes_left(self) -> Int { @pad.allowance - @strokes.size }
 
 pub fn Game.phase(self) -> Phase {
-  claim if result == :finished { solves_all_above(@pad.mazes.size, @pad, @strokes) }
+  spec is_pad_solved = solves_all_above(@pad.mazes.size, @pad, @strokes)
+  spec is_page_solved = solves(@page, @pad.mazes[@page], @strokes)
+  spec has_strokes = @strokes.size < @pad.allowance
+
+  // Reaching every goal finishes the pad, even with the last stroke of the allowance.
+  claim (result == :finished) == is_pad_solved
+  claim (result == :out_of_strokes) == (not is_pad_solved and not has_strokes)
+
+  // Until then, a player who has strokes left can always tear, shade or draw.
+  claim (result == :page_solved) == (has_strokes and is_page_solved and not is_pad_solved)
+  claim (result == :unshaded) == (has_strokes and @needs_shading)
+  claim (result == :drawing) == (has_strokes and not is_page_solved and not @needs_shading)
 
   is_solved = @strokes.last() is some(last) and last.page == @page and last.end() == @maze().goal
   if is_solved and @page == @pad.mazes.size - 1 { return :finished }
@@ -96,10 +119,12 @@ pub fn Game.phase(self) -> Phase {
 
 // The stroke that a move would make now, or none if it can't be made.
 pub fn Game.preview(self, move: Move) -> Stroke? {
+  spec push = Step { from: @pencil(), heading: move.heading }
+  claim (result is not none) == (@phase() == :drawing and @pad.mazes[@page].allows(push))
   claim if result is some(stroke) {
     stroke.page == @page
       and stroke.pressure == move.pressure
-      and stroke.path == @sheet(@page).slide(Step { from: @pencil(), heading: move.heading })
+      and stroke.path == @sheet(@page).slide(push)
   }
 
   if @phase() != :drawing { return none }
@@ -127,7 +152,7 @@ pub fn Game.draw(edit self, move: Move) -> ignorable Bool {
 pub fn Game.tear(edit self) -> ignorable Bool {
   claim result == (old @phase() == :page_solved)
   claim if result { @page == old @page + 1 and @needs_shading } else { identical(self, old self) }
-  claim @strokes == old @strokes
+  claim @strokes == old @strokes and identical(@pad, old @pad)
 
   if @phase() != :page_solved { return false }
   @page += 1
@@ -135,7 +160,12 @@ pub fn Game.tear(edit self) -> ignorable Bool {
   true
 }
 
-pub fn Game.shade(edit self) { @needs_shading = false }
+pub fn Game.shade(edit self) {
+  claim not @needs_shading
+  claim @strokes == old @strokes and @page == old @page and identical(@pad, old @pad)
+
+  @needs_shading = false
+}
 
 // Takes back the last stroke. If its sheet has been torn off, that goes back on the pad.
 pub fn Game.undo(edit self) {
@@ -143,6 +173,11 @@ pub fn Game.undo(edit self) {
     @strokes + [undone] == old @strokes and @page == undone.page
   } else {
     identical(self, old self)
+  }
+
+  // The player can draw again at once, from where that stroke began.
+  claim if old @strokes.last() is some(undone) {
+    @phase() == :drawing and @pencil() == undone.path[0].from and identical(@pad, old @pad)
   }
 
   // Its dents go from every page, and all the other dents stay.
@@ -163,6 +198,11 @@ pub fn Game.undo(edit self) {
 // Takes back strokes until only `count` are left.
 pub fn Game.rewind(edit self, count: Size) {
   claim @strokes == (old @strokes)[..min(count, old @strokes.size)]
+  claim if (old @strokes).get(count) is some(first_undone) {
+    @page == first_undone.page and @phase() == :drawing and identical(@pad, old @pad)
+  } else {
+    identical(self, old self)
+  }
 
   while @strokes.size > count { @undo() }
 }
