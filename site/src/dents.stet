@@ -35,16 +35,31 @@ pub data Dents { grooves: Map<Edge, Groove> = Map() }
 pub fn Dents.depth(self, edge: Edge) -> Int { @grooves.get(edge)?.depth else 0 }
 
 // Whether this step is along a groove, in the direction that the groove was drawn.
-pub fn Dents.leads(self, step: Step) -> Bool { @grooves.get(step.edge())?.drawn == step }
+pub fn Dents.leads(self, step: Step) -> Bool {
+  claim result == (any edge, groove in @grooves { edge == step.edge() and groove.drawn == step })
+
+  @grooves.get(step.edge())?.drawn == step
+}
 
 pub spec fn dent_from(stroke: Stroke, page: Int, edge: Edge) -> Int {
   stroke.depth_on(page) * stroke.path.count(step => step.edge() == edge)
+}
+
+// Every step that has dented a page, in the order that they were drawn.
+spec fn steps_denting(page: Int, strokes: [Stroke]) -> [Step] {
+  strokes.flat_map(stroke => if stroke.depth_on(page) > 0 { stroke.path } else { [] })
 }
 
 pub fn dents_on(page: Int, strokes: [Stroke]) -> Dents {
   // A groove is as deep as the dents of the strokes that ran along it, and has no other cause.
   claim every edge: Edge {
     result.depth(edge) == strokes.sum(stroke => dent_from(stroke, page, edge))
+  }
+
+  // It runs the way of the last step that dented it.
+  claim every edge: Edge {
+    result.grooves.get(edge)?.drawn
+      == steps_denting(page, strokes).last_where(step => step.edge() == edge)
   }
 
   var dents = Dents {}
@@ -59,6 +74,14 @@ pub fn dents_on(page: Int, strokes: [Stroke]) -> Dents {
 fn Dents.press(edit self, path: [Step], depth: Int) {
   claim every edge: Edge {
     @depth(edge) == (old self).depth(edge) + depth * path.count(step => step.edge() == edge)
+  }
+
+  claim every edge: Edge {
+    if path.last_where(step => step.edge() == edge) is some(latest) {
+      @grooves.get(edge)?.drawn == latest
+    } else {
+      @grooves.get(edge) == (old @grooves).get(edge)
+    }
   }
 
   for step in path {

@@ -50,5 +50,12 @@ pub proof fn edges_join_two_cells(a: Step, b: Step) {
   claim (a.edge() == b.edge()) == (b == a or b == a.reversed())
 }
 
+// The two turns are at right angles to the way ahead, one on each side of it.
+pub proof fn turns_are_sideways(ahead: Direction) {
+  spec (right, left) = (ahead.clockwise(), ahead.counterclockwise())
+  claim right.across == -ahead.downward and right.downward == ahead.across
+  claim left.across == -right.across and left.downward == -right.downward
+}
+
 expect Direction.up.clockwise() == :right and Direction.up.counterclockwise() == :left
 expect Step { from: Cell { column: 2, row: 5 }, heading: :up }.to() == Cell { column: 2, row: 4 }

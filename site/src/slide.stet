@@ -1,6 +1,6 @@
 // Where the pencil goes once it has been pushed.
 import ./dents { Dents }
-import ./grid { Step }
+import ./grid { Direction, Step }
 import ./maze { Maze }
 
 // A page as the pencil finds it.
@@ -8,6 +8,8 @@ pub data Sheet { maze: Maze, dents: Dents }
 
 // A groove can run under a wall, but the pencil can't follow it there.
 fn Sheet.pull(self, step: Step) -> Int {
+  claim if @maze.allows(step) { result == @dents.depth(step.edge()) } else { result == 0 }
+
   if @maze.allows(step) { @dents.depth(step.edge()) } else { 0 }
 }
 
@@ -58,13 +60,20 @@ fn Sheet.deeper_turn(self, last: Step) -> Step? {
 // The path of a stroke that begins with this step. The player's push takes the pencil out of any
 // groove that it rests in, and after that the paper steers.
 pub fn Sheet.slide(self, push: Step) -> List<Step> {
+  claim terminates
   claim if @maze.allows(push) { result.first() == push } else { result.is_empty() }
   claim every step in result { @maze.allows(step) }
   claim every i in 1..result.size { @steer(result[i - 1]) == result[i] }
+  claim every i in 1..result.size { result[i].from == result[i - 1].to() }
 
   // It stops at the goal, at its own line or at a wall, and nowhere else.
   claim every i in 1..result.size { not @halts_after(result[..i]) }
   claim if result.last() is some(last) { @halts_after(result) or @steer(last) is none }
+
+  // It never stops early, while the paper could still steer it on to somewhere.
+  claim if result.last() is some(last) and @steer(last) is not none {
+    last.to() == @maze.goal or (any step in result { step.from == last.to() })
+  }
 
   // It never overshoots the goal, and never leaves a cell twice.
   claim every i in 1..result.size {
@@ -74,6 +83,9 @@ pub fn Sheet.slide(self, push: Step) -> List<Step> {
   if not @maze.allows(push) { return [] }
   var path: List<Step> = [push]
   while not @halts_after(path) {
+    decreases @maze.size * @maze.size + 1 - path.size
+
+    proof fits_in_maze(@maze, path[1..])
     next = @steer(path[path.size - 1]) else break
     path.push(next)
   }
@@ -85,4 +97,31 @@ pub fn Sheet.slide(self, push: Step) -> List<Step> {
 fn Sheet.halts_after(self, path: [Step]) -> Bool {
   end = path[path.size - 1].to()
   end == @maze.goal or path.any(step => step.from == end)
+}
+
+// Steps that each leave a different cell of a maze can't outnumber its cells.
+proof fn fits_in_maze(maze: Maze, steps: [Step]) {
+  require every step in steps { maze.contains(step.from) }
+  require every i, step in steps {
+    every j in 0..i { steps[j].from != step.from }
+  }
+
+  claim steps.size <= maze.size * maze.size
+
+  pigeonhole_in_range(
+    steps,
+    step => step.from.row * maze.size + step.from.column,
+    0,
+    maze.size * maze.size,
+  )
+}
+
+// A groove that's under a wall makes no difference, however deep it is.
+pub proof fn walls_cancel_grooves(maze: Maze, a: Dents, b: Dents, last: Step) {
+  require every heading: Direction {
+    next = last.then(heading)
+    if maze.allows(next) { a.grooves.get(next.edge()) == b.grooves.get(next.edge()) }
+  }
+
+  claim Sheet { maze, dents: a }.steer(last) == Sheet { maze, dents: b }.steer(last)
 }

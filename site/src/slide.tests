@@ -1,5 +1,5 @@
 import ./dents { Pressure, Stroke, dents_on }
-import ./grid { Cell, Direction }
+import ./grid { Cell }
 
 const open_field = Maze { size: 5, start: cell(0, 2), goal: cell(4, 4) }
 
