@@ -42,6 +42,8 @@ pub type Game {
       stroke.path[0].from == @pad.mazes[stroke.page].start
     }
   }
+  // Each stroke went where its page's walls, and the dents of the strokes before it, steered it.
+  claim every i, stroke in @strokes { was_steered(stroke, @pad, @strokes[..i]) }
   // Pages are drawn on in order, and never one that's still under the top sheet.
   claim every i, stroke in @strokes {
     stroke.page <= @page and (every j in 0..i { @strokes[j].page <= stroke.page })
@@ -65,6 +67,11 @@ spec fn solves_all_above(page: Int, pad: Pad, strokes: [Stroke]) -> Bool {
 
 spec fn solves(page: Int, maze: Maze, strokes: [Stroke]) -> Bool {
   any stroke in strokes { stroke.page == page and stroke.end() == maze.goal }
+}
+
+spec fn was_steered(stroke: Stroke, pad: Pad, before: [Stroke]) -> Bool {
+  sheet = Sheet { maze: pad.mazes[stroke.page], dents: dents_on(stroke.page, before) }
+  stroke.path == sheet.slide(stroke.path[0])
 }
 
 pub fn Game.new(pad: Pad) -> Game {
@@ -209,9 +216,49 @@ pub fn Game.rewind(edit self, count: Size) {
 
 // Makes each move in turn, and tears and shades on the way. It stops at one that can't be made.
 pub fn Game.replay(edit self, moves: [Move]) {
-  for move in moves {
+  claim identical(@pad, old @pad)
+
+  // On a fresh pad, the moves of any game make just that game's strokes again.
+  claim every played: Game {
+    if (old @strokes).is_empty() and are_moves_of(played, old @pad, moves) {
+      @strokes == played.strokes
+    }
+  }
+
+  for at, move in moves {
+    invariant identical(@pad, old @pad)
+    invariant every played: Game {
+      if (old @strokes).is_empty() and are_moves_of(played, old @pad, moves) {
+        @strokes == played.strokes[..at]
+      }
+    }
+
     @tear()
     @shade()
+    prove every played: Game {
+      if (old @strokes).is_empty() and are_moves_of(played, old @pad, moves) {
+        is_about_to_make(self, played.strokes[at])
+      }
+    } by {
+      retraces(self, played)
+    }
+
     if not @draw(move) { return }
   }
+}
+
+pub spec fn are_moves_of(game: Game, pad: Pad, moves: [Move]) -> Bool {
+  identical(game.pad, pad) and moves == game.strokes.map(move_of)
+}
+
+spec fn is_about_to_make(game: Game, stroke: Stroke) -> Bool {
+  game.phase() == :drawing and game.page == stroke.page and game.pencil() == stroke.path[0].from
+}
+
+// A game that has made the first strokes of another is in the right place for the next one.
+proof fn retraces(game: Game, played: Game) {
+  require identical(game.pad, played.pad) and game.strokes.size < played.strokes.size
+  require game.strokes == played.strokes[..game.strokes.size]
+  require game.phase() != :page_solved and not game.needs_shading
+  claim is_about_to_make(game, played.strokes[game.strokes.size])
 }

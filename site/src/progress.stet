@@ -43,6 +43,16 @@ pub fn Progress.record(edit self, game: Game) {
 }
 
 pub fn Progress.resume(self, pad: Pad) -> Game {
+  claim identical(result.pad, pad)
+  claim if not @attempts.has(pad.title) { result.strokes.is_empty() }
+
+  // The game that was recorded comes back stroke for stroke, and so with the same dents.
+  claim every played: Game {
+    if identical(played.pad, pad) and @attempts.get(pad.title) == played.strokes.map(move_of) {
+      result.strokes == played.strokes
+    }
+  }
+
   var game = Game(pad)
   if @attempts.get(pad.title) is some(moves) { game.replay(moves) }
   game

@@ -1,3 +1,4 @@
+import json
 import ./helpers { played }
 import ./pads { pads }
 
@@ -12,4 +13,18 @@ test "a better score replaces a worse one, and only the fewest strokes earn a st
 
   // The third pad's fewest is 5 too.
   expect not progress.has_star(pads[2])
+}
+
+test "a game comes back from its saved text with the same strokes" (
+  pad_number: u8,
+  tries: List<Move>,
+) {
+  pad = pads[Int(pad_number) % pads.size]
+  var game = Game(pad), progress = Progress {}
+  for move in tries {
+    game.replay([move])
+    progress.record(game)
+  }
+
+  expect json.decode<Progress>(json.encode(progress)).resume(pad).strokes == game.strokes
 }
