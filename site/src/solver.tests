@@ -2,6 +2,7 @@ import random
 import ./grid { Edge }
 import ./helpers { moves, played }
 import ./maze { Maze, read_mazes }
+import ./pads { pads }
 
 // Four strokes are just enough: two round a corner, and then one along the groove on each page.
 // The wall on the second page rules out going down first.
@@ -57,5 +58,64 @@ test "the solver agrees with trying every move" {
   found = shortest_finish(game)
   expect found?.size == fewest_by_trying_everything(game)
   game.replay(found else return)
+  expect game.phase() == :finished
+}
+
+// `fewest` is the best score that's still possible, and `last_hope` is how many strokes had been
+// made when the pad could last be finished.
+fn check_hint(game: Game, fewest: Int?, last_hope: Size) {
+  found = shortest_finish(game)
+  expect found.map(rest => game.strokes.size + rest.size) == fewest
+  if found is some(rest) {
+    var ended = copy game
+    ended.replay(rest)
+    expect ended.phase() == :finished and ended.strokes.size == fewest
+    expect hint(game) == rest.first().map(move => Hint.play(move))
+  } else {
+    expect hint(game) == :go_back(last_hope)
+  }
+}
+
+// Checks the hint here and after every way of playing on. It returns how many of those positions
+// were partway through a dented page, with the pad still there to be won.
+fn check_hints_from(take game: Game, last_hope: Size) -> Int {
+  fewest = fewest_by_trying_everything(game)
+  check_hint(game, fewest, last_hope)
+  is_under_way = game.page > 0 and game.phase() == :drawing and fewest is not none
+  if game.tear() { check_hint(game, fewest, last_hope) }
+  game.shade()
+
+  var count = if is_under_way { 1 } else { 0 }
+  for move in moves("urdlURDL") {
+    var next = copy game
+    if next.draw(move) {
+      count += check_hints_from(next, if fewest is none { last_hope } else { game.strokes.size })
+    }
+  }
+
+  count
+}
+
+test "hints agree with trying every move, in every position of some small pads" {
+  set_time_limit(120s)
+  var under_way = 0
+  for seed in 0..40 {
+    mazes = List.filled_by(3, page => small_maze(seed * 3 + page))
+    under_way += check_hints_from(Game(Pad { ..tight, allowance: 5, mazes }), 0)
+  }
+
+  // Pads that could never be won would show very little.
+  expect under_way > 500
+}
+
+test "hints lead through each real pad, and are right however its last five strokes are spent" {
+  set_time_limit(120s)
+  var game = Game(pads[each(0..pads.size)])
+  for _ in 0..game.pad.fewest {
+    if game.strokes_left() == 5 { _ = check_hints_from(game, game.strokes.size) }
+    some(:play(move)) = hint(game) else panic("the hints gave up on {game.pad.title}")
+    game.replay([move])
+  }
+
   expect game.phase() == :finished
 }
