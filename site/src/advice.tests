@@ -43,3 +43,27 @@ test "a player who's out of strokes can ask how far back to go" {
   tab.click("Take back 4 strokes")
   expect tally(tab) == "4 of 7 strokes left"
 }
+
+test "a hint isn't carried over to another position with as many strokes, or to another pad" {
+  tab = open_tab("/")
+  play_keys(tab, "r")
+  expect ask_hint(tab) == "Try a light stroke up." and tally(tab) == "6 of 7 strokes left"
+  tab.press("z")
+  play_keys(tab, "u")
+  expect prompt(tab).starts_with("Slide the pencil")
+  tab.press("z")
+  expect ask_hint(tab) == "Try a light stroke right."
+  open_pad(tab, "Bear Down")
+  expect prompt(tab).starts_with("Slide the pencil")
+}
+
+test "a hint on a dented page is for where the pencil is when it comes" {
+  tab = open_tab("/")
+  open_pad(tab, "Crossroads")
+  play_keys(tab, "rulD ")
+  tab.press("?")
+  expect prompt(tab) == "Thinking…"
+  play_keys(tab, "r")
+  wait(50ms)
+  expect prompt(tab) == "Try a light stroke up."
+}

@@ -34,6 +34,23 @@ test "keys make no strokes behind the rules, and work again once those are close
   expect tab.count(css(".spent")) == 1
 }
 
+test "a key that's held down acts only once" {
+  tab = open_tab("/")
+  play_keys(tab, "rul")
+  tab.key_down("z")
+  tab.key_repeat("z")
+  tab.key_up("z")
+  expect tab.count(css(".spent")) == 2
+}
+
+test "the arrow keys neither tear a sheet off nor draw on one that isn't shaded" {
+  tab = open_tab("/")
+  play_keys(tab, "ruldd")
+  tab.click("Tear it off")
+  tab.press("down")
+  expect tab.is_visible("Shade it") and tab.count(css(".spent")) == 4
+}
+
 test "the thickest pad fits a phone, with the pressures on the first screen" {
   tab = open_tab("/")
   tab.resize(360, 740)

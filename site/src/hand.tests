@@ -1,5 +1,5 @@
 import test_tabs { css, open_tab }
-import ./page_helpers { board, look_at, play_keys, point_at, prompt, tally }
+import ./page_helpers { board, look_at, play_keys, point_at, prompt, settle, tally }
 
 with test_tabs
 
@@ -48,6 +48,7 @@ test "a second finger neither draws nor spoils the first one's swipe" {
   tab.finger_down(board, 200.0, 400.0)
   tab.finger_move(board, 300.0, 400.0)
   tab.finger_down(board, 140.0, 200.0, finger: 2)
+  tab.finger_move(board, 200.0, 200.0, finger: 2)
   tab.finger_up(finger: 2)
   expect tally(tab) == "7 of 7 strokes left"
   tab.finger_up()
@@ -63,4 +64,36 @@ test "a swipe tears off a finished sheet, but a stray click doesn't" {
   tab.finger_move(board, 400.0, 300.0)
   tab.finger_up()
   expect tab.is_visible("Shade it")
+}
+
+test "on a phone, a click to each side of the pencil sends it that way" {
+  tab = open_tab("/")
+  tab.resize(360, 740, pixel_ratio: 2.0)
+  expect look_at(tab, 182.0, 533.0) == :pencil
+  for (x, y) in [(220.0, 576.0), (500.0, 500.0), (420.0, 216.0), (260.0, 290.0)] {
+    point_at(tab, x, y)
+    tab.pointer_down()
+    tab.pointer_up()
+  }
+
+  expect prompt(tab) == "Monday is done." and tally(tab) == "3 of 7 strokes left"
+}
+
+test "on a dented page, pointing shows the stroke going round the groove's corners" {
+  tab = open_tab("/")
+  play_keys(tab, "ruld ")
+  settle(tab)
+  dots = [(500.0, 536.0), (456.0, 216.0)]
+  for (x, y) in dots { expect look_at(tab, x, y) == :paper }
+  point_at(tab, 380.0, 540.0)
+  for (x, y) in dots { expect look_at(tab, x, y) == :guide }
+}
+
+test "a swipe that's interrupted spends no stroke" {
+  tab = open_tab("/")
+  tab.finger_down(board, 200.0, 400.0)
+  tab.finger_move(board, 300.0, 400.0)
+  expect look_at(tab, 500.0, 565.0) == :guide
+  tab.cancel_touch()
+  expect look_at(tab, 500.0, 565.0) == :paper and tally(tab) == "7 of 7 strokes left"
 }
