@@ -1,6 +1,7 @@
-import test_tabs { BrowserTab, css, open_tab, wait }
-import ./grid { Direction }
-import ./page_helpers { board, look_at, on_board, play_keys, point_at, settle, tally }
+import test_tabs { BrowserTab, TestColor, css, open_tab, wait }
+import ./grid { Cell, Direction, Step }
+import ./pads { pads }
+import ./page_helpers { board, look_at, on_board, open_pad, play_keys, point_at, settle, tally }
 
 with test_tabs
 
@@ -86,15 +87,18 @@ fn chevrons_point(tab: BrowserTab, x: F64, y: F64, way: Direction) -> Bool {
   })
 }
 
-// How many pixels past a point, on average, the dark marks are on a short line through it.
 fn middle_of_marks(tab: BrowserTab, x: F64, y: F64, way: Direction) -> F64 {
-  (left, top) = on_board(tab, x, y)
-  dark = List.filled_by(21, i => i - 10).filter(along => {
-    tab.color_at(board, left + F64(along * way.across), top + F64(along * way.downward)).r < 180
-  })
-
+  dark = dark_pixels(tab, x, y, way)
   expect not dark.is_empty()
   F64(dark.sum()) / F64(dark.size)
+}
+
+// On a short line through a point, how far past it each pixel is that's darker than the ruling.
+fn dark_pixels(tab: BrowserTab, x: F64, y: F64, way: Direction) -> List<Int> {
+  (left, top) = on_board(tab, x, y)
+  List.filled_by(21, i => i - 10).filter(along => {
+    tab.color_at(board, left + F64(along * way.across), top + F64(along * way.downward)).r < 180
+  })
 }
 
 test "chevrons point the way that their groove was last drawn" {
@@ -171,4 +175,62 @@ test "a sheet comes to the top clean, whatever was rubbed before" {
   play_keys(tab, "d")
   tab.click("Tear it off")
   expect look_at(tab, 130.0, 410.0) == :paper
+}
+
+fn color_at(tab: BrowserTab, x: F64, y: F64) -> TestColor {
+  (left, top) = on_board(tab, x, y)
+  tab.color_at(board, left, top)
+}
+
+test "before it's shaded a sheet shows its grooves faintly, and without their chevrons" {
+  tab = open_tab("/")
+  play_keys(tab, "Ruld")
+  tab.click("Tear it off")
+  faint = TestColor { r: 0xf2, g: 0xea, b: 0xd5, a: 255 }
+  expect color_at(tab, 405.0, 576.0) == faint and color_at(tab, 405.0, 216.0) == faint
+  expect color_at(tab, 140.0, 420.0) != faint
+  expect dark_pixels(tab, 440.0, 576.0, :right).is_empty()
+  tab.click("Shade it")
+  settle(tab)
+  expect marks_along(tab, 440.0, 576.0) == 2
+}
+
+test "the third page shows the second's dents, and the first's hard ones more shallowly" {
+  tab = open_tab("/")
+  open_pad(tab, "Bear Down")
+  play_keys(tab, "LDrU ")
+  settle(tab)
+  expect marks_along(tab, 176.0, 300.0) == 2 and look_at(tab, 440.0, 396.0) == :shading
+  play_keys(tab, "ll ")
+  settle(tab)
+  expect marks_along(tab, 176.0, 300.0) == 1 and look_at(tab, 440.0, 396.0) == :paper
+  expect chevrons_point(tab, 176.0, 300.0, :left)
+}
+
+test "a later page of the largest pad has a wall drawn just where the pencil can't go" {
+  set_time_limit(120s)
+  tab = open_tab("/")
+  open_pad(tab, "Palimpsest")
+  play_keys(tab, "DLd")
+  tab.click("Tear it off")
+
+  // The pencil follows the pointer off the maze, whose cells are 80 wide.
+  point_at(tab, 600.0, 130.0)
+  for i in 0..36 {
+    from = Cell { column: i % 6, row: i / 6 }
+    for heading in [Direction.right, :down] {
+      x = 120 + 80 * from.column + 40 * heading.across
+      y = 196 + 80 * from.row + 40 * heading.downward
+      is_drawn = look_at(tab, F64(x), F64(y)) == :blue_ink
+      expect is_drawn != pads[11].mazes[1].allows(Step { from, heading })
+    }
+  }
+}
+
+test "the arrow on a badge points away from the pencil" {
+  tab = open_tab("/")
+
+  // The badges are 36 from the pencil, and an arrow's white tip is about 2 further.
+  expect color_at(tab, 178.0, 576.0).r > 200 and color_at(tab, 174.0, 576.0).r < 60
+  expect color_at(tab, 140.0, 538.0).r > 200 and color_at(tab, 140.0, 542.0).r < 60
 }

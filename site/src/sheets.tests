@@ -63,3 +63,10 @@ test "each miniature has its own page's walls" {
   expect [0, 1].filter(page => color_on(tab, page, 200.0, 216.0).r < 60) == [0]
   expect [0, 1].filter(page => color_on(tab, page, 320.0, 576.0).r < 60) == [1]
 }
+
+test "a pencil line shows on its own page's miniature, and stays when that's torn off" {
+  tab = open_tab("/")
+  play_keys(tab, "Ruld U")
+  expect [0, 1].filter(page => color_on(tab, page, 406.0, 576.0).r < 60) == [0]
+  expect [0, 1].filter(page => color_on(tab, page, 380.0, 370.0).r < 60) == [1]
+}

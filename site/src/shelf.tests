@@ -15,6 +15,16 @@ test "a finished pad is stamped, and the shelf keeps its best score" {
   expect tab.is_visible("1 of 12 finished, 0 in the fewest strokes")
 }
 
+test "a pad that's only partly done has no stamp and no score" {
+  tab = open_tab("/")
+  play_keys(tab, each("ruld", "rlruld u"))
+  settle(tab)
+  expect tab.count(css(".stamp")) == 0
+  tab.click("Pad 1 of 12")
+  expect tab.is_visible("0 of 12 finished, 0 in the fewest strokes")
+  expect tab.texts(css(".cover small"))[..2] == ["2 pages, 7 strokes", "3 pages, 8 strokes"]
+}
+
 test "a second try in the fewest strokes earns the star that the first one missed" {
   tab = open_tab("/")
   play_keys(tab, "rlruld d")
