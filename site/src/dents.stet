@@ -13,7 +13,11 @@ pub Pressure is Json
 // Pages are counted from 0, at the top of the pad.
 pub data Stroke { page: Int, pressure: Pressure, path: List<Step> } where path.size > 0
 
-pub fn Stroke.end(self) -> Cell { @path[@path.size - 1].to() }
+pub fn Stroke.end(self) -> Cell {
+  claim @path.last() is some(last) and result == last.to()
+
+  @path[@path.size - 1].to()
+}
 
 // How deep this stroke's dent is on a page. Each sheet that it goes through takes one off.
 pub fn Stroke.depth_on(self, page: Int) -> Int {
