@@ -226,7 +226,6 @@ pub fn Game.replay(edit self, moves: [Move]) {
   }
 
   for at, move in moves {
-    invariant identical(@pad, old @pad)
     invariant every played: Game {
       if (old @strokes).is_empty() and are_moves_of(played, old @pad, moves) {
         @strokes == played.strokes[..at]
@@ -247,7 +246,7 @@ pub fn Game.replay(edit self, moves: [Move]) {
   }
 }
 
-pub spec fn are_moves_of(game: Game, pad: Pad, moves: [Move]) -> Bool {
+spec fn are_moves_of(game: Game, pad: Pad, moves: [Move]) -> Bool {
   identical(game.pad, pad) and moves == game.strokes.map(move_of)
 }
 
