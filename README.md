@@ -24,6 +24,7 @@ It's written in Stet, whose pages are experimental, and has been tried only in C
 - Finishing a pad in the fewest strokes possible earns a star.
 
 Scores and strokes are saved in the browser. A reload returns to just after your last stroke.
+If two tabs play the same pad, the one that changed it last has its strokes kept.
 
 ## The rules
 
@@ -46,31 +47,50 @@ A † marks a choice that was made where SPEC.md is silent.
 
 ## What's proved, and what's only tested
 
-These are proved for every maze and every game, for calls that return:
+These are proved for every maze and every game. The proofs cover calls that return, so they say
+nothing of numbers large enough to overflow, which no pad has.
 
-- Which sheets a stroke dents and how deeply, and that a groove's depth is the sum of those dents
-  and nothing else (rule 1).
-- Each choice of the way to go, given the grooves' depths and directions and which steps the maze
-  allows (rules 2 to 4). Which direction a groove has, and that a wall cancels the groove under
-  it, are only tested.
-- A stroke is made of just those choices, and never goes on past the ring or through itself. That
-  it always ends, and never stops early, is only tested.
-- No game exceeds its allowance, and each stroke that's made costs one (rule 6).
-- No sheet is skipped, and a finished pad has a stroke that ends on every page's ring. Having to
-  shade first is only tested.
-- Undo lowers every groove on every page by just that stroke's dent, and returns to its page (rule 8).
-- Recording a game never loses or worsens a best score, and only a finished pad changes one.
+- **Dents (rules 1 and 3).** Which sheets a stroke dents and how deeply. A groove's depth is the sum
+  of those dents and nothing else, and its direction is that of the last step to dent it.
+- **Steering (rules 2 to 4).** Each choice of the way to go, and that a groove under a wall makes
+  no difference. Which steps a maze's walls and border block is only tested.
+- **A stroke (rules 4 and 5).** It starts where the last one ended, or at its page's start, and goes
+  the way that it was pushed. From there it's steered by its own page's walls and dents. It always
+  ends, and does so at a wall, the ring or itself, neither sooner nor later.
+- **The allowance (rule 6).** No game exceeds it, each stroke costs one, and a push that's refused
+  changes nothing.
+- **What a player may do (rule 7).** One who has strokes left can draw exactly when the sheet is
+  shaded, its ring hasn't been reached and the way is open. They can tear it off exactly when its
+  ring has been reached and it isn't the last. One who has none left can do neither. A pad is
+  finished exactly when a stroke has ended on every page's ring.
+- **Undo (rule 8).** It lowers every groove on every page by just that stroke's dent, and returns to
+  where the stroke began, ready to draw.
+- **Scores.** Recording a finished game leaves its pad with the better of that score and the one
+  before. No other pad's score or moves change, and an unfinished game changes no score. Which
+  score earns a star is only tested.
+- **Resuming.** The moves that are recorded for a game give just its strokes again. That the page
+  records them after each change, and gets them back from the browser, is only tested.
+
+The compiler checks that no handler draws or undoes except by way of the two functions that save,
+or to load a game or find a hint.
+
+Three things are checked at run time wherever they aren't proved: a pad has a page, a stroke has a
+step, and a groove has some depth.
 
 These are only tested:
 
-- The mazes are read rightly from their drawings, and their walls block both ways.
+- The mazes are read rightly from their drawings, on generated mazes of every size in use.
 - Every pad can be finished, its "fewest" is the fewest, and it can't be finished on flat paper.
-  From the fourth on, each needs both pressures. The solver behind these and the hints is compared
-  with trying every move, on small pads.
-- All that the page shows and does: the picture, which is read back by its pixels, the tally,
-  gestures, keys, hints and saving.
+  From the fourth on, each needs both pressures.
+- The solver behind those and the hints. Its strokes, and how far it says to go back, are compared
+  with trying every move in every position of forty small pads. On each real pad, following the
+  hints earns the star, and they're compared on every way of spending that game's last five strokes.
+- What the page shows and does: the picture, which is read back by its pixels, down to the way that
+  chevrons point; the tally, gestures, keys and hints; and saving, with a reload after each way of
+  taking strokes back, and with two tabs at once.
 
-The sounds run in the tests, but nothing checks how they sound.
+Nothing checks how the sounds sound or that their switch silences them, the lettering on the canvas,
+which way the tally's arrows are turned, or the figures in the help.
 
 ## The code
 
