@@ -89,3 +89,12 @@ test "of two tabs on one pad, the later one's strokes are kept, and the better o
   first.click("Pad 1 of 12")
   expect first.texts(css(".score")) == ["★ Perfect in 5"]
 }
+
+test "Undo in a tab that has no strokes doesn't erase another tab's" {
+  playing = open_tab("/")
+  idle = open_tab("/")
+  play_keys(playing, "rul")
+  idle.press("z")
+  playing.reload()
+  expect tally(playing) == "4 of 7 strokes left"
+}
