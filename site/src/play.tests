@@ -1,4 +1,7 @@
-import test_tabs { css, open_tab, wait }
+import json
+import test_tabs { BrowserTab, css, open_tab, wait }
+import ./helpers { played }
+import ./keys { commands }
 import ./page_helpers { look_at, open_pad, play_keys, prompt, settle, tally }
 
 with test_tabs
@@ -97,4 +100,43 @@ test "Undo in a tab that has no strokes doesn't erase another tab's" {
   idle.press("z")
   playing.reload()
   expect tally(playing) == "4 of 7 strokes left"
+}
+
+// Saves a stroke on each of the first two pads, as another tab would. A tab that's frozen, or in
+// the back/forward cache, doesn't hear of that.
+fn save_elsewhere(tab: BrowserTab, is_heard: Bool) -> Progress {
+  var elsewhere = Progress {}
+  elsewhere.record(played(pads[1], "L"))
+  elsewhere.record(played(pads[0], "U"))
+  tab.store(:local, "progress", json.encode(elsewhere), is_heard: is_heard)
+  elsewhere
+}
+
+fn stored_progress(tab: BrowserTab) -> Progress {
+  json.decode<Progress>(tab.stored(:local, "progress") else panic("nothing is saved"))
+}
+
+test "a key replaces another tab's strokes only if it changes this tab's" {
+  set_time_limit(120s)
+  is_heard = each(true, false)
+  tab = open_tab("/")
+  for command in commands {
+    tab.press("r")
+    elsewhere = save_elsewhere(tab, is_heard)
+    tab.press(command.keys.replace("mod", "ctrl"))
+    wait(50ms)
+    is_unchanged = tally(tab) == "7 of 7 strokes left"
+    expect (stored_progress(tab).attempts == elsewhere.attempts) == is_unchanged
+  }
+}
+
+test "tearing, shading and opening a pad all leave another tab's strokes" {
+  set_time_limit(120s)
+  tab = open_tab("/")
+  play_keys(tab, "ruld")
+  elsewhere = save_elsewhere(tab, each(true, false))
+  play_keys(tab, " ")
+  open_pad(tab, each("First Impression", "Bear Down"))
+  expect stored_progress(tab).attempts == elsewhere.attempts
+  expect tab.count(css(".spent")) == 1
 }
