@@ -30,8 +30,11 @@ fn save() {
 
 // A pad is found as it was left, unless it was finished, and then it starts afresh.
 pub fn open(pad: Pad) {
-  @game = @progress.resume(pad)
-  rewind(if @game.phase() == :finished { 0 } else { @game.strokes.size })
+  motion.stop()
+
+  // `change` reads the newest save, which this tab may not have heard of.
+  @game = @saved.change(it => it.open(pad))
+  if @game.phase() == :finished { rewind(0) }
 }
 
 pub fn choose_pressure(chosen: Pressure) { @pressure = chosen }
@@ -77,6 +80,8 @@ pub fn undo() { rewind(max(@game.strokes.size - 1, 0)) }
 
 // Takes back strokes until only `count` are left.
 pub fn rewind(count: Size) {
+  // Saving a game that hasn't changed could only erase another tab's strokes.
+  if count >= @game.strokes.size { return }
   motion.stop()
   @game.rewind(count)
   save()

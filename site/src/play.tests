@@ -78,6 +78,15 @@ test "a pad can be played when the browser has no room to save it" {
   expect prompt(tab) == "Finished in 5 strokes, the fewest possible."
 }
 
+test "strokes that couldn't be saved outlast a look at another pad" {
+  tab = open_tab("/")
+  tab.set_storage_full(true)
+  play_keys(tab, "rul")
+  open_pad(tab, "Bear Down")
+  open_pad(tab, "First Impression")
+  expect tally(tab) == "4 of 7 strokes left"
+}
+
 test "of two tabs on one pad, the later one's strokes are kept, and the better one's score" {
   set_time_limit(120s)
   first = open_tab("/")

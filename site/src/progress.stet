@@ -58,4 +58,13 @@ pub fn Progress.resume(self, pad: Pad) -> Game {
   game
 }
 
+// Resumes a pad, and makes it the one to come back to.
+pub fn Progress.open(edit self, pad: Pad) -> Game {
+  // Looking at a pad costs no strokes and no score.
+  claim identical(self, Progress { ..old self, last_pad: pad.title })
+
+  @last_pad = pad.title
+  @resume(pad)
+}
+
 pub fn Progress.has_star(self, pad: Pad) -> Bool { @best.get(pad.title) == pad.fewest }
