@@ -1,4 +1,4 @@
-import test_tabs { css, open_tab }
+import test_tabs { css, open_tab, wait }
 import ./page_helpers { board, look_at, play_keys, point_at, prompt, settle, tally }
 
 with test_tabs
@@ -96,4 +96,20 @@ test "a swipe that's interrupted spends no stroke" {
   expect look_at(tab, 500.0, 565.0) == :guide
   tab.cancel_touch()
   expect look_at(tab, 500.0, 565.0) == :paper and tally(tab) == "7 of 7 strokes left"
+}
+
+test "shading a sheet in separate rubs spends no stroke" {
+  tab = open_tab("/")
+  tab.set_frame_rate(4)
+  play_keys(tab, "ruld")
+  tab.click("Tear it off")
+  for x in [100.0, 180.0, 260.0, 340.0, 420.0, 500.0] {
+    point_at(tab, x, 640.0)
+    tab.pointer_down()
+    point_at(tab, x, 150.0)
+    tab.pointer_up()
+    wait(200ms)
+  }
+
+  expect not tab.is_visible("Shade it") and tally(tab) == "3 of 7 strokes left"
 }
