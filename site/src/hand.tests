@@ -1,4 +1,4 @@
-import test_tabs { css, open_tab, wait }
+import test_tabs { BrowserTab, css, open_tab, wait }
 import ./page_helpers { board, look_at, play_keys, point_at, prompt, settle, tally }
 
 with test_tabs
@@ -112,4 +112,46 @@ test "shading a sheet in separate rubs spends no stroke" {
   }
 
   expect not tab.is_visible("Shade it") and tally(tab) == "3 of 7 strokes left"
+}
+
+type Gesture = click | swipe_up | swipe_down
+
+// On the first pad's second page, each of these aims along an open way.
+fn make_gesture(tab: BrowserTab, gesture: Gesture) {
+  point_at(tab, 380.0, 300.0)
+  tab.pointer_down()
+  match gesture {
+    :click => {}
+    :swipe_up => point_at(tab, 380.0, 200.0)
+    :swipe_down => point_at(tab, 380.0, 400.0)
+  }
+
+  tab.pointer_up()
+}
+
+test "no gesture draws just after rubbing has shaded a sheet, and each does a second later" {
+  set_time_limit(120s)
+  gesture = Gesture.all[each(0..Gesture.all.size)]
+  tab = open_tab("/")
+  tab.set_frame_rate(4)
+  tab.set_reduced_motion(each(false, true))
+  play_keys(tab, "ruld")
+  tab.click("Tear it off")
+  var y = 180.0
+  while tab.is_visible("Shade it") {
+    point_at(tab, 70.0, y)
+    tab.pointer_down()
+    point_at(tab, 570.0, y)
+    tab.pointer_up()
+    y += 90.0
+  }
+
+  for _ in 0..3 {
+    make_gesture(tab, gesture)
+    expect tally(tab) == "3 of 7 strokes left"
+    wait(400ms)
+  }
+
+  make_gesture(tab, gesture)
+  expect tally(tab) == "2 of 7 strokes left"
 }
