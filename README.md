@@ -18,7 +18,8 @@ It's written in Stet, whose pages are experimental, and has been tried only in C
   where the stroke would go, and the small pages show what it would dent.
 - **Choose** light or hard pressure before each stroke (L or H).
 - **At the red ring,** swipe the sheet off and rub the next one to shade it. The button under the
-  pad does both too, and so does Enter.
+  pad does both too, and so does Enter. Once you've rubbed most of it, the pencil takes a second
+  to do the rest, and a click or a swipe that begins in that second is ignored.
 - **Undo** with Z, or click a stroke in the tally to go back to it. **Hint** (?) gives the next
   stroke, or says how far back you need to go.
 - Finishing a pad in the fewest strokes possible earns a star.

@@ -46,7 +46,7 @@ fn position(event: PointerEvent) -> Point {
 fn is_second_finger(event: PointerEvent) -> Bool { @press is some(press) and press.id != event.id }
 
 pub fn put_down(event: PointerEvent) {
-  if event.button != 0 or is_second_finger(event) { return }
+  if event.button != 0 or is_second_finger(event) or play.take_over_rubbing.running { return }
   @pointer = position(event)
   @last_press = Press { id: event.id, origin: position(event), game: play.game }
   play.rub(position(event), position(event))

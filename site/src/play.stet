@@ -10,6 +10,8 @@ import ./game { Game, Move, Pad }
 import ./grid { Direction }
 import ./pads { pads }
 
+pub const sweep_length = 1s
+
 live saved = storage.slot("progress", Progress {})
 pub live progress = @saved.value
 
@@ -66,14 +68,22 @@ pub fn rub(from: Point, to: Point) {
   if @game.phase() != :unshaded { return }
   @rubbing.rub(from, to)
   sound.rub()
-  if @rubbing.is_mostly_done() { shade() }
+  if @rubbing.is_mostly_done() { take_over_rubbing() }
+}
+
+// The player may go on rubbing while this runs, so a press then isn't meant as a stroke.
+pub action take_over_rubbing() {
+  restart if running
+
+  shade()
+  await sleep(sweep_length)
 }
 
 pub fn shade() {
   if @game.phase() != :unshaded { return }
   @game.shade()
-  motion.start(:sweep, 1s)
-  sound.scribble(1s)
+  motion.start(:sweep, sweep_length)
+  sound.scribble(sweep_length)
 }
 
 pub fn undo() { rewind(max(@game.strokes.size - 1, 0)) }
