@@ -1,5 +1,5 @@
 import test_tabs { BrowserTab, css, open_tab, wait }
-import ./page_helpers { board, look_at, play_keys, point_at, prompt, settle, tally }
+import ./page_helpers { board, look_at, open_pad, play_keys, point_at, prompt, settle, tally }
 
 with test_tabs
 
@@ -154,4 +154,14 @@ test "no gesture draws just after rubbing has shaded a sheet, and each does a se
 
   make_gesture(tab, gesture)
   expect tally(tab) == "2 of 7 strokes left"
+}
+
+test "a click on the near half of a badge draws, on the largest maze" {
+  tab = open_tab("/")
+  open_pad(tab, "Palimpsest")
+  expect look_at(tab, 200.0, 294.0) == :guide
+  point_at(tab, 200.0, 294.0)
+  tab.pointer_down()
+  tab.pointer_up()
+  expect tab.count(css(".spent.down")) == 1
 }
