@@ -1,4 +1,7 @@
 import test_tabs { BrowserTab, css, open_tab, wait }
+import ./grid { Step }
+import ./pads { pads }
+import ./picture/layout { unit }
 import ./page_helpers { board, look_at, open_pad, play_keys, point_at, prompt, settle, tally }
 
 with test_tabs
@@ -164,4 +167,32 @@ test "a click on the near half of a badge draws, on the largest maze" {
   tab.pointer_down()
   tab.pointer_up()
   expect tab.count(css(".spent.down")) == 1
+}
+
+fn click_at(tab: BrowserTab, spot: Point) {
+  point_at(tab, spot.x, spot.y)
+  tab.pointer_down()
+  tab.pointer_up()
+}
+
+test "at every size of maze, a badge can be clicked from edge to edge, and the pencil's tip can't" {
+  set_time_limit(120s)
+  samples = Map.of(pads, pad => (pad.mazes[0].size, pad)).values()
+  pad = samples[each(0..samples.size)]
+  maze = pad.mazes[0]
+  tip = center(maze, maze.start)
+  tab = open_tab("/")
+  open_pad(tab, pad.title)
+  for heading in Direction.all.filter(heading => maze.allows(Step { from: maze.start, heading })) {
+    ray = List.filled_by(25, i => tip + unit(heading) * F64(2 * i))
+    badge = ray.filter(spot => look_at(tab, spot.x, spot.y) == :guide)
+    for spot in [badge[0], badge[badge.size - 1]] {
+      click_at(tab, spot)
+      expect tab.count(css(".spent.{heading.name}")) == 1
+      tab.press("z")
+    }
+
+    click_at(tab, tip + unit(heading) * 8.0)
+    expect tab.count(css(".spent")) == 0
+  }
 }
