@@ -1,11 +1,11 @@
 // What a mouse, a finger or a pen does on the pad.
 import ./game { Game, Move }
 import ./grid { Direction }
-import ./picture/layout { Point, center, point, whole_picture }
+import ./picture/layout { Point, badge_distance, badge_radius, center, point, whole_picture }
 import ./play
 
-// A shorter movement than this has no direction.
-const least_reach = 24.0
+// A shorter movement than this is a click.
+const shortest_swipe = 24.0
 
 // `game` is as it was when the press began.
 data Press { id: Int, origin: Point, game: Game, is_swipe: Bool = false }
@@ -26,11 +26,16 @@ pub live preview = if aim() is some(heading) {
 // A swipe aims the way that it goes. Otherwise the aim is from the pencil to the pointer.
 fn aim() -> Direction? {
   at = try @pointer
-  if @press is some(press) and press.is_swipe { return direction_of(at - press.origin) }
-  direction_of(at - center(play.game.maze(), play.game.pencil()))
+  if @press is some(press) and press.is_swipe {
+    return direction_of(at - press.origin, shortest_swipe)
+  }
+
+  // Aiming begins a little short of the badges, so that all of each one can be clicked.
+  maze = play.game.maze()
+  direction_of(at - center(maze, play.game.pencil()), badge_distance(maze) - badge_radius - 2.0)
 }
 
-fn direction_of(offset: Point) -> Direction? {
+fn direction_of(offset: Point, least_reach: F64) -> Direction? {
   if offset.length() < least_reach { return none }
   if offset.x.abs() > offset.y.abs() {
     if offset.x > 0.0 { :right } else { :left }
@@ -57,7 +62,7 @@ pub fn move(event: PointerEvent) {
   at = position(event)
   if @press is not none { play.rub(@pointer else at, at) }
   @pointer = at
-  if edit @last_press is some(held) and (at - held.origin).length() >= least_reach {
+  if edit @last_press is some(held) and (at - held.origin).length() >= shortest_swipe {
     held.is_swipe = true
   }
 }

@@ -3,7 +3,7 @@ import browser
 import ../dents { Stroke }
 import ../grid { Cell, Direction, Step }
 import ../maze { Maze }
-import ./layout { cell_width, center, unit, waypoints }
+import ./layout { badge_distance, badge_radius, center, unit, waypoints }
 import ./marks { chevron }
 import ./pen { Pen, begin_circle, stroke_line }
 
@@ -13,9 +13,9 @@ const guide_color = "#0a7d62"
 pub fn draw_exits(pen: Pen, maze: Maze, from: Cell) {
   for heading in Direction.all {
     if not maze.allows(Step { from, heading }) { continue }
-    middle = center(maze, from) + unit(heading) * (cell_width(maze) * 0.3)
+    middle = center(maze, from) + unit(heading) * badge_distance(maze)
     pen.fill_style = guide_color
-    begin_circle(pen, middle, 10.0)
+    begin_circle(pen, middle, badge_radius)
     pen.fill()
     pen.stroke_style = "white"
     stroke_line(pen, chevron(middle, heading, 4.5), 2.2)

@@ -32,6 +32,11 @@ pub fn center(maze: Maze, cell: Cell) -> Point {
   maze_area.corner() + point(F64(cell.column) + 0.5, F64(cell.row) + 0.5) * cell_width(maze)
 }
 
+// The badges round the pencil show which ways it can be pushed.
+pub const badge_radius = 10.0
+
+pub fn badge_distance(maze: Maze) -> F64 { cell_width(maze) * 0.3 }
+
 // The center of each cell on a path, from where it starts to where it ends.
 pub fn waypoints(maze: Maze, path: [Step]) -> List<Point> {
   [center(maze, path[0].from)] + path.map(step => center(maze, step.to()))
