@@ -1,5 +1,5 @@
 import test_tabs { BrowserTab, open_tab, wait }
-import ./page_helpers { look_at, open_pad, play_keys, prompt, tally }
+import ./page_helpers { look_at, open_pad, play_keys, point_at, prompt, tally }
 
 with test_tabs
 
@@ -66,4 +66,24 @@ test "a hint on a dented page is for where the pencil is when it comes" {
   play_keys(tab, "r")
   wait(50ms)
   expect prompt(tab) == "Try a light stroke up."
+}
+
+test "a hint that only reassures leaves the pressure as it was chosen" {
+  tab = open_tab("/")
+  play_keys(tab, "rulD")
+  expect ask_hint(tab) == "So far, so good. The pad can still be finished."
+  expect tab.attribute("Hard", "aria-pressed") == "true"
+}
+
+test "a hint's stroke shows even though the mouse is resting on the pad" {
+  tab = open_tab("/")
+  point_at(tab, 140.0, 400.0)
+  tab.press("?")
+  wait(50ms)
+  expect prompt(tab) == "Try a light stroke right."
+  expect look_at(tab, 500.0, 565.0) == :guide and look_at(tab, 140.0, 205.0) == :paper
+
+  // The mouse aims again once it moves.
+  point_at(tab, 140.0, 390.0)
+  expect look_at(tab, 500.0, 565.0) == :paper and look_at(tab, 140.0, 205.0) == :guide
 }
