@@ -1,4 +1,5 @@
 import test_tabs { BrowserTab, open_tab, wait }
+import ./grid { Direction }
 import ./page_helpers { look_at, open_pad, play_keys, point_at, prompt, tally }
 
 with test_tabs
@@ -86,4 +87,47 @@ test "a hint's stroke shows even though the mouse is resting on the pad" {
   // The mouse aims again once it moves.
   point_at(tab, 140.0, 390.0)
   expect look_at(tab, 500.0, 565.0) == :paper and look_at(tab, 140.0, 205.0) == :guide
+}
+
+// Asks at each pressure. A hint has to pick the one that it names, and otherwise leave it alone.
+fn check_pressure_after_hint(tab: BrowserTab) {
+  for key in ["l", "h"] {
+    tab.press(key)
+    tab.press("?")
+    wait(50ms)
+    said = prompt(tab)
+    is_hard = if said.starts_with("Try a") { said.contains("hard") } else { key == "h" }
+    expect tab.attribute("Hard", "aria-pressed") == "{is_hard}"
+  }
+}
+
+test "in every phase, a hint changes the pressure only to one that it names" {
+  set_time_limit(120s)
+  tab = open_tab("/")
+  tab.set_frame_rate(4)
+  for letters in ["", "rlrlr", "lr"] {
+    play_keys(tab, letters)
+    check_pressure_after_hint(tab)
+  }
+
+  tab.press("r")
+  play_keys(tab, "rul")
+  for key in ["down", "enter", "enter", "down"] {
+    tab.press(key)
+    check_pressure_after_hint(tab)
+  }
+
+  expect prompt(tab).starts_with("Finished")
+}
+
+test "wherever the mouse rests, the dotted line is the hint's" {
+  set_time_limit(120s)
+  tab = open_tab("/")
+  open_pad(tab, "Bear Down")
+  for way in Direction.all {
+    point_at(tab, 224.0 + 80.0 * F64(way.across), 300.0 + 80.0 * F64(way.downward))
+    tab.press("?")
+    wait(50ms)
+    expect prompt(tab) == "Try a hard stroke left." and look_at(tab, 128.0, 289.0) == :guide
+  }
 }
