@@ -1,5 +1,6 @@
 // The hint that the player has asked for.
 import ./game { Game }
+import ./hand
 import ./play
 import ./solver { Hint }
 
@@ -19,5 +20,8 @@ pub action ask() {
   await sleep(30ms)
   found = solver.hint(play.game) else return
   @answer = Answer { game: play.game, hint: found }
-  if found is :play(move) { play.choose_pressure(move.pressure) }
+  if @preview is some(stroke) {
+    play.choose_pressure(stroke.pressure)
+    hand.stop_aiming()
+  }
 }

@@ -80,6 +80,11 @@ pub fn lift(event: PointerEvent) {
   withdraw(event)
 }
 
+// The pointer aims at nothing until it next moves, unless it's in the middle of a press.
+pub fn stop_aiming() {
+  if @press is none { @pointer = none }
+}
+
 pub fn withdraw(event: PointerEvent) {
   if is_second_finger(event) { return }
   @pointer = none
