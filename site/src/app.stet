@@ -19,6 +19,12 @@ import ./solver
 claim never uses Game.draw except [play.push, Progress.resume]
 claim never uses Game.undo except [play.rewind, solver.hint]
 
+// Nor may one swap the game for a new one, which would take its strokes back unsaved.
+claim never uses Game.new except [Progress.resume]
+
+// Nothing else can write over the player's progress.
+claim never uses Storage.set except [play.save, play.open, sound.toggle]
+
 view Page() {
   var shows_shelf = false
   var shows_help = false

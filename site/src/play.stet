@@ -12,7 +12,7 @@ import ./pads { pads }
 
 pub const sweep_length = 1s
 
-live saved = storage.slot("progress", Progress {})
+live saved = storage.slot("progress", Progress())
 pub live progress = @saved.value
 
 pub var game = last_game(@progress)

@@ -114,7 +114,7 @@ test "Undo in a tab that has no strokes doesn't erase another tab's" {
 // Saves a stroke on each of the first two pads, as another tab would. A tab that's frozen, or in
 // the back/forward cache, doesn't hear of that.
 fn save_elsewhere(tab: BrowserTab, is_heard: Bool) -> Progress {
-  var elsewhere = Progress {}
+  var elsewhere = Progress()
   elsewhere.record(played(pads[1], "L"))
   elsewhere.record(played(pads[0], "U"))
   tab.store(:local, "progress", json.encode(elsewhere), is_heard: is_heard)

@@ -2,18 +2,24 @@
 import json { Json }
 import ./game { Game, Move, Pad, move_of }
 
-// Only moves are kept. They're played again through the rules, so no saved text can break those.
-pub data Progress {
-  last_pad: Text = "",
-  attempts: Map<Text, List<Move>> = Map(),
-  best: Map<Text, Int> = Map(),
+// A game is kept as its moves. They're played again through the rules, so no saved text can break
+// those. A saved score is taken on trust.
+pub type Progress {
+  pub readonly last_pad: Text = "",
+  pub readonly attempts: Map<Text, List<Move>> = Map(),
+  pub readonly best: Map<Text, Int> = Map(),
 }
+  // No method loses a best score or makes it worse, even one that's added later.
+  claim every method {
+    every pad, before in old @best { @best.get(pad) is some(now) and now <= before }
+  }
 
 pub Progress is Json
 
+pub fn Progress.new() -> Progress { Progress {} }
+
 pub fn Progress.record(edit self, game: Game) {
-  // A best score is never lost or made worse, and only a finished pad earns one.
-  claim every pad, before in old @best { @best.get(pad) is some(now) and now <= before }
+  // Only a finished pad earns a score.
   claim if game.phase() != :finished { identical(@best, old @best) }
 
   // A finished game's score is kept if it's the pad's first, or better than the one before.
