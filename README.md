@@ -54,7 +54,7 @@ nothing of numbers large enough to overflow, which no pad has.
 - **Dents (rules 1 and 3).** Which sheets a stroke dents and how deeply. A groove's depth is the sum
   of those dents and nothing else, and its direction is that of the last step to dent it.
 - **Steering (rules 2 to 4).** Each choice of the way to go, and that a groove under a wall makes
-  no difference. Which steps a maze's walls and border block is only tested.
+  no difference. A step is blocked by a wall or the border, and by nothing else.
 - **A stroke (rules 4 and 5).** It starts where the last one ended, or at its page's start, and goes
   the way that it was pushed. From there it's steered by its own page's walls and dents. It always
   ends, and does so at a wall, the ring or itself, neither sooner nor later.

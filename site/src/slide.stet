@@ -66,6 +66,11 @@ pub fn Sheet.slide(self, push: Step) -> List<Step> {
   claim every i in 1..result.size { @steer(result[i - 1]) == result[i] }
   claim every i in 1..result.size { result[i].from == result[i - 1].to() }
 
+  // It never crosses a wall or the border, and nothing else refuses a push. These aren't worded by
+  // `allows`, so a slip there breaks them.
+  claim every step in result { not is_blocked(@maze, step) }
+  claim result.is_empty() == is_blocked(@maze, push)
+
   // It stops at the goal, at its own line or at a wall, and nowhere else.
   claim every i in 1..result.size { not @halts_after(result[..i]) }
   claim if result.last() is some(last) { @halts_after(result) or @steer(last) is none }
@@ -91,6 +96,12 @@ pub fn Sheet.slide(self, push: Step) -> List<Step> {
   }
 
   path
+}
+
+spec fn is_blocked(maze: Maze, step: Step) -> Bool {
+  to = step.to()
+  is_outside = min(to.column, to.row) < 0 or max(to.column, to.row) >= maze.size
+  is_outside or (any wall in maze.walls { wall == step.edge() })
 }
 
 // A ring of grooves would carry the pencil round forever, so a stroke ends where it meets itself.
