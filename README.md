@@ -67,8 +67,8 @@ nothing of numbers large enough to overflow, which no pad has.
 - **Undo (rule 8).** It lowers every groove on every page by just that stroke's dent, and returns to
   where the stroke began, ready to draw.
 - **Scores.** Recording a finished game leaves its pad with the better of that score and the one
-  before. No other pad's score or moves change, and an unfinished game changes no score. Which
-  score earns a star is only tested.
+  before. No other pad's score or moves change, and an unfinished game changes no score. A star
+  is earned just by finishing in the pad's "fewest", and is kept, so long as no score is below that.
 - **Resuming.** The moves that are recorded for a game give just its strokes again. That the page
   records them after each change, and gets them back from the browser, is only tested.
 

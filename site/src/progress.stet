@@ -31,6 +31,12 @@ pub fn Progress.record(edit self, game: Game) {
     }
   }
 
+  // Finishing in the fewest strokes earns a star, nothing else does, and a worse try leaves it.
+  claim if (@best.get(game.pad.title) else game.pad.fewest) >= game.pad.fewest {
+    is_perfect = game.phase() == :finished and game.strokes.size == game.pad.fewest
+    @has_star(game.pad) == (is_perfect or (old self).has_star(game.pad))
+  }
+
   // Its moves replace those that were kept for its pad, and no other pad is touched.
   claim @last_pad == game.pad.title and @attempts.get(game.pad.title) == game.strokes.map(move_of)
   claim every other: Text {
