@@ -64,10 +64,13 @@ test "shading leaves the grooves pale, and a deeper one wider" {
   expect look_at(tab, 140.0, 420.0) == :shading
 }
 
+// A chevron has less red than this, and a ruled line has more.
+const chevron_red = 180
+
 // How many dark marks there are from left to right along a groove, within 15 units of a point.
 fn marks_along(tab: BrowserTab, x: F64, y: F64) -> Int {
   (left, top) = on_board(tab, x - 15.0, y)
-  is_dark = List.filled_by(30, i => tab.color_at(board, left + F64(i), top).r < 200)
+  is_dark = List.filled_by(30, i => tab.color_at(board, left + F64(i), top).r < chevron_red)
   List.filled_by(29, i => is_dark[i + 1] and not is_dark[i]).count(it => it)
 }
 
@@ -97,7 +100,8 @@ fn middle_of_marks(tab: BrowserTab, x: F64, y: F64, way: Direction) -> F64 {
 fn dark_pixels(tab: BrowserTab, x: F64, y: F64, way: Direction) -> List<Int> {
   (left, top) = on_board(tab, x, y)
   List.filled_by(21, i => i - 10).filter(along => {
-    tab.color_at(board, left + F64(along * way.across), top + F64(along * way.downward)).r < 180
+    tab.color_at(board, left + F64(along * way.across), top + F64(along * way.downward)).r
+      < chevron_red
   })
 }
 
@@ -189,7 +193,7 @@ test "before it's shaded a sheet shows its grooves faintly, and without their ch
   faint = TestColor { r: 0xf2, g: 0xea, b: 0xd5, a: 255 }
   expect color_at(tab, 405.0, 576.0) == faint and color_at(tab, 405.0, 216.0) == faint
   expect color_at(tab, 140.0, 420.0) != faint
-  expect dark_pixels(tab, 440.0, 576.0, :right).is_empty()
+  expect dark_pixels(tab, 440.0, 576.0, :right).is_empty() and marks_along(tab, 440.0, 576.0) == 0
   tab.click("Shade it")
   settle(tab)
   expect marks_along(tab, 440.0, 576.0) == 2
