@@ -33,8 +33,8 @@ pub view Help(on.close) {
         " one dents it 2 deep, and the sheet after that 1 deep. Dents add up."
       </li>
       <li>
-        "A groove shows one › for each unit of depth. They point the way that the pencil turns if "
-        "it meets the groove side on."
+        "A groove shows one › for each unit of depth. The pencil can follow it either way, but if "
+        "it could turn left or right at the same depth, it goes the way that they point."
       </li>
       <li>"Undo takes a stroke's dents off every page, and puts torn sheets back."</li>
     </ul>

@@ -45,6 +45,18 @@ test "it catches in a groove across its way, and goes the way that was drawn" {
   expect ride([groove(cell(2, 4), "uuuu")]) == "rruu"
 }
 
+test "it turns against a groove's direction where the other way ends, is walled or is shallower" {
+  across = groove(cell(2, 0), "dddd")
+  expect ride([groove(cell(2, 0), "dd")]) == "rruu"
+  expect ride([across], maze: with_wall(cell(2, 2), :down)) == "rruu"
+  expect ride([across, groove(cell(2, 0), "dd")]) == "rruu"
+}
+
+test "where its own groove ends, it turns into one that runs across, even if that's no deeper" {
+  own = groove(cell(0, 2), "rr", pressure: each(Pressure.light, Pressure.hard))
+  expect ride([own, groove(cell(2, 0), "dddd")]) == "rrdd"
+}
+
 test "at a crossing it takes the deeper groove, or goes straight if they tie" {
   along = groove(cell(0, 2), "rrrr")
   across = groove(cell(2, 0), "dddd")
