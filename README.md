@@ -12,6 +12,22 @@ It's written in Stet, whose pages are experimental, and has been tried only in C
     stet prove
     stet release        # writes the site to site/dist
 
+## Open questions for the owner
+
+1. **Is a T-junction a tie?** A pencil whose groove ends at one that runs across its way turns into
+   that, even if it's no deeper (rules 2 and 3). SPEC.md's "goes straight if they tie" could mean
+   that it goes on. If it went straight whenever left and right are equally deep, pads 7, 10 and 12
+   couldn't be finished, and 6 and 11 would take a stroke more.
+2. **Should dents be hidden until they're shaded?** The small pages show them all along, so that a
+   player can plan. Shading adds only contrast and the chevrons.
+3. **Should it ask before throwing strokes away?** Restart, which is also the key R, wipes them at
+   once, and so does opening a finished pad. There's no redo. The score is kept.
+4. **Is a save safe enough?** A stroke in an old tab replaces that pad's strokes from a newer one. A
+   browser that's killed can lose its last minute. If any part of a save can't be read, the page
+   starts with no scores, and the old text is only kept under the key "progress.unread".
+5. **Should a saved score be checked?** One that's below a pad's fewest blocks its star for good.
+   That takes an edited save, or a pad that's redrawn and keeps its title.
+
 ## How to play
 
 - **Draw** by clicking to one side of the pencil, by swiping, or with the arrow keys. Pointing shows
@@ -25,7 +41,7 @@ It's written in Stet, whose pages are experimental, and has been tried only in C
 - Finishing a pad in the fewest strokes possible earns a star.
 
 Scores and strokes are saved in the browser. A reload returns to just after your last stroke.
-If two tabs play the same pad, the one that changed it last has its strokes kept.
+If two tabs play the same pad, the last to make or take back a stroke has its strokes kept.
 
 ## The rules
 
@@ -69,11 +85,14 @@ nothing of numbers large enough to overflow, which no pad has.
 - **Scores.** Recording a finished game leaves its pad with the better of that score and the one
   before. No other pad's score or moves change, and an unfinished game changes no score. A star
   is earned just by finishing in the pad's "fewest", and is kept, so long as no score is below that.
-- **Resuming.** The moves that are recorded for a game give just its strokes again. That the page
-  records them after each change, and gets them back from the browser, is only tested.
+- **Resuming.** The moves that are recorded for a game give just its strokes again, and resuming a
+  pad changes no saved move or score. That the page records them after each change, gets them back
+  from the browser and has the right sheet on top is only tested.
 
-The compiler checks that no handler draws or undoes except by way of the two functions that save,
-or to load a game or find a hint.
+The compiler checks that no handler draws, undoes or makes a new game except by way of the two
+functions that save, or to load a game or find a hint. It also checks that nothing writes to the
+browser's storage but saving a game, opening a pad and the sound's switch. That those three write
+the right thing is only tested.
 
 Three things are checked at run time wherever they aren't proved: a pad has a page, a stroke has a
 step, and a groove has some depth.
