@@ -10,7 +10,7 @@ import ./game { Game, Move, Pad }
 import ./grid { Direction }
 import ./pads { pads }
 
-pub const sweep_length = 1s
+const sweep_length = 1s
 
 live saved = storage.slot("progress", Progress())
 pub live progress = @saved.value
