@@ -27,6 +27,12 @@ pub fn prompt(tab: BrowserTab) -> Text { tab.texts(css(".prompt p")).join("") }
 
 pub fn tally(tab: BrowserTab) -> Text { tab.texts(css(".tally h2")).join("") }
 
+// The day of the sheet that's on top.
+pub fn top_sheet(tab: BrowserTab) -> Text {
+  description = tab.attribute(board, "aria-label") else panic("the pad isn't described")
+  description.cut_text("'s maze").0
+}
+
 pub const board = css("#board")
 
 // Converts from the picture's units, of which it's 640 wide, to the pixels of the canvas.

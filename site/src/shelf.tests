@@ -1,5 +1,5 @@
 import test_tabs { css, open_tab }
-import ./page_helpers { open_pad, play_keys, prompt, settle, tally }
+import ./page_helpers { open_pad, play_keys, prompt, settle, tally, top_sheet }
 
 with test_tabs
 
@@ -58,6 +58,20 @@ test "a pad is found as it was left, after a reload or a look at another" {
   open_pad(tab, "Bear Down")
   play_keys(tab, "l u")
   expect prompt(tab) == "Finished in 7 strokes, the fewest possible."
+}
+
+test "a finished pad is found finished, and its last stroke can still be undone" {
+  tab = open_tab("/")
+  play_keys(tab, "rlruld d")
+  open_pad(tab, "Bear Down")
+  tab.reload()
+  open_pad(tab, "First Impression")
+  expect prompt(tab) == "Finished in 7 strokes. It can be done in 5."
+  expect top_sheet(tab) == "Tuesday" and tab.texts(css(".stamp")) == ["Finished"]
+  expect tab.count(css(".spent")) == 7
+  tab.click("Undo")
+  expect tally(tab) == "1 of 7 strokes left" and top_sheet(tab) == "Tuesday"
+  expect prompt(tab) == "The pale grooves will catch the pencil and steer it."
 }
 
 test "two tabs each keep their own game, and neither loses the other's score" {
