@@ -32,6 +32,10 @@ fn save() {
 
 // A pad is found as it was left, unless it was finished, and then it starts afresh.
 pub fn open(pad: Pad) {
+  // Looking at a pad takes back no stroke, and records nothing over a saved game.
+  claim never uses Game.undo
+  claim never uses Progress.record
+
   motion.stop()
 
   // `change` reads the newest save, which this tab may not have heard of.

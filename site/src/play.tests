@@ -1,8 +1,9 @@
 import json
-import test_tabs { BrowserTab, css, open_tab, wait }
+import test_tabs { BrowserTab, css, open_blank_tab, open_tab, wait }
 import ./helpers { played }
 import ./keys { commands }
-import ./page_helpers { look_at, open_pad, play_keys, prompt, settle, tally }
+import ./page_helpers { board, look_at, open_pad, play_keys, prompt, settle, tally }
+import ./words
 
 with test_tabs
 
@@ -149,3 +150,46 @@ test "tearing, shading and opening a pad all leave another tab's strokes" {
   expect stored_progress(tab).attempts == elsewhere.attempts
   expect tab.count(css(".spent")) == 1
 }
+
+// A game in each phase that a save can hold. The first two are finished, and the last is untouched.
+const saved_games = ["rlruld d", "LDrU ll u", "rlrlrl", "u", "rulD", ""]
+
+fn open_with_saved_games() -> (BrowserTab, Progress) {
+  var before = Progress()
+  for i, letters in saved_games { before.record(played(pads[i], letters)) }
+  tab = open_blank_tab()
+  tab.store(:local, "progress", json.encode(before))
+  tab.visit("/")
+  (tab, before)
+}
+
+// The page shows this pad's saved game, and every pad has the strokes and the score that it had.
+fn check_untouched(tab: BrowserTab, before: Progress, index: Int) {
+  left = played(pads[index], saved_games[index])
+  expect tally(tab) == "{left.strokes_left()} of {left.pad.allowance} strokes left"
+  expect tab.attribute(board, "aria-label") == words.description(left)
+  expect prompt(tab) == words.prompt(left)
+  expect tab.count(css(".stamp")) == if index < 2 { 1 } else { 0 }
+  after = stored_progress(tab)
+  expect after.attempts == before.attempts and after.best == before.best
+}
+
+test "opening a pad, in any phase and by either way, changes no strokes and no score" {
+  set_time_limit(120s)
+  (tab, before) = open_with_saved_games()
+  for index in reverse 0..saved_games.size {
+    // The second time, the pad is open already.
+    for _ in 0..2 {
+      open_pad(tab, pads[index].title)
+      check_untouched(tab, before, index)
+    }
+  }
+
+  for index in 1..=2 {
+    tab.click("Next pad")
+    check_untouched(tab, before, index)
+  }
+}
+
+expect List.filled_by(saved_games.size, i => played(pads[i], saved_games[i]).phase())
+  == [:finished, :finished, :out_of_strokes, :drawing, :page_solved, :drawing]
