@@ -30,7 +30,7 @@ fn save() {
   @saved.change(it => it.record(played))
 }
 
-// A pad is found as it was left, unless it was finished, and then it starts afresh.
+// A pad is found as it was left, even if it's finished.
 pub fn open(pad: Pad) {
   // Looking at a pad takes back no stroke, and records nothing over a saved game.
   claim never uses Game.undo
@@ -40,7 +40,6 @@ pub fn open(pad: Pad) {
 
   // `change` reads the newest save, which this tab may not have heard of.
   @game = @saved.change(it => it.open(pad))
-  if @game.phase() == :finished { rewind(0) }
 }
 
 pub fn choose_pressure(chosen: Pressure) { @pressure = chosen }

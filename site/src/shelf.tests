@@ -40,7 +40,7 @@ test "the fewest strokes earn a star, which a worse try doesn't take away" {
   play_keys(tab, "ruld d")
   settle(tab)
   expect tab.texts(css(".stamp")) == ["★ Perfect ★"]
-  open_pad(tab, "First Impression")
+  tab.click("Restart")
   play_keys(tab, "rlruld d")
   tab.click("Pad 1 of 12")
   expect tab.texts(css(".score")) == ["★ Perfect in 5"]
