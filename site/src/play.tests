@@ -2,7 +2,7 @@ import json
 import test_tabs { BrowserTab, css, open_blank_tab, open_tab, wait }
 import ./helpers { played }
 import ./keys { commands }
-import ./page_helpers { board, look_at, open_pad, play_keys, prompt, settle, tally }
+import ./page_helpers { board, look_at, open_pad, play_keys, prompt, settle, tally, top_sheet }
 import ./words
 
 with test_tabs
@@ -193,3 +193,40 @@ test "opening a pad, in any phase and by either way, changes no strokes and no s
 
 expect List.filled_by(saved_games.size, i => played(pads[i], saved_games[i]).phase())
   == [:finished, :finished, :out_of_strokes, :drawing, :page_solved, :drawing]
+
+const question = "Restart this pad?"
+
+test "R asks first, and Enter or Escape keeps the strokes" {
+  set_time_limit(120s)
+  tab = open_tab("/")
+  open_pad(tab, "Palimpsest")
+  play_keys(tab, "DLd rUlD Ud lr")
+  for answer in ["enter", "escape"] {
+    tab.press("r")
+    expect tab.is_visible(question) and tab.is_focused("Keep my strokes")
+    tab.press("z")
+    tab.press("left")
+    expect tab.is_visible(question)
+    tab.press(answer)
+    expect not tab.is_visible(question)
+    expect tally(tab) == "2 of 13 strokes left" and top_sheet(tab) == "Thursday"
+  }
+
+  tab.reload()
+  expect tally(tab) == "2 of 13 strokes left"
+}
+
+test "Start again takes back every stroke and keeps the score, and with none R asks nothing" {
+  tab = open_tab("/")
+  tab.press("r")
+  expect not tab.is_visible(question)
+  play_keys(tab, "ruld d")
+  tab.click("Restart")
+  expect tab.is_visible(question)
+  tab.click("Start again")
+  expect tally(tab) == "7 of 7 strokes left" and top_sheet(tab) == "Monday"
+  tab.reload()
+  expect tally(tab) == "7 of 7 strokes left" and top_sheet(tab) == "Monday"
+  tab.click("Pad 1 of 12")
+  expect tab.texts(css(".score")) == ["★ Perfect in 5"]
+}
