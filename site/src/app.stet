@@ -19,6 +19,10 @@ import ./solver
 claim never uses Game.draw except [play.push, Progress.resume]
 claim never uses Game.undo except [play.rewind, solver.hint]
 
+// Only a box in the tally and a hint's button, which say how far they go, may take back several
+// strokes at once.
+claim never uses play.rewind except [play.undo, panel.SpentStroke, prompt.Prompt]
+
 // Nor may one swap the game for a new one, which would take its strokes back unsaved.
 claim never uses Game.new except [Progress.resume]
 

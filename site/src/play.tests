@@ -230,3 +230,18 @@ test "Start again takes back every stroke and keeps the score, and with none R a
   tab.click("Pad 1 of 12")
   expect tab.texts(css(".score")) == ["★ Perfect in 5"]
 }
+
+test "no key takes back more than one stroke, on screen or saved" {
+  set_time_limit(120s)
+  tab = open_tab("/")
+  play_keys(tab, "rlr")
+  for command in commands {
+    before = tab.count(css(".spent"))
+    tab.press(command.keys.replace("mod", "ctrl"))
+    wait(50ms)
+    tab.press("escape")
+    after = tab.count(css(".spent"))
+    expect before >= 2 and after >= before - 1
+    expect stored_progress(tab).resume(pads[0]).strokes.size == after
+  }
+}
