@@ -38,6 +38,8 @@ It's written in Stet, whose pages are experimental, and has been tried only in C
   to do the rest, and a click or a swipe that begins in that second is ignored.
 - **Undo** with Z, or click a stroke in the tally to go back to it. **Hint** (?) gives the next
   stroke, or says how far back you need to go.
+- **Restart** (R) asks first, if there are strokes to lose. Escape keeps them, and the game's keys do
+  nothing until you've answered.
 - Finishing a pad in the fewest strokes possible earns a star. A finished pad opens as it was left,
   and Restart is the way to play it afresh.
 

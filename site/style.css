@@ -87,6 +87,11 @@ dialog {
   background: var(--cream);
 }
 
+/* This only gives the question a light theme, and takes no place in the grid. */
+.question { display: contents }
+
+dialog.confirm { width: 24rem }
+
 dialog header {
   display: flex;
   align-items: start;

@@ -1,6 +1,6 @@
 import test_tabs { BrowserTab, open_tab, wait }
 import ./grid { Direction }
-import ./page_helpers { look_at, open_pad, play_keys, point_at, prompt, tally }
+import ./page_helpers { look_at, open_pad, play_keys, point_at, prompt, restart_pad, tally }
 
 with test_tabs
 
@@ -110,7 +110,7 @@ test "in every phase, a hint changes the pressure only to one that it names" {
     check_pressure_after_hint(tab)
   }
 
-  tab.press("r")
+  restart_pad(tab)
   play_keys(tab, "rul")
   for key in ["down", "enter", "enter", "down"] {
     tab.press(key)

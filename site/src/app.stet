@@ -1,4 +1,5 @@
 import icons { Icon }
+import widgets/dialog
 import widgets/tooltips
 import ./help { Help }
 import ./sound
@@ -19,9 +20,10 @@ import ./solver
 claim never uses Game.draw except [play.push, Progress.resume]
 claim never uses Game.undo except [play.rewind, solver.hint]
 
-// Only a box in the tally and a hint's button, which say how far they go, may take back several
-// strokes at once.
-claim never uses play.rewind except [play.undo, panel.SpentStroke, prompt.Prompt]
+// Several strokes go at once only if the player agrees to start again, or by a box in the tally or
+// a hint's button, which say how far they go.
+claim before play.start_again() { dialog.confirm returned true }
+claim never uses play.rewind except [play.undo, play.start_again, panel.SpentStroke, prompt.Prompt]
 
 // Nor may one swap the game for a new one, which would take its strokes back unsaved.
 claim never uses Game.new except [Progress.resume]
@@ -69,6 +71,7 @@ view Page() {
     <Sheets/>
     if @shows_shelf { <Shelf on.close={@shows_shelf = false}/> }
     if @shows_help { <Help on.close={@shows_help = false}/> }
+    <div class="light question"><dialog.ConfirmDialog/></div>
     <tooltips.Tooltips/>
   </main>
 }

@@ -13,8 +13,13 @@ data Press { id: Int, origin: Point, game: Game, is_swipe: Bool = false }
 pub var pointer: Point? = none
 var last_press: Press? = none
 
-// A press is dropped if the game changes under it, so that letting go does nothing unforeseen.
-live press: Press? = if @last_press?.game == play.game { @last_press } else { none }
+// A press is dropped if the game changes under it, or a question covers it, so that letting go does
+// nothing unforeseen.
+live press: Press? = if @last_press?.game == play.game and not play.restart.running {
+  @last_press
+} else {
+  none
+}
 
 // The stroke that a click, or letting go, would make.
 pub live preview = if aim() is some(heading) {

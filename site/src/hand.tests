@@ -46,6 +46,17 @@ test "a press is dropped if a key moves the pencil first" {
   expect tally(tab) == "6 of 7 strokes left"
 }
 
+test "letting go draws nothing behind the question about restarting" {
+  tab = open_tab("/")
+  play_keys(tab, "r")
+  point_at(tab, 500.0, 200.0)
+  tab.pointer_down()
+  tab.press("r")
+  tab.pointer_up()
+  tab.click("Keep my strokes")
+  expect tally(tab) == "6 of 7 strokes left"
+}
+
 test "a second finger neither draws nor spoils the first one's swipe" {
   tab = open_tab("/")
   tab.finger_down(board, 200.0, 400.0)

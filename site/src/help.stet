@@ -40,7 +40,7 @@ pub view Help(on.close) {
     </ul>
     <details>
       <summary>"Keys"</summary>
-      <shortcuts.Sheet commands={keys.commands}/>
+      <shortcuts.Sheet commands={keys.commands()}/>
     </details>
   </dialog.Dialog>
 }

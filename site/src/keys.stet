@@ -7,23 +7,26 @@ import ./play
 
 pub type Action = push(Direction) | choose(Pressure) | undo | restart | hint
 
-pub const commands: List<Command<Action>> = [
-  Command { id: :push(:up), label: "Stroke up", keys: "up" },
-  Command { id: :push(:down), label: "Stroke down", keys: "down" },
-  Command { id: :push(:left), label: "Stroke left", keys: "left" },
-  Command { id: :push(:right), label: "Stroke right", keys: "right" },
-  Command { id: :choose(:light), label: "Press lightly", keys: "l" },
-  Command { id: :choose(:hard), label: "Press hard", keys: "h" },
-  Command { id: :undo, label: "Undo", keys: "z" },
-  Command { id: :undo, label: "Undo, as usual", keys: "mod+z" },
-  Command { id: :restart, label: "Restart the pad", keys: "r" },
-  Command { id: :hint, label: "Hint", keys: "?" },
-]
+// As a constant, this would stop the proof of app.stet's claim about restarting.
+pub fn commands() -> List<Command<Action>> {
+  [
+    Command { id: :push(:up), label: "Stroke up", keys: "up" },
+    Command { id: :push(:down), label: "Stroke down", keys: "down" },
+    Command { id: :push(:left), label: "Stroke left", keys: "left" },
+    Command { id: :push(:right), label: "Stroke right", keys: "right" },
+    Command { id: :choose(:light), label: "Press lightly", keys: "l" },
+    Command { id: :choose(:hard), label: "Press hard", keys: "h" },
+    Command { id: :undo, label: "Undo", keys: "z" },
+    Command { id: :undo, label: "Undo, as usual", keys: "mod+z" },
+    Command { id: :restart, label: "Restart the pad", keys: "r" },
+    Command { id: :hint, label: "Hint", keys: "?" },
+  ]
+}
 
 var listener = shortcuts.Listener()
 
 pub fn press(event: KeyEvent) {
-  chosen = @listener.press(event, commands) else return
+  chosen = @listener.press(event, commands()) else return
 
   // A key that's held down would otherwise spend the whole allowance.
   if event.repeat { return }
@@ -31,7 +34,7 @@ pub fn press(event: KeyEvent) {
     :push(heading) => play.push(heading)
     :choose(pressure) => play.choose_pressure(pressure)
     :undo => play.undo()
-    :restart => play.rewind(0)
+    :restart => play.restart()
     :hint => advice.ask()
   }
 }

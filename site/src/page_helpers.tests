@@ -61,6 +61,11 @@ pub fn look_at(tab: BrowserTab, x: F64, y: F64) -> Look {
   if red > 210 { :paper } else if red > 105 { :shading } else { :lead }
 }
 
+pub fn restart_pad(tab: BrowserTab) {
+  tab.click("Restart")
+  tab.click("Start again")
+}
+
 pub fn open_pad(tab: BrowserTab, title: Str) {
   tab.click(css("nav button:first-child"))
   tab.click(css(".cover strong", text: title))

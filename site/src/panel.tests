@@ -1,5 +1,5 @@
 import test_tabs { css, open_tab }
-import ./page_helpers { play_keys, prompt, tally }
+import ./page_helpers { play_keys, prompt, restart_pad, tally }
 
 with test_tabs
 
@@ -48,6 +48,6 @@ test "a box in the tally takes back its stroke and the later ones, and Restart t
   play_keys(tab, "ruld u")
   tab.click("Take back from stroke 3: light left on Monday")
   expect tally(tab) == "5 of 7 strokes left"
-  tab.click("Restart")
+  restart_pad(tab)
   expect tally(tab) == "7 of 7 strokes left"
 }

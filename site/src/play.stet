@@ -1,5 +1,6 @@
 // The game that's being played, and everything that the player can do to it.
 import storage
+import widgets/dialog
 import ./sound
 import ./progress { Progress }
 import ./picture/layout { Point }
@@ -90,6 +91,21 @@ pub fn shade() {
 }
 
 pub fn undo() { rewind(max(@game.strokes.size - 1, 0)) }
+
+pub action restart() {
+  skip if running
+
+  if @game.strokes.is_empty() { return }
+  is_sure = await dialog.confirm(
+    "Restart this pad?",
+    accept: "Start again",
+    decline: "Keep my strokes",
+    is_destructive: true,
+  )
+  if is_sure { start_again() }
+}
+
+fn start_again() { rewind(0) }
 
 // Takes back strokes until only `count` are left.
 pub fn rewind(count: Size) {

@@ -2,7 +2,9 @@ import json
 import test_tabs { BrowserTab, css, open_blank_tab, open_tab, wait }
 import ./helpers { played }
 import ./keys { commands }
-import ./page_helpers { board, look_at, open_pad, play_keys, prompt, settle, tally, top_sheet }
+import ./page_helpers {
+  board, look_at, open_pad, play_keys, prompt, settle, restart_pad, tally, top_sheet,
+}
 import ./words
 
 with test_tabs
@@ -33,8 +35,11 @@ test "strokes that were taken back stay gone after a reload" {
       wait(50ms)
       tab.click("Take back 2 strokes")
     }
-    :restart_key => tab.press("r")
-    :restart_button => tab.click("Restart")
+    :restart_key => {
+      tab.press("r")
+      tab.click("Start again")
+    }
+    :restart_button => restart_pad(tab)
   }
 
   expect tally(tab) == "{way.strokes_left} of 7 strokes left"
@@ -130,8 +135,8 @@ test "a key replaces another tab's strokes only if it changes this tab's" {
   set_time_limit(120s)
   is_heard = each(true, false)
   tab = open_tab("/")
-  for command in commands {
-    tab.press("r")
+  for command in commands() {
+    if tab.is_enabled("Restart") { restart_pad(tab) }
     elsewhere = save_elsewhere(tab, is_heard)
     tab.press(command.keys.replace("mod", "ctrl"))
     wait(50ms)
@@ -235,7 +240,7 @@ test "no key takes back more than one stroke, on screen or saved" {
   set_time_limit(120s)
   tab = open_tab("/")
   play_keys(tab, "rlr")
-  for command in commands {
+  for command in commands() {
     before = tab.count(css(".spent"))
     tab.press(command.keys.replace("mod", "ctrl"))
     wait(50ms)
@@ -243,5 +248,21 @@ test "no key takes back more than one stroke, on screen or saved" {
     after = tab.count(css(".spent"))
     expect before >= 2 and after >= before - 1
     expect stored_progress(tab).resume(pads[0]).strokes.size == after
+  }
+}
+
+test "while the question is open no key does anything, and declining saves nothing" {
+  set_time_limit(120s)
+  tab = open_tab("/")
+  play_keys(tab, "rul")
+  elsewhere = save_elsewhere(tab, false)
+  before = tab.screen()
+  for command in commands() {
+    tab.press("r")
+    tab.press(command.keys.replace("mod", "ctrl"))
+    wait(50ms)
+    tab.click("Keep my strokes")
+    expect tab.screen() == before
+    expect stored_progress(tab).attempts == elsewhere.attempts
   }
 }

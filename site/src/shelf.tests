@@ -1,5 +1,5 @@
 import test_tabs { css, open_tab }
-import ./page_helpers { open_pad, play_keys, prompt, settle, tally, top_sheet }
+import ./page_helpers { open_pad, play_keys, prompt, settle, restart_pad, tally, top_sheet }
 
 with test_tabs
 
@@ -28,7 +28,7 @@ test "a pad that's only partly done has no stamp and no score" {
 test "a second try in the fewest strokes earns the star that the first one missed" {
   tab = open_tab("/")
   play_keys(tab, "rlruld d")
-  tab.click("Restart")
+  restart_pad(tab)
   play_keys(tab, "ruld d")
   tab.reload()
   tab.click("Pad 1 of 12")
@@ -40,7 +40,7 @@ test "the fewest strokes earn a star, which a worse try doesn't take away" {
   play_keys(tab, "ruld d")
   settle(tab)
   expect tab.texts(css(".stamp")) == ["★ Perfect ★"]
-  tab.click("Restart")
+  restart_pad(tab)
   play_keys(tab, "rlruld d")
   tab.click("Pad 1 of 12")
   expect tab.texts(css(".score")) == ["★ Perfect in 5"]
