@@ -1,5 +1,5 @@
-import test_tabs { css, open_tab }
-import ./page_helpers { open_pad, play_keys }
+import test_tabs { BoundingBox, BrowserTab, css, open_tab }
+import ./page_helpers { board, open_pad, play_keys, point_at }
 
 with test_tabs
 
@@ -74,4 +74,54 @@ test "clicking about at random breaks nothing" {
   tab.set_frame_rate(4)
   play_keys(tab, "ruld")
   tab.run_random_steps(40)
+}
+
+// A phone that's upright, and one on its side.
+const phones = [(390, 700), (800, 380)]
+
+// All that it takes to play is in the window, with nothing scrolled and nothing overlapping.
+fn check_in_view(tab: BrowserTab, window: (Int, Int), sheets_below: Int) {
+  (width, height) = window
+  expect tab.bounding_box(css("main")).y == 0.0 and not tab.overflows_horizontally(css("html"))
+
+  // The maze takes 480 of the picture's 640 units.
+  picture = tab.bounding_box(board)
+  expect picture.width * 0.75 >= 220.0
+
+  var boxes: List<BoundingBox> = [picture]
+  boxes.append(tab.bounding_boxes(css("nav, .prompt p, .prompt button")))
+  for control in ["Light", "Hard", "Undo"] { boxes.push(tab.bounding_box(control)) }
+  for next in 1..=min(sheets_below, 2) {
+    boxes.push(tab.bounding_box(css(".sheet-top" + " + li".repeat(next))))
+  }
+
+  for i, box in boxes {
+    expect box.x >= 0.0 and box.x + box.width <= F64(width)
+    expect box.y >= 0.0 and box.y + box.height <= F64(height)
+    expect not boxes[..i].any(other => other.overlaps(box))
+  }
+}
+
+test "Palimpsest can be played on a phone without scrolling" {
+  set_time_limit(120s)
+  phone = phones[each(0..phones.size)]
+  tab = open_tab("/")
+  tab.set_frame_rate(4)
+  tab.resize(phone.0, phone.1)
+  open_pad(tab, "Palimpsest")
+  check_in_view(tab, phone, 4)
+  play_keys(tab, "DLd")
+  check_in_view(tab, phone, 4)
+  tab.click("Tear it off")
+  check_in_view(tab, phone, 3)
+  tab.click("Shade it")
+  play_keys(tab, "rUlD U")
+  check_in_view(tab, phone, 2)
+
+  // The pencil is at (200, 276).
+  point_at(tab, 200.0, 380.0)
+  tab.pointer_down()
+  tab.pointer_up()
+  expect tab.attribute(css(".tally li:nth-child(9) button"), "aria-label")
+    == "Take back from stroke 9: hard down on Wednesday"
 }
