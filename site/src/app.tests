@@ -1,5 +1,6 @@
-import test_tabs { BoundingBox, BrowserTab, css, open_tab }
-import ./page_helpers { board, open_pad, play_keys, point_at }
+import test_tabs { BoundingBox, BrowserTab, css, open_blank_tab, open_tab, wait }
+import ./helpers { played }
+import ./page_helpers { board, open_pad, play_keys, point_at, prompt }
 
 with test_tabs
 
@@ -124,4 +125,73 @@ test "Palimpsest can be played on a phone without scrolling" {
   tab.pointer_up()
   expect tab.attribute(css(".tally li:nth-child(9) button"), "aria-label")
     == "Take back from stroke 9: hard down on Wednesday"
+}
+
+// A touch screen has taller buttons than a window of the same size.
+fn open_on_touch_screen(title: Str) -> BrowserTab {
+  tab = open_blank_tab()
+  tab.add_touch_screen()
+  tab.set_reduced_motion(true)
+  tab.visit("/")
+  tab.resize(phones[0].0, phones[0].1)
+  open_pad(tab, title)
+  tab
+}
+
+fn check_both_ways_up(tab: BrowserTab, game: Game) {
+  expect tab.count(css(".spent")) == game.strokes.size
+  for phone in phones {
+    tab.resize(phone.0, phone.1)
+    check_in_view(tab, phone, game.pad.mazes.size - game.page - 1)
+  }
+}
+
+test "every page of every pad is in view on a phone, from its shading to its ring" {
+  set_time_limit(120s)
+  var game = Game(pads[each(0..pads.size)])
+  tab = open_on_touch_screen(game.pad.title)
+  check_both_ways_up(tab, game)
+  for move in solver.shortest_finish(game) else panic("the pad can't be finished") {
+    if game.tear() {
+      for button in ["Tear it off", "Shade it"] {
+        tab.click(button)
+        check_both_ways_up(tab, game)
+      }
+    }
+
+    game.shade()
+    game.draw(move)
+    tab.press(if move.pressure == :hard { "h" } else { "l" })
+    tab.press(move.heading.name)
+    if game.phase() != :drawing { check_both_ways_up(tab, game) }
+  }
+
+  expect prompt(tab).starts_with("Finished")
+}
+
+// Palimpsest has the most small pages and the longest tally.
+test "a phone has room for each hint, and for running out of strokes" {
+  set_time_limit(120s)
+  (letters, hint) = each(
+    ("", "Try a hard stroke down."),
+    ("DLd", "So far, so good. The pad can still be finished."),
+    ("lrlrlrlrlrlrl", "The pad can't be finished from here."),
+  )
+  game = played(pads[11], letters)
+  tab = open_on_touch_screen(game.pad.title)
+  play_keys(tab, letters)
+  check_both_ways_up(tab, game)
+  tab.press("?")
+  wait(50ms)
+  expect prompt(tab) == hint
+  check_both_ways_up(tab, game)
+}
+
+test "a wide window has the controls, the pad and the small pages side by side" {
+  tab = open_tab("/")
+  open_pad(tab, "Palimpsest")
+  boxes = [".panel", "#board", ".prompt", ".sheets"].map(part => tab.bounding_box(css(part)))
+  expect boxes.map(box => box.x.round()) == [26.0, 311.0, 311.0, 960.0]
+  expect boxes.map(box => box.width.round()) == [269.0, 633.0, 633.0, 294.0]
+  expect boxes[1..].map(box => box.y.round()) == [12.0, 724.0, 12.0]
 }
