@@ -43,6 +43,9 @@ It's written in Stet, whose pages are experimental, and has been tried only in C
 - Finishing a pad in the fewest strokes possible earns a star. A finished pad opens as it was left,
   and Restart is the way to play it afresh.
 
+On a phone, upright or on its side, the maze, the prompt, the buttons and the small pages that are
+still to come show together. The pad's note and the tally are below them.
+
 Scores and strokes are saved in the browser. A reload returns to just after your last stroke.
 If two tabs play the same pad, the last to make or take back a stroke has its strokes kept.
 

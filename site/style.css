@@ -58,8 +58,9 @@ button.primary {
   background: var(--yellow);
 }
 
-.desk {
-  grid-area: desk;
+.desk { grid-area: desk }
+
+.pad {
   position: relative;
   container-type: inline-size;
 }
@@ -100,9 +101,20 @@ dialog header {
 
 dialog h2 { font: 700 1.75rem var(--font-heading) }
 
-@media (width < 56rem) {
+/* A phone. The pad takes the height that's left by all that has to be in view with it. */
+@media (width < 56rem), (height < 30rem) {
   main {
-    grid-template: "header" "desk" "sheets" "panel" 1fr / minmax(0, min(36rem, var(--pad-width)));
+    --pad-width: clamp(18.5rem, (100svh - 20.5rem) * 640 / 720, 36rem);
+    grid-template:
+      "header header"
+      "pad pad"
+      "prompt prompt"
+      "pressures tools"
+      "sheets sheets"
+      "note note"
+      "tally tally"
+      "keys keys" 1fr
+      / minmax(0, 18rem) minmax(0, 18rem);
     gap: 0.4rem;
     padding: 0.5rem 0.75rem 1.5rem;
   }
@@ -118,5 +130,29 @@ dialog h2 { font: 700 1.75rem var(--font-heading) }
 
   h1 span { font-size: 0.85rem }
 
-  .desk { margin-inline: -0.6rem }
+  nav button:first-child { padding-inline: 0.5rem }
+
+  .desk { display: contents }
+
+  .pad {
+    grid-area: pad;
+    place-self: start center;
+    width: min(var(--pad-width), 100% + 1.2rem);
+  }
+
+  /* On its side, it has the pad on the left and everything else on the right. */
+  @media (orientation: landscape) {
+    main {
+      --pad-width: min((100svh - 0.5rem) * 640 / 720, 45vw);
+      grid-template:
+        "pad header header"
+        "pad prompt prompt"
+        "pad pressures tools"
+        "pad sheets sheets"
+        "pad note note"
+        "pad tally tally"
+        "pad keys keys" 1fr
+        / var(--pad-width) minmax(0, 15rem) minmax(0, 15rem);
+    }
+  }
 }

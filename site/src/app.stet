@@ -63,8 +63,10 @@ view Page() {
       </nav>
     </header>
     <div class="desk">
-      <Board/>
-      <Stamp/>
+      <div class="pad">
+        <Board/>
+        <Stamp/>
+      </div>
       <Prompt on.browse={@shows_shelf = true}/>
     </div>
     <Panel/>

@@ -130,12 +130,34 @@
   .keys { display: none }
 }
 
-@media (width < 56rem) {
-  .panel { gap: 0.5rem }
+/* On a phone, style.css places each part, and the buttons share one row. */
+@media (width < 56rem), (height < 30rem) {
+  .panel { display: contents }
 
-  .pressures, .tools { order: -1 }
+  .note { grid-area: note }
 
-  .pressures button { padding-block: 0.25rem }
+  .tally { grid-area: tally }
+
+  .pressures { grid-area: pressures }
+
+  .tools { grid-area: tools }
+
+  .keys { grid-area: keys }
+
+  .pressures button { padding: 0.25rem 0 }
+
+  .pressures small {
+    font-size: 0.7rem;
+    text-align: center;
+  }
 
   .pressures svg { display: none }
+
+  .tools button {
+    flex-direction: column;
+    gap: 0;
+    height: auto;
+    padding-inline: 0;
+    font-size: 0.8rem;
+  }
 }

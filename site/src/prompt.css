@@ -38,6 +38,10 @@
   .stamp { animation: none }
 }
 
-@media (width < 56rem) {
-  .prompt { font-size: 1rem }
+@media (width < 56rem), (height < 30rem) {
+  .prompt {
+    grid-area: prompt;
+    padding: 0;
+    font-size: 1rem;
+  }
 }

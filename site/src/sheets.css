@@ -51,10 +51,10 @@ small {
 .sheet-reached small { color: var(--yellow) }
 
 /* On a phone there's only room for the sheets that are still to come. */
-@media (width < 56rem) {
+@media (width < 56rem), (height < 30rem) {
   .sheets {
     grid-template-columns: none;
-    grid-auto-columns: minmax(0, 6.5rem);
+    grid-auto-columns: minmax(0, clamp(5.5rem, 12svh, 6.5rem));
     grid-auto-flow: column;
     gap: 0.5rem;
     justify-content: center;
