@@ -116,6 +116,19 @@ test "chevrons point the way that their groove was last drawn" {
   expect chevrons_point(tab, 140.0, 396.0, :down) and not chevrons_point(tab, 140.0, 396.0, :up)
 }
 
+test "a groove's chevrons can be read under a hard line" {
+  set_time_limit(120s)
+  tab = open_tab("/")
+  open_pad(tab, "Palimpsest")
+  play_keys(tab, "DLd rUlD U")
+  settle(tab)
+
+  // The cells are 80 wide, and the line runs right along row 4, and then up column 2.
+  expect look_at(tab, 132.0, 436.0) == :lead and look_at(tab, 200.0, 376.0) == :lead
+  expect marks_along(tab, 160.0, 436.0) == 3 and chevrons_point(tab, 160.0, 436.0, :right)
+  expect chevrons_point(tab, 200.0, 396.0, :down)
+}
+
 test "a pencil that meets a groove side on turns the way that its chevrons point" {
   tab = open_tab("/")
   play_keys(tab, "ruld ")
