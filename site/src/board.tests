@@ -1,5 +1,9 @@
 import test_tabs { BrowserTab, TestColor, css, open_tab, wait }
+import ./dents { Groove }
 import ./grid { Cell, Direction, Step }
+import ./helpers { played }
+import ./maze { Maze }
+import ./picture/layout { Point, center, unit }
 import ./pads { pads }
 import ./page_helpers { board, look_at, on_board, open_pad, play_keys, point_at, settle, tally }
 
@@ -127,6 +131,61 @@ test "a groove's chevrons can be read under a hard line" {
   expect look_at(tab, 132.0, 436.0) == :lead and look_at(tab, 200.0, 376.0) == :lead
   expect marks_along(tab, 160.0, 436.0) == 3 and chevrons_point(tab, 160.0, 436.0, :right)
   expect chevrons_point(tab, 200.0, 396.0, :down)
+}
+
+// The pencil leans up and to the right of its tip, and has its badges all round that.
+fn is_under_pencil(tip: Point, spot: Point) -> Bool {
+  offset = spot - tip
+  offset.length() < 170.0 and offset.x > -50.0 and offset.y < 50.0
+}
+
+fn point_along(maze: Maze, step: Step, share: F64) -> Point {
+  center(maze, step.from).toward(center(maze, step.to()), share)
+}
+
+// The pixels through a groove's chevrons, at their tips and their arms, to just past each end.
+fn chevron_pixels(tab: BrowserTab, maze: Maze, groove: Groove) -> List<TestColor> {
+  heading = groove.drawn.heading
+  reach = 4 * groove.depth
+  [-3.5, 0.0, 3.5].flat_map(aside => {
+    middle = point_along(maze, groove.drawn, 0.5) + unit(heading.clockwise()) * aside
+    spots = List.filled_by(reach + 1, i => middle + unit(heading) * F64(2 * i - reach))
+    spots.map(spot => color_at(tab, spot.x, spot.y))
+  })
+}
+
+test "no line, light or hard, touches the chevrons of a groove that it runs along" {
+  set_time_limit(120s)
+  (index, above, line) = each((0, "RlRUld ", "d"), (11, "DLd rUlD ", "ud"))
+  letters = each(line, line.upper_ascii())
+  (before, after) = (played(pads[index], above), played(pads[index], above + letters))
+  sheet = after.sheet(after.page)
+  steps = after.strokes[before.strokes.size..].flat_map(stroke => stroke.path)
+  tips = [sheet.maze.start, after.pencil()].map(cell => center(sheet.maze, cell))
+  in_sight = steps.filter(step => {
+    tips.all(tip => not is_under_pencil(tip, point_along(sheet.maze, step, 0.5)))
+  })
+
+  // It looks at one groove of each depth and direction.
+  followed = in_sight.filter_map(step => sheet.dents.grooves.get(step.edge()))
+  grooves = Map.of(followed, it => ((it.depth, it.drawn.heading), it)).values()
+  expect grooves.size >= 2
+
+  tab = open_tab("/")
+  tab.set_reduced_motion(true)
+  open_pad(tab, pads[index].title)
+  play_keys(tab, above)
+  bare = grooves.map(groove => chevron_pixels(tab, sheet.maze, groove))
+  play_keys(tab, letters)
+  for i, groove in grooves {
+    expect bare[i].any(pixel => pixel.r < chevron_red)
+    expect chevron_pixels(tab, sheet.maze, groove) == bare[i]
+
+    // The line still shows at both ends.
+    for spot in [0.15, 0.85].map(share => point_along(sheet.maze, groove.drawn, share)) {
+      expect color_at(tab, spot.x, spot.y).r < chevron_red
+    }
+  }
 }
 
 test "a pencil that meets a groove side on turns the way that its chevrons point" {
