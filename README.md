@@ -36,6 +36,8 @@ It's written in Stet, whose pages are experimental, and has been tried only in C
 - **At the red ring,** swipe the sheet off and rub the next one to shade it. The button under the
   pad does both too, and so does Enter. Once you've rubbed most of it, the pencil takes a second
   to do the rest, and a click or a swipe that begins in that second is ignored.
+- **Read a groove** by its chevrons: one for each unit of depth, pointing the way that it was last
+  drawn. Your own line skips over them.
 - **Undo** with Z, or click a stroke in the tally to go back to it. **Hint** (?) gives the next
   stroke, or says how far back you need to go.
 - **Restart** (R) asks first, if there are strokes to lose. Escape keeps them, and the game's keys do

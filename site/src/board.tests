@@ -86,24 +86,24 @@ test "a groove has a chevron for each unit of its depth" {
 }
 
 // Whether the chevrons at a point have their tips further this way than their arms.
-fn chevrons_point(tab: BrowserTab, x: F64, y: F64, way: Direction) -> Bool {
-  tips = middle_of_marks(tab, x, y, way)
+fn chevrons_point(tab: BrowserTab, x: F64, y: F64, way: Direction, reach: Int = 10) -> Bool {
+  tips = middle_of_marks(dark_pixels(tab, x, y, way, reach: reach))
   [-3.5, 3.5].all(aside => {
-    arms = middle_of_marks(tab, x + aside * F64(way.downward), y + aside * F64(way.across), way)
+    (arm_x, arm_y) = (x + aside * F64(way.downward), y + aside * F64(way.across))
+    arms = middle_of_marks(dark_pixels(tab, arm_x, arm_y, way, reach: reach))
     tips > arms + 1.0
   })
 }
 
-fn middle_of_marks(tab: BrowserTab, x: F64, y: F64, way: Direction) -> F64 {
-  dark = dark_pixels(tab, x, y, way)
+fn middle_of_marks(dark: [Int]) -> F64 {
   expect not dark.is_empty()
   F64(dark.sum()) / F64(dark.size)
 }
 
 // On a short line through a point, how far past it each pixel is that's darker than the ruling.
-fn dark_pixels(tab: BrowserTab, x: F64, y: F64, way: Direction) -> List<Int> {
+fn dark_pixels(tab: BrowserTab, x: F64, y: F64, way: Direction, reach: Int = 10) -> List<Int> {
   (left, top) = on_board(tab, x, y)
-  List.filled_by(21, i => i - 10).filter(along => {
+  List.filled_by(2 * reach + 1, i => i - reach).filter(along => {
     tab.color_at(board, left + F64(along * way.across), top + F64(along * way.downward)).r
       < chevron_red
   })
@@ -130,7 +130,10 @@ test "a groove's chevrons can be read under a hard line" {
   // The cells are 80 wide, and the line runs right along row 4, and then up column 2.
   expect look_at(tab, 132.0, 436.0) == :lead and look_at(tab, 200.0, 376.0) == :lead
   expect marks_along(tab, 160.0, 436.0) == 3 and chevrons_point(tab, 160.0, 436.0, :right)
-  expect chevrons_point(tab, 200.0, 396.0, :down)
+
+  // A shorter reach leaves out the line, and would still meet a second chevron.
+  tip = dark_pixels(tab, 200.0, 396.0, :down, reach: 6)
+  expect tip[tip.size - 1] - tip[0] < 3 and chevrons_point(tab, 200.0, 396.0, :down, reach: 6)
 }
 
 // The pencil leans up and to the right of its tip, and has its badges all round that.

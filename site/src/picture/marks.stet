@@ -87,13 +87,33 @@ fn stroke_grooves(pen: Pen, sheet: Sheet, offset: Point) {
 pub fn groove_width(depth: Int) -> F64 { 8.0 + 7.0 * F64(min(depth, 4)) }
 
 fn draw_depth(pen: Pen, maze: Maze, groove: Groove) {
+  for place in chevron_places(maze, groove) {
+    stroke_line(pen, chevron(place, groove.drawn.heading, 4.5), 1.8)
+  }
+}
+
+// The middle of each of a groove's chevrons, in the order that they point.
+fn chevron_places(maze: Maze, groove: Groove) -> List<Point> {
   step = groove.drawn
   middle = center(maze, step.from).toward(center(maze, step.to()), 0.5)
   gap = min(7.0, cell_width(maze) * 0.6 / F64(groove.depth))
-  for i in 0..groove.depth {
-    shift = (F64(i) - F64(groove.depth - 1) / 2.0) * gap
-    stroke_line(pen, chevron(middle + unit(step.heading) * shift, step.heading, 4.5), 1.8)
+  List.filled_by(groove.depth, i => {
+    middle + unit(step.heading) * ((F64(i) - F64(groove.depth - 1) / 2.0) * gap)
+  })
+}
+
+// Whatever is drawn next skips over each groove's chevrons, so that they can still be read.
+pub fn clip_around_chevrons(pen: Pen, sheet: Sheet) {
+  pen.begin_path()
+  pen.rect(sheet_area.left, sheet_area.top, sheet_area.width, sheet_area.height)
+  for _, groove in sheet.dents.grooves {
+    places = chevron_places(sheet.maze, groove)
+    margin = (unit(groove.drawn.heading) + unit(groove.drawn.heading.clockwise())) * 8.0
+    (corner, opposite) = (places[0] - margin, places[places.size - 1] + margin)
+    pen.rect(corner.x, corner.y, opposite.x - corner.x, opposite.y - corner.y)
   }
+
+  pen.clip(:evenodd)
 }
 
 pub fn chevron(middle: Point, heading: Direction, size: F64) -> List<Point> {

@@ -5,6 +5,7 @@ import ./rubbing { Rubbing, sweep_tip }
 import ../dents { Pressure, Stroke }
 import ../game { Game }
 import ../grid { Direction }
+import ../slide { Sheet }
 import ../words
 import ./guides
 import ./layout { Point, center, first_part, unit, waypoints }
@@ -46,16 +47,20 @@ pub fn draw_scene(pen: Pen, textures: Textures, scene: Scene) {
 pub fn draw_top_sheet(pen: Pen, textures: Textures, scene: Scene) {
   game = scene.game
   notepad.draw_blank_sheet(pen, textures, words.day(game.page), words.strokes_left(game))
-  if game.page > 0 { draw_dents(pen, textures, scene) }
+  sheet = game.sheet(game.page)
+  if game.page > 0 { draw_dents(pen, textures, scene, sheet) }
   marks.draw_maze(pen, game.maze())
+  pen.save()
+  marks.clip_around_chevrons(pen, sheet)
   pen.stroke_style = textures.lead
   for i, stroke in game.strokes {
     if stroke.page == game.page { draw_pencil_line(pen, scene.line(i), stroke.pressure, i) }
   }
+
+  pen.restore()
 }
 
-fn draw_dents(pen: Pen, textures: Textures, scene: Scene) {
-  sheet = scene.game.sheet(scene.game.page)
+fn draw_dents(pen: Pen, textures: Textures, scene: Scene, sheet: Sheet) {
   pen.save()
   if scene.sweep() is some(sweep) {
     marks.draw_faint_grooves(pen, sheet, "#f2ead5", weight: 0.4)
