@@ -31,6 +31,8 @@ claim never uses Game.new except [Progress.resume]
 // Nothing else can write over the player's progress.
 claim never uses Storage.set except [play.save, play.open, sound.toggle]
 
+with sound.Sounds = sound.BrowserSounds {}
+
 view Page() {
   var shows_shelf = false
   var shows_help = false

@@ -6,6 +6,20 @@ import storage
 live setting = storage.slot("sound", true)
 pub live is_on = @setting.value
 
+// Every sound starts here, where a test can listen. The times are seconds on the context's clock.
+pub port Sounds {
+  play(source: AudioScheduledSourceNode, start: F64, stop: F64)
+}
+
+pub data BrowserSounds {}
+
+pub BrowserSounds is Sounds {
+  fn play(self, source: AudioScheduledSourceNode, start: F64, stop: F64) {
+    source.start(start)
+    source.stop(stop)
+  }
+}
+
 data Speaker { context: AudioContext, noise: AudioBuffer }
 
 // A browser allows sound only after a click or a key press, so this is made for the first sound.
@@ -40,8 +54,7 @@ pub fn chime(delay: Duration) {
     volume.gain.exponential_ramp_to_value_at_time(0.001, start + 0.8)
     tone.connect(volume)
     volume.connect(context.destination)
-    tone.start(start)
-    tone.stop(start + 0.8)
+    Sounds.play(tone, start, start + 0.8)
   }
 }
 
@@ -61,13 +74,15 @@ fn hiss(frequency: F64, loudness: F64, length: Duration, pulses: Int = 1) {
   source.connect(band)
   band.connect(volume)
   volume.connect(context.destination)
-  source.start(now)
-  source.stop(now + seconds(length))
+  Sounds.play(source, now, now + seconds(length))
 }
 
 fn seconds(length: Duration) -> F64 { F64(length.ms()) / 1000.0 }
 
 fn speaker() -> Speaker? {
+  // With the sound off, there's nothing to make one with.
+  claim if not old @is_on { result is none }
+
   if not @is_on or not window.supports("AudioContext") { return none }
   if @made_speaker is none {
     @made_speaker = Speaker { context: AudioContext(), noise: white_noise() }
