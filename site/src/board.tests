@@ -313,3 +313,44 @@ test "the arrow on a badge points away from the pencil" {
   expect color_at(tab, 178.0, 576.0).r > 200 and color_at(tab, 174.0, 576.0).r < 60
   expect color_at(tab, 140.0, 538.0).r > 200 and color_at(tab, 140.0, 542.0).r < 60
 }
+
+// Where there's ink on a line through the small letters of the sheet's heading.
+fn heading_ink(tab: BrowserTab) -> List<Int> {
+  List.filled_by(170, i => 70 + i).filter(x => color_at(tab, F64(x), 100.0).r < 150)
+}
+
+// A test can't read a canvas's letters. But the heading, which starts at x = 78, has to be as long
+// as that day's caption under the small pages. That's in the same face, at 16 pixels to its 25
+// units.
+fn is_as_long_as(tab: BrowserTab, ink: [Int], day: Str) -> Bool {
+  caption = tab.bounding_box(css(".sheets strong", text: day))
+  (F64(ink[ink.size - 1] - 78) - caption.width * 25.0 / 16.0).abs() < 6.0
+}
+
+test "the heading changes from Monday to Tuesday with a tear, and back with Undo" {
+  set_time_limit(120s)
+  tab = open_tab("/")
+  tab.set_reduced_motion(true)
+  monday = heading_ink(tab)
+  play_keys(tab, "ruld ")
+  tuesday = heading_ink(tab)
+  expect is_as_long_as(tab, monday, "Monday") and is_as_long_as(tab, tuesday, "Tuesday")
+  expect tuesday != monday
+  tab.click("Undo")
+  expect heading_ink(tab) == monday
+}
+
+test "each sheet of the thickest pad is headed with its own day" {
+  set_time_limit(120s)
+  tab = open_tab("/")
+  tab.set_reduced_motion(true)
+  open_pad(tab, "Palimpsest")
+  days = ["Monday", "Tuesday", "Wednesday", "Thursday", "Friday"]
+  var headings = List<List<Int>>()
+  for page, letters in ["", "DLd ", "rUlD ", "Ud ", "lr "] {
+    play_keys(tab, letters)
+    ink = heading_ink(tab)
+    expect is_as_long_as(tab, ink, days[page]) and not headings.has(ink)
+    headings.push(ink)
+  }
+}
