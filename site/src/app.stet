@@ -20,13 +20,13 @@ import ./solver
 claim never uses Game.draw except [play.push, Progress.resume]
 claim never uses Game.undo except [play.rewind, solver.hint]
 
+// Nor may one swap the game for a new one, which would take its strokes back unsaved.
+claim never uses Game.new except [Progress.resume]
+
 // Several strokes go at once only if the player agrees to start again, or by a box in the tally or
 // a hint's button, which say how far they go.
 claim before play.start_again() { dialog.confirm returned true }
 claim never uses play.rewind except [play.undo, play.start_again, panel.SpentStroke, prompt.Prompt]
-
-// Nor may one swap the game for a new one, which would take its strokes back unsaved.
-claim never uses Game.new except [Progress.resume]
 
 // Nothing else can write over the player's progress.
 claim never uses Storage.set except [play.save, play.open, sound.toggle]
