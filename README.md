@@ -12,22 +12,6 @@ It's written in Stet, whose pages are experimental, and has been tried only in C
     stet prove
     stet release        # writes the site to site/dist
 
-## Open questions for the owner
-
-1. **Is a T-junction a tie?** A pencil whose groove ends at one that runs across its way turns into
-   that, even if it's no deeper (rules 2 and 3). SPEC.md's "goes straight if they tie" could mean
-   that it goes on. If it went straight whenever left and right are equally deep, pads 7, 10 and 12
-   couldn't be finished, and 6 and 11 would take a stroke more.
-2. **Should dents be hidden until they're shaded?** The small pages show them all along, so that a
-   player can plan. Shading adds only contrast and the chevrons.
-3. **Should it ask before throwing strokes away?** Restart, which is also the key R, wipes them at
-   once, and so does opening a finished pad. There's no redo. The score is kept.
-4. **Is a save safe enough?** A stroke in an old tab replaces that pad's strokes from a newer one. A
-   browser that's killed can lose its last minute. If any part of a save can't be read, the page
-   starts with no scores, and the old text is only kept under the key "progress.unread".
-5. **Should a saved score be checked?** One that's below a pad's fewest blocks its star for good.
-   That takes an edited save, or a pad that's redrawn and keeps its title.
-
 ## How to play
 
 - **Draw** by clicking to one side of the pencil, by swiping, or with the arrow keys. Pointing shows
@@ -40,8 +24,8 @@ It's written in Stet, whose pages are experimental, and has been tried only in C
   drawn. Your own line skips over them.
 - **Undo** with Z, or click a stroke in the tally to go back to it. **Hint** (?) gives the next
   stroke, or says how far back you need to go.
-- **Restart** (R) asks first, if there are strokes to lose. Escape keeps them, and the game's keys do
-  nothing until you've answered.
+- **Restart** (R) asks first, if there are strokes to lose. Escape keeps them, and the game's keys
+  do nothing until you've answered.
 - Finishing a pad in the fewest strokes possible earns a star. A finished pad opens as it was left,
   and Restart is the way to play it afresh.
 
@@ -49,7 +33,6 @@ On a phone, upright or on its side, the maze, the prompt, the buttons and the sm
 still to come show together. The pad's note and the tally are below them.
 
 Scores and strokes are saved in the browser. A reload returns to just after your last stroke.
-If two tabs play the same pad, the last to make or take back a stroke has its strokes kept.
 
 ## The rules
 
@@ -58,7 +41,8 @@ A † marks a choice that was made where SPEC.md is silent.
 1. A light stroke dents exactly one sheet below, and a hard stroke dents two. A light dent is 1 deep.
    A hard one is 2 deep on the next sheet and 1 on the one after, and dents add up.†
 2. The pencil slides straight, and turns into a groove that's deeper than every other way on. If
-   the deepest ways tie, it goes straight.
+   the deepest ways tie, it goes straight. A T-junction is no tie: a pencil whose groove ends at one
+   that runs across its way turns into that, even if it's no deeper.†
 3. A deeper groove that runs right across its way is followed in the direction that it was last
    drawn.† If its two halves were drawn opposite ways, they count as two grooves that tie.†
 4. The pencil never passes through a wall, even where a groove runs under one.† A stroke's first
@@ -67,8 +51,21 @@ A † marks a choice that was made where SPEC.md is silent.
 6. The whole pad shares one allowance. A stroke costs one at either pressure, and a push into a
    wall costs nothing.†
 7. A sheet is torn off only once its ring has been reached, and the next is shaded before it's
-   drawn on. Until then its dents show only as a faint impression, which is enough to plan by.†
+   drawn on. Until then its dents stay faintly visible, as they do on the small pages, so that a
+   player can plan.†
 8. Undoing a stroke removes its dents from every page, and puts its sheet back if that was torn off.
+9. Opening a pad, or asking to restart it and then declining, changes no pad's strokes or score.†
+   Undo, the tally's boxes and a hint's "Take back" act at once, and there's no redo.†
+
+## The limits of saving
+
+- The last tab to change a pad wins. Its strokes replace the other tab's, and they're what any tab
+  finds when it next opens that pad. The better score is kept.
+- A browser that's killed may lose its last minute.
+- A damaged save starts afresh, with no strokes and no scores. Its text is kept under the key
+  "progress.unread".
+- A saved score is taken on trust, and one that's below a pad's fewest blocks its star. Scores and
+  strokes are kept by title, so a redrawn pad needs a new title.
 
 ## What's proved, and what's only tested
 
@@ -96,11 +93,18 @@ nothing of numbers large enough to overflow, which no pad has.
 - **Resuming.** The moves that are recorded for a game give just its strokes again, and resuming a
   pad changes no saved move or score. That the page records them after each change, gets them back
   from the browser and has the right sheet on top is only tested.
+- **Restarting (rule 9).** The function that restarts a pad runs only once the player has said yes
+  to a question. Its wording, that a yes does restart, and that the keys do nothing meanwhile are
+  only tested.
+- **Sound.** While the switch is off, the function that hands out the speaker gives none. That every
+  sound goes through it is only tested.
 
 The compiler checks that no handler draws, undoes or makes a new game except by way of the two
 functions that save, or to load a game or find a hint. It also checks that nothing writes to the
 browser's storage but saving a game, opening a pad and the sound's switch. That those three write
-the right thing is only tested.
+the right thing is only tested. And it checks that opening a pad takes no stroke back and records no
+game, and that only Undo, a restart, the tally's boxes and the prompt's button take strokes back.
+How many each of those takes is only tested.
 
 Three things are checked at run time wherever they aren't proved: a pad has a page, a stroke has a
 step, and a groove has some depth.
@@ -114,11 +118,15 @@ These are only tested:
   with trying every move in every position of forty small pads. On each real pad, following the
   hints earns the star, and they're compared on every way of spending that game's last five strokes.
 - What the page shows and does: the picture, which is read back by its pixels, down to the way that
-  chevrons point; the tally, gestures, keys and hints; and saving, with a reload after each way of
-  taking strokes back, and with two tabs at once.
+  chevrons point, with or without a line over them; the tally and its arrows; gestures, keys and
+  hints; and saving, with a reload after each way of taking strokes back, and with two tabs at once.
+- The top sheet's heading, by its length and by differing from the other days'.
+- That each step starts its sound while the switch is on, and none while it's off.
+- That the game is in view at 390×700 and at 800×380, on every page of every pad, and where the
+  columns stand at 1280×800.
 
-Nothing checks how the sounds sound or that their switch silences them, the lettering on the canvas,
-which way the tally's arrows are turned, or the figures in the help.
+Nothing checks how the sounds sound, the rest of the lettering on the canvas, or the figures in the
+help.
 
 ## The code
 
