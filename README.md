@@ -24,15 +24,19 @@ It's written in Stet, whose pages are experimental, and has been tried only in C
   drawn. Your own line skips over them.
 - **Undo** with Z, or click a stroke in the tally to go back to it. **Hint** (?) gives the next
   stroke, or says how far back you need to go.
-- **Restart** (R) asks first, if there are strokes to lose. Escape keeps them, and the game's keys
-  do nothing until you've answered.
+- **Redo** (Y) draws a stroke that you took back. Those are kept, and wait in the tally's empty
+  boxes. So go back, change one stroke, and press **Redo all** (A): it stops where the change first
+  matters. Click a kept stroke to redo no further than that one.
+- **Restart** (R) asks first, if there are drawn or kept strokes to lose. Escape leaves them, and
+  the game's keys do nothing until you've answered.
 - Finishing a pad in the fewest strokes possible earns a star. A finished pad opens as it was left,
   and Restart is the way to play it afresh.
 
 On a phone, upright or on its side, the maze, the prompt, the buttons and the small pages that are
 still to come show together. The pad's note and the tally are below them.
 
-Scores and strokes are saved in the browser. A reload returns to just after your last stroke.
+Scores and strokes, drawn and kept, are saved in the browser. A reload returns to just after your
+last stroke.
 
 ## The rules
 
@@ -54,13 +58,41 @@ A † marks a choice that was made where SPEC.md is silent.
    drawn on. Until then its dents stay faintly visible, as they do on the small pages, so that a
    player can plan.†
 8. Undoing a stroke removes its dents from every page, and puts its sheet back if that was torn off.
-9. Opening a pad, or asking to restart it and then declining, changes no pad's strokes or score.†
-   Undo, the tally's boxes and a hint's "Take back" act at once, and there's no redo.†
+9. Opening a pad, or asking to restart it and then declining, changes no pad's drawn strokes, kept
+   strokes or score.† Undo, the tally's boxes and a hint's "Take back" act at once.†
+
+### Kept strokes
+
+Here a † marks a choice that was made where the owner's request was silent.
+
+10. A stroke that's taken back is kept, with its day, direction, pressure and the cell where it
+    ended. Each day's stay in playing order. "Start again" drops them all.
+11. A stroke that's drawn by hand in the direction of its day's next kept stroke replaces just that
+    one, at either pressure. One in another direction, or any stroke that reaches the ring, drops
+    all of that day's. A push into a wall drops none, and no stroke drops another day's.
+12. Redo pushes the top sheet's next kept stroke from where the pencil now is, at that stroke's own
+    pressure, and leaves the choice of Light or Hard alone. Today's dents steer it, and it costs
+    one. Once the ring has been reached it uses the next day's first, and it tears and shades as
+    needed. With no such stroke, or no allowance left, it's disabled and does nothing.
+13. If a wall blocks Redo, nothing is spent or dropped, and the prompt says so. The prompt also says
+    if the stroke ended in a different cell from last time, unless it reached the ring or spent the
+    allowance. Either stays until the game changes or a hint is asked for. It takes the place of a
+    hint that was showing, and isn't saved.†
+14. Redo all repeats Redo until that's disabled or blocked, or a stroke has ended in a different
+    cell. It happens at once, and only the last stroke is seen to slide.† A kept stroke's box does
+    the same, but goes no further than that stroke. Both are disabled when Redo is.
+15. Kept strokes fill the tally's empty boxes in order, and the rest are counted, as "+2 more".
+16. Taking back any number of strokes, and then redoing as many, gives exactly the strokes, dents
+    and kept strokes that were there before.
+17. A kept stroke dents nothing, costs nothing and scores nothing, and hints ignore it. Whatever is
+    saved, Redo makes only a game that could be played by hand, and that scores as if it had been.
 
 ## The limits of saving
 
-- The last tab to change a pad wins. Its strokes replace the other tab's, and they're what any tab
-  finds when it next opens that pad. The better score is kept.
+- The last tab to change a pad wins. Its drawn and kept strokes replace the other tab's, and they're
+  what any tab finds when it next opens that pad. The better score is kept.
+- A save from before strokes were kept opens with none. A saved kept stroke is left out if its day
+  is already done, or isn't in the pad.
 - A browser that's killed may lose its last minute.
 - A damaged save starts afresh, with no strokes and no scores. Its text is kept under the key
   "progress.unread".
