@@ -103,6 +103,18 @@ pub fn Game.pencil(self) -> Cell {
 
 pub fn Game.strokes_left(self) -> Int { @pad.allowance - @strokes.size }
 
+// Whether the top sheet's ring has been reached.
+pub fn Game.is_page_solved(self) -> Bool {
+  claim result == solves(@page, @pad.mazes[@page], @strokes)
+
+  @strokes.last() is some(last) and last.page == @page and last.end() == @maze().goal
+}
+
+// The first page whose ring hasn't been reached. On a finished pad, it's one past the last.
+pub fn Game.page_to_solve(self) -> Int {
+  if @is_page_solved() { @page + 1 } else { @page }
+}
+
 pub fn Game.phase(self) -> Phase {
   spec is_pad_solved = solves_all_above(@pad.mazes.size, @pad, @strokes)
   spec is_page_solved = solves(@page, @pad.mazes[@page], @strokes)
@@ -117,7 +129,7 @@ pub fn Game.phase(self) -> Phase {
   claim (result == :unshaded) == (has_strokes and @needs_shading)
   claim (result == :drawing) == (has_strokes and not is_page_solved and not @needs_shading)
 
-  is_solved = @strokes.last() is some(last) and last.page == @page and last.end() == @maze().goal
+  is_solved = @is_page_solved()
   if is_solved and @page == @pad.mazes.size - 1 { return :finished }
   if @strokes_left() == 0 { return :out_of_strokes }
   if is_solved { return :page_solved }

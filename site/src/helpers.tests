@@ -1,3 +1,4 @@
+import ./attempt { KeptStroke }
 import ./game { Game, Move, Pad }
 import ./grid { Direction }
 
@@ -13,4 +14,17 @@ pub fn played(pad: Pad, letters: Str) -> Game {
   var game = Game(pad)
   game.replay(moves(letters))
   game
+}
+
+// Writes kept strokes as `moves` reads them, with a space before each day but Monday.
+pub fn spelled(kept: [KeptStroke]) -> Text {
+  var letters = "", page = 0
+  for stroke in kept {
+    letters += " ".repeat(stroke.page - page)
+    page = stroke.page
+    letter = stroke.move.heading.name[..1]
+    letters += if stroke.move.pressure == :hard { letter.upper_ascii() } else { letter }
+  }
+
+  letters
 }

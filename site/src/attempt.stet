@@ -1,0 +1,103 @@
+// A game, and the strokes that have been taken back from it. Those are kept beside the game and not
+// in it, so dents, the allowance, scores and hints know nothing of them.
+import ./dents { Stroke }
+import ./game { Game, Move, move_of }
+import ./grid { Cell }
+
+// `end` is where it ended when it was last drawn.
+pub data KeptStroke { page: Int, move: Move, end: Cell }
+
+fn keep(stroke: Stroke) -> KeptStroke {
+  claim result.page == stroke.page and result.end == stroke.end()
+  claim result.move.heading == stroke.path[0].heading and result.move.pressure == stroke.pressure
+
+  KeptStroke { page: stroke.page, move: move_of(stroke), end: stroke.end() }
+}
+
+pub type Attempt { pub readonly game: Game, pub readonly kept: List<KeptStroke> = [] }
+  // Strokes are kept only for the days that are still to be done, and day by day.
+  claim every stroke in @kept { @game.page_to_solve() <= stroke.page < @game.pad.mazes.size }
+  claim every i, stroke in @kept {
+    every j in 0..i { @kept[j].page <= stroke.page }
+  }
+
+pub fn Attempt.new(game: Game) -> Attempt {
+  claim identical(result.game, game) and result.kept.is_empty()
+
+  Attempt { game }
+}
+
+spec fn kept_on(page: Int, kept: [KeptStroke]) -> [KeptStroke] {
+  kept.filter(stroke => stroke.page == page)
+}
+
+// Returns whether a stroke was made.
+pub fn Attempt.draw(edit self, move: Move) -> ignorable Bool {
+  spec today = old @game.page
+  spec waiting = kept_on(today, old @kept)
+
+  // The game goes as it would with nothing kept, and a push into a wall drops nothing.
+  claim if old @game.preview(move) is some(stroke) {
+    result and @game.strokes == old @game.strokes + [stroke]
+  } else {
+    not result and identical(self, old self)
+  }
+
+  claim identical(@game.pad, old @game.pad)
+
+  // A stroke replaces the day's next kept one if it goes the same way. If it goes another, or
+  // reaches the ring, it drops them all.
+  claim if result {
+    if waiting.first()?.move.heading == move.heading and @game.pencil() != @game.maze().goal {
+      kept_on(today, @kept) == waiting[1..]
+    } else {
+      kept_on(today, @kept).is_empty()
+    }
+  }
+
+  // It never costs the player another day's strokes.
+  claim @kept.filter(it => it.page != today) == (old @kept).filter(it => it.page != today)
+
+  if not @game.draw(move) { return false }
+  page = @game.page
+  follows = @kept.first() is some(next) and next.page == page and next.move.heading == move.heading
+  if follows and not @game.is_page_solved() {
+    _ = @kept.remove(0)
+  } else {
+    @kept.retain(stroke => stroke.page != page)
+  }
+
+  true
+}
+
+pub fn Attempt.tear(edit self) {
+  claim @kept == old @kept and @game.strokes == old @game.strokes
+
+  @game.tear()
+}
+
+pub fn Attempt.shade(edit self) {
+  claim @kept == old @kept and @game.strokes == old @game.strokes
+
+  @game.shade()
+}
+
+// Takes back strokes until only `count` are left, and keeps them.
+pub fn Attempt.rewind(edit self, count: Size) {
+  spec staying = min(count, old @game.strokes.size)
+  claim @game.strokes == (old @game.strokes)[..staying] and identical(@game.pad, old @game.pad)
+  claim @kept == (old @game.strokes)[staying..].map(keep) + old @kept
+
+  if count >= @game.strokes.size { return }
+  @kept = @game.strokes[count..].map(keep) + @kept
+  @game.rewind(count)
+}
+
+pub fn Attempt.is_blank(self) -> Bool { @game.strokes.is_empty() and @kept.is_empty() }
+
+pub fn Attempt.start_again(edit self) {
+  claim @game.strokes.is_empty() and @kept.is_empty()
+
+  @kept.clear()
+  @game.rewind(0)
+}
