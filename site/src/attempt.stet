@@ -93,6 +93,40 @@ pub fn Attempt.rewind(edit self, count: Size) {
   @game.rewind(count)
 }
 
+// The stroke that Redo would push, or none if it's disabled.
+pub fn Attempt.next_to_redo(self) -> KeptStroke? {
+  claim match @game.phase() {
+    :drawing | :unshaded => result == kept_on(@game.page, @kept).first()
+    :page_solved => result == kept_on(@game.page + 1, @kept).first()
+    :out_of_strokes | :finished => result is none
+  }
+
+  next = try @kept.first()
+  if next.page == @game.page_to_solve() and @game.strokes_left() > 0 { next } else { none }
+}
+
+// How a kept stroke failed to go as it did last time.
+pub type Snag = blocked | ended_elsewhere
+
+// Pushes the next kept stroke, and tears and shades on the way.
+fn Attempt.redo(edit self) -> Snag? {
+  next = @next_to_redo() else return none
+  @tear()
+  @shade()
+  if not @draw(next.move) { return :blocked }
+  if @game.pencil() == next.end { none } else { :ended_elsewhere }
+}
+
+// Redoes the first `count` kept strokes, or as far as the first snag.
+pub fn Attempt.redo_first(edit self, count: Size) -> Snag? {
+  beyond = @kept.size - count
+  while @kept.size > beyond and @next_to_redo() is not none {
+    if @redo() is some(snag) { return snag }
+  }
+
+  none
+}
+
 pub fn Attempt.is_blank(self) -> Bool { @game.strokes.is_empty() and @kept.is_empty() }
 
 pub fn Attempt.start_again(edit self) {

@@ -1,9 +1,10 @@
+import ./game { Pad, Phase }
 import ./helpers { moves, played, spelled }
 import ./pads { pads }
 
-// Plays on the first pad, and goes back to the start.
-fn taken_back(letters: Str) -> Attempt {
-  var attempt = Attempt(played(pads[0], letters))
+// Plays, and goes back to the start.
+fn taken_back(letters: Str, pad: Pad = pads[0]) -> Attempt {
+  var attempt = Attempt(played(pad, letters))
   attempt.rewind(0)
   attempt
 }
@@ -55,4 +56,122 @@ test "starting again leaves nothing drawn or kept" {
   expect not attempt.is_blank()
   attempt.start_again()
   expect attempt == Attempt(Game(pads[0])) and attempt.is_blank()
+}
+
+test "Redo tears and shades on its way, and goes no further than it's asked" {
+  var attempt = taken_back("rUld ur")
+  expect attempt.redo_first(4) is none and attempt.game == played(pads[0], "rUld")
+  if each(false, true) { attempt.tear() }
+  expect attempt.redo_first(1) is none and attempt.game == played(pads[0], "rUld u")
+  expect spelled(attempt.kept) == " r"
+}
+
+test "Redo stops after a stroke that ends somewhere else, and then at a wall" {
+  var attempt = by_hand(taken_back("DLd rUlD Ud lr l", pad: pads[11]), "d")
+  expect attempt.redo_first(11) == :ended_elsewhere
+  expect attempt.game == played(pads[11], "dLd rUlD U") and spelled(attempt.kept) == "  d lr l"
+  before = copy attempt
+  expect attempt.redo_first(4) == :blocked and attempt == before
+}
+
+test "with no stroke for the day, or no allowance, Redo doesn't even tear" {
+  (first, second, phase) = each(
+    ("ruld d", "u", Phase.drawing),
+    ("ruld", "ruld", Phase.page_solved),
+    ("ruld d", "udruld", Phase.out_of_strokes),
+  )
+  before = by_hand(taken_back(first, pad: Pad { ..pads[0], allowance: 6 }), second)
+  expect before.game.phase() == phase and before.game.is_page_solved() == (phase != :drawing)
+  var attempt = copy before
+  expect attempt.next_to_redo() is none and attempt.redo_first(7) is none and attempt == before
+}
+
+// The rules as the owner worded them, with a list of kept strokes for each day.
+data Model { game: Game, days: List<List<KeptStroke>> }
+
+fn Model.undo(edit self) {
+  last = copy (@game.strokes.last() else return)
+  move = Move { heading: last.path[0].heading, pressure: last.pressure }
+  @days[last.page].insert(0, KeptStroke { page: last.page, move, end: last.end() })
+  @game.undo()
+}
+
+fn Model.draw(edit self, move: Move) -> ignorable Bool {
+  if not @game.draw(move) { return false }
+  edit today = @days[@game.page]
+  if today.first()?.move.heading == move.heading { _ = today.remove(0) } else { today.clear() }
+  if @game.pencil() == @game.maze().goal { today.clear() }
+  true
+}
+
+fn Model.redo(edit self, times: Int) -> Snag? {
+  for _ in 0..times {
+    if @game.phase() is :finished | :out_of_strokes { return none }
+    day = if @game.phase() == :page_solved { @game.page + 1 } else { @game.page }
+    next = copy (@days[day].first() else return none)
+    @game.tear()
+    @game.shade()
+    if not @draw(next.move) { return :blocked }
+    if @game.pencil() != next.end { return :ended_elsewhere }
+  }
+
+  none
+}
+
+// `change` goes back, and draws that stroke again at the other pressure.
+type Act = draw(Move) | tear | shade | go_back(u8) | change(u8) | redo(u8)
+
+// Each game starts out finished, since strokes at random would seldom get past the first page.
+const finished = [
+  played(pads[0], "rlruld d"),
+  played(pads[1], "LDrU ll u"),
+  played(pads[4], "rulD ru"),
+  played(pads[11], "DLd rUlD Ud lr l"),
+]
+
+expect finished.all(game => game.phase() == :finished)
+
+fn take_step(edit attempt: Attempt, edit model: Model, act: Act) {
+  match act {
+    :draw(move) => expect attempt.draw(move) == model.draw(move)
+    :tear => {
+      attempt.tear()
+      model.game.tear()
+    }
+    :shade => {
+      attempt.shade()
+      model.game.shade()
+    }
+    :go_back(number) => {
+      count = Int(number) % (model.game.strokes.size + 1)
+      attempt.rewind(count)
+      while model.game.strokes.size > count { model.undo() }
+    }
+    :change(number) => {
+      take_step(edit attempt, edit model, :go_back(number))
+      Move { heading, pressure } = attempt.next_to_redo()?.move else return
+      other = Move { heading, pressure: if pressure == :hard { :light } else { :hard } }
+      take_step(edit attempt, edit model, :draw(other))
+    }
+    :redo(times) => expect attempt.redo_first(times) == model.redo(times)
+  }
+}
+
+test "keeping and redoing agree with a plain model, and what's taken back can be redone exactly" (
+  pad_number: u8,
+  acts: List<Act>,
+) {
+  game = finished[Int(pad_number) % finished.size]
+  var attempt = Attempt(game)
+  var model = Model { game, days: game.pad.mazes.map(_ => List<KeptStroke>()) }
+  for i, act in acts {
+    take_step(edit attempt, edit model, act)
+    expect attempt.game == model.game and attempt.kept == model.days.flat_map(day => day)
+
+    var again = copy attempt
+    count = i % (attempt.game.strokes.size + 1)
+    again.rewind(attempt.game.strokes.size - count)
+    for _ in 0..count { expect again.redo_first(1) is none }
+    expect again.game.strokes == attempt.game.strokes and again.kept == attempt.kept
+  }
 }
