@@ -3,6 +3,7 @@ import widgets/dialog
 import widgets/tooltips
 import ./help { Help }
 import ./sound
+import ./attempt { Attempt }
 import ./board { Board }
 import ./game { Game }
 import ./keys
@@ -15,18 +16,20 @@ import ./sheets { Sheets }
 import ./shelf { Shelf }
 import ./solver
 
-// `push` and `rewind` save what they do, so no handler may draw or undo in any other way. `resume`
-// only loads a game, and `hint` searches a copy.
+// These functions of `play` save what they do, so no handler may draw or undo in any other way.
+// `resume` only loads a game, and `hint` searches a copy.
 claim never uses Game.draw except [play.push, Progress.resume]
-claim never uses Game.undo except [play.rewind, solver.hint]
+claim never uses Game.undo except [play.rewind, play.start_again, solver.hint]
 
 // Nor may one swap the game for a new one, which would take its strokes back unsaved.
 claim never uses Game.new except [Progress.resume]
+claim never uses Attempt.new except [Progress.resume]
 
 // Several strokes go at once only if the player agrees to start again, or by a box in the tally or
 // a hint's button, which say how far they go.
 claim before play.start_again() { dialog.confirm returned true }
-claim never uses play.rewind except [play.undo, play.start_again, panel.SpentStroke, prompt.Prompt]
+claim never uses Attempt.start_again except [play.start_again]
+claim never uses play.rewind except [play.undo, panel.SpentStroke, prompt.Prompt]
 
 // Nothing else can write over the player's progress.
 claim never uses Storage.set except [play.save, play.open, sound.toggle]

@@ -1,11 +1,13 @@
 // A game, and the strokes that have been taken back from it. Those are kept beside the game and not
 // in it, so dents, the allowance, scores and hints know nothing of them.
+import json { Json }
 import ./dents { Stroke }
 import ./game { Game, Move, move_of }
 import ./grid { Cell }
 
 // `end` is where it ended when it was last drawn.
 pub data KeptStroke { page: Int, move: Move, end: Cell }
+pub KeptStroke is Json
 
 fn keep(stroke: Stroke) -> KeptStroke {
   claim result.page == stroke.page and result.end == stroke.end()
@@ -21,10 +23,22 @@ pub type Attempt { pub readonly game: Game, pub readonly kept: List<KeptStroke> 
     every j in 0..i { @kept[j].page <= stroke.page }
   }
 
-pub fn Attempt.new(game: Game) -> Attempt {
-  claim identical(result.game, game) and result.kept.is_empty()
+// A save may hold anything, so strokes are left out if their day is done or isn't in the pad.
+pub fn Attempt.new(game: Game, saved: [KeptStroke] = []) -> Attempt {
+  claim identical(result.game, game)
+  claim if saved.is_empty() { result.kept.is_empty() }
 
-  Attempt { game }
+  // Nothing is lost from what was really kept for these strokes.
+  claim every real: Attempt {
+    if identical(real.game.pad, game.pad)
+        and real.game.strokes == game.strokes
+        and real.kept == saved {
+      result.kept == saved
+    }
+  }
+
+  kept = saved.filter(stroke => game.page_to_solve() <= stroke.page < game.pad.mazes.size)
+  Attempt { game, kept: kept.sorted_by(stroke => stroke.page) }
 }
 
 spec fn kept_on(page: Int, kept: [KeptStroke]) -> [KeptStroke] {

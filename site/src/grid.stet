@@ -24,6 +24,7 @@ pub fn Direction.opposite(self) -> Direction { @clockwise().clockwise() }
 pub fn Direction.counterclockwise(self) -> Direction { @opposite().clockwise() }
 
 pub data Cell { column: Int, row: Int }
+pub Cell is Json
 
 // The link between two neighboring cells. Its coordinates are the sums of theirs, so it's the same
 // from either side.

@@ -19,7 +19,7 @@ pub view Panel() {
         <Icon name={icons.undo_2}/>
         "Undo"
       </button>
-      <button class="quiet" disabled={play.game.strokes.is_empty()} on.click={play.restart()}>
+      <button class="quiet" disabled={play.attempt.is_blank()} on.click={play.restart()}>
         <Icon name={icons.rotate_ccw}/>
         "Restart"
       </button>

@@ -6,6 +6,7 @@ import ./progress { Progress }
 import ./picture/layout { Point }
 import ./picture/rubbing { Rubbing }
 import ./motion
+import ./attempt { Attempt }
 import ./dents { Pressure }
 import ./game { Game, Move, Pad }
 import ./grid { Direction }
@@ -16,18 +17,19 @@ const sweep_length = 1s
 live saved = storage.slot("progress", Progress())
 pub live progress = @saved.value
 
-pub var game = last_game(@progress)
+pub var attempt = last_attempt(@progress)
+pub live game = @attempt.game
 pub var pressure = Pressure.light
 pub var rubbing = Rubbing()
 
 pub live pad_index = pads.find_where(pad => pad.title == @game.pad.title) else 0
 
-fn last_game(from: Progress) -> Game {
+fn last_attempt(from: Progress) -> Attempt {
   from.resume(pads.first_where(pad => pad.title == from.last_pad) else pads[0])
 }
 
 fn save() {
-  played = @game
+  played = @attempt
   @saved.change(it => it.record(played))
 }
 
@@ -40,14 +42,14 @@ pub fn open(pad: Pad) {
   motion.stop()
 
   // `change` reads the newest save, which this tab may not have heard of.
-  @game = @saved.change(it => it.open(pad))
+  @attempt = @saved.change(it => it.open(pad))
 }
 
 pub fn choose_pressure(chosen: Pressure) { @pressure = chosen }
 
 pub fn push(heading: Direction) {
   if @game.phase() != :drawing { return }
-  if @game.draw(Move { heading, pressure: @pressure }) and @game.strokes.last() is some(stroke) {
+  if @attempt.draw(Move { heading, pressure: @pressure }) and @game.strokes.last() is some(stroke) {
     length = 140ms + 65ms * stroke.path.size
     motion.start(:slide, length)
     sound.scratch(length, @pressure == :hard)
@@ -64,7 +66,7 @@ pub fn tear() {
   motion.stop()
   motion.toss(@game)
   sound.rip()
-  @game.tear()
+  @attempt.tear()
   @rubbing = Rubbing()
 }
 
@@ -85,7 +87,7 @@ pub action take_over_rubbing() {
 
 pub fn shade() {
   if @game.phase() != :unshaded { return }
-  @game.shade()
+  @attempt.shade()
   motion.start(:sweep, sweep_length)
   sound.scribble(sweep_length)
 }
@@ -95,7 +97,7 @@ pub fn undo() { rewind(max(@game.strokes.size - 1, 0)) }
 pub action restart() {
   skip if running
 
-  if @game.strokes.is_empty() { return }
+  if @attempt.is_blank() { return }
   is_sure = await dialog.confirm(
     "Restart this pad?",
     accept: "Start again",
@@ -105,13 +107,17 @@ pub action restart() {
   if is_sure { start_again() }
 }
 
-fn start_again() { rewind(0) }
+fn start_again() {
+  motion.stop()
+  @attempt.start_again()
+  save()
+}
 
-// Takes back strokes until only `count` are left.
+// Takes back strokes until only `count` are left, and keeps them.
 pub fn rewind(count: Size) {
   // Saving a game that hasn't changed could only erase another tab's strokes.
   if count >= @game.strokes.size { return }
   motion.stop()
-  @game.rewind(count)
+  @attempt.rewind(count)
   save()
 }

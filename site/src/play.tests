@@ -1,6 +1,6 @@
 import json
 import test_tabs { BrowserTab, css, open_blank_tab, open_tab, wait }
-import ./helpers { played }
+import ./helpers { moves, played, spelled }
 import ./keys { commands }
 import ./page_helpers {
   board, look_at, open_pad, play_keys, prompt, settle, restart_pad, tally, top_sheet,
@@ -121,8 +121,8 @@ test "Undo in a tab that has no strokes doesn't erase another tab's" {
 // the back/forward cache, doesn't hear of that.
 fn save_elsewhere(tab: BrowserTab, is_heard: Bool) -> Progress {
   var elsewhere = Progress()
-  elsewhere.record(played(pads[1], "L"))
-  elsewhere.record(played(pads[0], "U"))
+  elsewhere.record(Attempt(played(pads[1], "L")))
+  elsewhere.record(Attempt(played(pads[0], "U")))
   tab.store(:local, "progress", json.encode(elsewhere), is_heard: is_heard)
   elsewhere
 }
@@ -159,9 +159,18 @@ test "tearing, shading and opening a pad all leave another tab's strokes" {
 // A game in each phase that a save can hold. The first two are finished, and the last is untouched.
 const saved_games = ["rlruld d", "LDrU ll u", "rlrlrl", "u", "rulD", ""]
 
+// Those that are still being drawn have a kept stroke too.
+fn saved_attempt(index: Int) -> Attempt {
+  var left = Attempt(played(pads[index], saved_games[index]))
+  if left.draw(moves("d")[0]) { left.rewind(left.game.strokes.size - 1) }
+  left
+}
+
+expect List.filled_by(saved_games.size, i => saved_attempt(i).kept.size) == [0, 0, 0, 1, 0, 1]
+
 fn open_with_saved_games() -> (BrowserTab, Progress) {
   var before = Progress()
-  for i, letters in saved_games { before.record(played(pads[i], letters)) }
+  for i in 0..saved_games.size { before.record(saved_attempt(i)) }
   tab = open_blank_tab()
   tab.store(:local, "progress", json.encode(before))
   tab.visit("/")
@@ -176,7 +185,9 @@ fn check_untouched(tab: BrowserTab, before: Progress, index: Int) {
   expect prompt(tab) == words.prompt(left)
   expect tab.count(css(".stamp")) == if index < 2 { 1 } else { 0 }
   after = stored_progress(tab)
-  expect after.attempts == before.attempts and after.best == before.best
+  expect after.attempts == before.attempts
+    and after.kept == before.kept
+    and after.best == before.best
 }
 
 test "opening a pad, in any phase and by either way, changes no strokes and no score" {
@@ -247,7 +258,7 @@ test "no key takes back more than one stroke, on screen or saved" {
     tab.press("escape")
     after = tab.count(css(".spent"))
     expect before >= 2 and after >= before - 1
-    expect stored_progress(tab).resume(pads[0]).strokes.size == after
+    expect stored_progress(tab).resume(pads[0]).game.strokes.size == after
   }
 }
 
@@ -265,4 +276,16 @@ test "while the question is open no key does anything, and declining saves nothi
     expect tab.screen() == before
     expect stored_progress(tab).attempts == elsewhere.attempts
   }
+}
+
+test "kept strokes alone are enough for Restart to ask, and Start again drops them" {
+  tab = open_tab("/")
+  play_keys(tab, "ud")
+  for key in ["z", "z"] { tab.press(key) }
+  tab.reload()
+  tab.click("Restart")
+  tab.click("Keep my strokes")
+  expect spelled(stored_progress(tab).resume(pads[0]).kept) == "ud"
+  restart_pad(tab)
+  expect stored_progress(tab).resume(pads[0]).is_blank() and tab.is_disabled("Restart")
 }

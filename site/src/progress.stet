@@ -1,12 +1,14 @@
 // What's remembered between visits. Pads are known by their titles.
 import json { Json }
+import ./attempt { Attempt, KeptStroke }
 import ./game { Game, Move, Pad, move_of }
 
-// A game is kept as its moves. They're played again through the rules, so no saved text can break
+// A game is saved as its moves. They're played again through the rules, so no saved text can break
 // those. A saved score is taken on trust.
 pub type Progress {
   pub readonly last_pad: Text = "",
   pub readonly attempts: Map<Text, List<Move>> = Map(),
+  pub readonly kept: Map<Text, List<KeptStroke>> = Map(),
   pub readonly best: Map<Text, Int> = Map(),
 }
   // No method loses a best score or makes it worse, even one that's added later.
@@ -18,7 +20,9 @@ pub Progress is Json
 
 pub fn Progress.new() -> Progress { Progress {} }
 
-pub fn Progress.record(edit self, game: Game) {
+pub fn Progress.record(edit self, attempt: Attempt) {
+  spec game = attempt.game
+
   // Only a finished pad earns a score.
   claim if game.phase() != :finished { identical(@best, old @best) }
 
@@ -37,42 +41,56 @@ pub fn Progress.record(edit self, game: Game) {
     @has_star(game.pad) == (is_perfect or (old self).has_star(game.pad))
   }
 
-  // Its moves replace those that were kept for its pad, and no other pad is touched.
+  // Its moves and kept strokes replace those that were saved for its pad, and no other pad is
+  // touched.
   claim @last_pad == game.pad.title and @attempts.get(game.pad.title) == game.strokes.map(move_of)
+  claim @kept.get(game.pad.title) == attempt.kept
   claim every other: Text {
     if other != game.pad.title {
       @best.get(other) == (old @best).get(other)
         and @attempts.get(other) == (old @attempts).get(other)
+        and @kept.get(other) == (old @kept).get(other)
     }
   }
 
-  title = game.pad.title
+  (title, strokes) = (attempt.game.pad.title, attempt.game.strokes)
   @last_pad = title
-  @attempts[title] = game.strokes.map(move_of)
-  if game.phase() == :finished {
-    @best[title] = min(game.strokes.size, @best.get(title) else game.strokes.size)
+  @attempts[title] = strokes.map(move_of)
+  @kept[title] = attempt.kept
+  if attempt.game.phase() == :finished {
+    @best[title] = min(strokes.size, @best.get(title) else strokes.size)
   }
 }
 
-pub fn Progress.resume(self, pad: Pad) -> Game {
-  claim identical(result.pad, pad)
-  claim if not @attempts.has(pad.title) { result.strokes.is_empty() }
+pub fn Progress.resume(self, pad: Pad) -> Attempt {
+  claim identical(result.game.pad, pad)
+  claim if not @attempts.has(pad.title) { result.game.strokes.is_empty() }
+  claim if not @kept.has(pad.title) { result.kept.is_empty() }
 
   // The game that was recorded comes back stroke for stroke, and so with the same dents.
   claim every played: Game {
     if identical(played.pad, pad) and @attempts.get(pad.title) == played.strokes.map(move_of) {
-      result.strokes == played.strokes
+      result.game.strokes == played.strokes
+    }
+  }
+
+  // So do its kept strokes.
+  claim every played: Attempt {
+    if identical(played.game.pad, pad)
+        and @attempts.get(pad.title) == played.game.strokes.map(move_of)
+        and @kept.get(pad.title) == played.kept {
+      result.kept == played.kept
     }
   }
 
   var game = Game(pad)
   if @attempts.get(pad.title) is some(moves) { game.replay(moves) }
-  game
+  Attempt(game, saved: @kept.get(pad.title) else [])
 }
 
 // Resumes a pad, and makes it the one to come back to.
-pub fn Progress.open(edit self, pad: Pad) -> Game {
-  // Looking at a pad costs no strokes and no score.
+pub fn Progress.open(edit self, pad: Pad) -> Attempt {
+  // Looking at a pad costs no strokes, drawn or kept, and no score.
   claim identical(self, Progress { ..old self, last_pad: pad.title })
 
   @last_pad = pad.title
