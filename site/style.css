@@ -114,7 +114,7 @@ dialog h2 { font: 700 1.75rem var(--font-heading) }
       "note note"
       "tally tally"
       "keys keys" 1fr
-      / minmax(0, 18rem) minmax(0, 18rem);
+      / minmax(0, min(34%, 14rem)) minmax(0, 22rem);
     gap: 0.4rem;
     padding: 0.5rem 0.75rem 1.5rem;
   }
@@ -152,7 +152,7 @@ dialog h2 { font: 700 1.75rem var(--font-heading) }
         "pad note note"
         "pad tally tally"
         "pad keys keys" 1fr
-        / var(--pad-width) minmax(0, 15rem) minmax(0, 15rem);
+        / var(--pad-width) minmax(0, min(18%, 12rem)) minmax(0, 18rem);
     }
   }
 }

@@ -18,7 +18,7 @@ import ./solver
 
 // These functions of `play` save what they do, so no handler may draw or undo in any other way.
 // `resume` only loads a game, and `hint` searches a copy.
-claim never uses Game.draw except [play.push, Progress.resume]
+claim never uses Game.draw except [play.push, play.redo_first, Progress.resume]
 claim never uses Game.undo except [play.rewind, play.start_again, solver.hint]
 
 // Nor may one swap the game for a new one, which would take its strokes back unsaved.

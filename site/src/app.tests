@@ -1,6 +1,6 @@
 import test_tabs { BoundingBox, BrowserTab, css, open_blank_tab, open_tab, wait }
 import ./helpers { played }
-import ./page_helpers { board, open_pad, play_keys, point_at, prompt }
+import ./page_helpers { board, open_pad, play_keys, point_at, prompt, tally }
 
 with test_tabs
 
@@ -91,7 +91,10 @@ fn check_in_view(tab: BrowserTab, window: (Int, Int), sheets_below: Int) {
 
   var boxes: List<BoundingBox> = [picture]
   boxes.append(tab.bounding_boxes(css("nav, .prompt p, .prompt button")))
-  for control in ["Light", "Hard", "Undo"] { boxes.push(tab.bounding_box(control)) }
+  for control in ["Light", "Hard", "Undo", "Redo", "Redo all", "Restart", "Hint"] {
+    boxes.push(tab.bounding_box(control))
+  }
+
   for next in 1..=min(sheets_below, 2) {
     boxes.push(tab.bounding_box(css(".sheet-top" + " + li".repeat(next))))
   }
@@ -125,6 +128,29 @@ test "Palimpsest can be played on a phone without scrolling" {
   tab.pointer_up()
   expect tab.attribute(css(".tally li:nth-child(9) button"), "aria-label")
     == "Take back from stroke 9: hard down on Wednesday"
+}
+
+test "Redo can be clicked on a phone without scrolling" {
+  set_time_limit(120s)
+  phone = phones[each(0..phones.size)]
+  tab = open_tab("/")
+  tab.set_frame_rate(4)
+  tab.resize(phone.0, phone.1)
+  open_pad(tab, "Palimpsest")
+  play_keys(tab, "DLd rUlD U")
+  tab.press("z")
+  check_in_view(tab, phone, 2)
+  tab.click("Redo")
+  expect tally(tab) == "5 of 13 strokes left"
+  check_in_view(tab, phone, 2)
+}
+
+test "the row of buttons fits a smaller phone too" {
+  (width, height) = each((320, 640), (667, 375))
+  tab = open_tab("/")
+  tab.resize(width, height)
+  expect not tab.overflows_horizontally(css(".tools"))
+  expect not tab.overflows_horizontally(css(".pressures"))
 }
 
 // A touch screen has taller buttons than a window of the same size.

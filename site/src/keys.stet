@@ -5,7 +5,7 @@ import ./dents { Pressure }
 import ./grid { Direction }
 import ./play
 
-pub type Action = push(Direction) | choose(Pressure) | undo | restart | hint
+pub type Action = push(Direction) | choose(Pressure) | undo | redo | redo_all | restart | hint
 
 // As a constant, this would stop the proof of app.stet's claim about restarting.
 pub fn commands() -> List<Command<Action>> {
@@ -18,6 +18,8 @@ pub fn commands() -> List<Command<Action>> {
     Command { id: :choose(:hard), label: "Press hard", keys: "h" },
     Command { id: :undo, label: "Undo", keys: "z" },
     Command { id: :undo, label: "Undo, as usual", keys: "mod+z" },
+    Command { id: :redo, label: "Redo", keys: "y" },
+    Command { id: :redo_all, label: "Redo all", keys: "a" },
     Command { id: :restart, label: "Restart the pad", keys: "r" },
     Command { id: :hint, label: "Hint", keys: "?" },
   ]
@@ -34,6 +36,8 @@ pub fn press(event: KeyEvent) {
     :push(heading) => play.push(heading)
     :choose(pressure) => play.choose_pressure(pressure)
     :undo => play.undo()
+    :redo => play.redo()
+    :redo_all => play.redo_all()
     :restart => play.restart()
     :hint => advice.ask()
   }

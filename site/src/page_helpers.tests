@@ -33,6 +33,13 @@ pub fn top_sheet(tab: BrowserTab) -> Text {
   description.cut_text("'s maze").0
 }
 
+// Where the pencil is, as in "Tuesday, column 3, row 2".
+pub fn pencil(tab: BrowserTab) -> Text {
+  description = tab.attribute(board, "aria-label") else panic("the pad isn't described")
+  place = description.cut_text("The pencil is at ").1 else panic("the pencil isn't described")
+  "{top_sheet(tab)}, {place.cut_text(", and").0}"
+}
+
 pub const board = css("#board")
 
 // Converts from the picture's units, of which it's 640 wide, to the pixels of the canvas.
@@ -60,6 +67,8 @@ pub fn look_at(tab: BrowserTab, x: F64, y: F64) -> Look {
   if green > red + 60 { return :guide }
   if red > 210 { :paper } else if red > 105 { :shading } else { :lead }
 }
+
+pub fn go_back_to_start(tab: BrowserTab) { tab.click(css(".tally li:first-child .spent")) }
 
 pub fn restart_pad(tab: BrowserTab) {
   tab.click("Restart")

@@ -103,8 +103,11 @@
 
 .pressures .hard svg { stroke-width: 6 }
 
+.tools { flex-wrap: wrap }
+
+/* Three to a row. */
 .tools button {
-  flex: 1;
+  flex: 1 0 26%;
   gap: 0.3rem;
   padding-inline: 0.3rem;
 }
@@ -114,7 +117,9 @@
 }
 
 .keys {
-  display: flex;
+  display: grid;
+  grid-template-columns: repeat(3, auto);
+  gap: 0.4rem;
   justify-content: space-between;
   font-size: 0.8rem;
   color: var(--faded);
@@ -140,7 +145,13 @@
 
   .pressures { grid-area: pressures }
 
-  .tools { grid-area: tools }
+  .tools {
+    grid-area: tools;
+    flex-wrap: nowrap;
+    container-type: inline-size;
+  }
+
+  .pressures, .tools { gap: 0.25rem }
 
   .keys { grid-area: keys }
 
@@ -148,16 +159,18 @@
 
   .pressures small {
     font-size: 0.7rem;
+    line-height: 1.1;
     text-align: center;
   }
 
   .pressures svg { display: none }
 
   .tools button {
+    flex: 1 1 2.5rem;
     flex-direction: column;
     gap: 0;
     height: auto;
-    padding-inline: 0;
-    font-size: 0.8rem;
+    padding-inline: 0.1rem;
+    font-size: min(0.8rem, 5.2cqw);
   }
 }

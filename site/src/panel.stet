@@ -19,6 +19,14 @@ pub view Panel() {
         <Icon name={icons.undo_2}/>
         "Undo"
       </button>
+      <button class="quiet" disabled={not play.can_redo} on.click={play.redo()}>
+        <Icon name={icons.redo_2}/>
+        "Redo"
+      </button>
+      <button class="quiet" disabled={not play.can_redo} on.click={play.redo_all()}>
+        <Icon name={icons.chevrons_right}/>
+        "Redo all"
+      </button>
       <button class="quiet" disabled={play.attempt.is_blank()} on.click={play.restart()}>
         <Icon name={icons.rotate_ccw}/>
         "Restart"
@@ -31,8 +39,10 @@ pub view Panel() {
     <p class="keys">
       <span><kbd>"L"</kbd> " light"</span>
       <span><kbd>"H"</kbd> " hard"</span>
-      <span><kbd>"Z"</kbd> " undo"</span>
       <span><kbd>"?"</kbd> " hint"</span>
+      <span><kbd>"Z"</kbd> " undo"</span>
+      <span><kbd>"Y"</kbd> " redo"</span>
+      <span><kbd>"A"</kbd> " redo all"</span>
     </p>
   </div>
 }

@@ -6,7 +6,7 @@ import ./progress { Progress }
 import ./picture/layout { Point }
 import ./picture/rubbing { Rubbing }
 import ./motion
-import ./attempt { Attempt }
+import ./attempt { Attempt, Snag }
 import ./dents { Pressure }
 import ./game { Game, Move, Pad }
 import ./grid { Direction }
@@ -22,13 +22,20 @@ pub live game = @attempt.game
 pub var pressure = Pressure.light
 pub var rubbing = Rubbing()
 
+// What stopped the last Redo, for as long as the prompt should say so.
+pub var snag: Snag? = none
+
+pub live can_redo = @attempt.next_to_redo() is not none
+
 pub live pad_index = pads.find_where(pad => pad.title == @game.pad.title) else 0
 
 fn last_attempt(from: Progress) -> Attempt {
   from.resume(pads.first_where(pad => pad.title == from.last_pad) else pads[0])
 }
 
+// Every change to the strokes ends here.
 fn save() {
+  @snag = none
   played = @attempt
   @saved.change(it => it.record(played))
 }
@@ -42,30 +49,45 @@ pub fn open(pad: Pad) {
   motion.stop()
 
   // `change` reads the newest save, which this tab may not have heard of.
-  @attempt = @saved.change(it => it.open(pad))
+  opened = @saved.change(it => it.open(pad))
+  if opened != @attempt { @snag = none }
+  @attempt = opened
 }
 
 pub fn choose_pressure(chosen: Pressure) { @pressure = chosen }
 
 pub fn push(heading: Direction) {
   if @game.phase() != :drawing { return }
-  if @attempt.draw(Move { heading, pressure: @pressure }) and @game.strokes.last() is some(stroke) {
-    length = 140ms + 65ms * stroke.path.size
-    motion.start(:slide, length)
-    sound.scratch(length, @pressure == :hard)
-    if @game.phase() == :finished { sound.chime(length) }
+  if @attempt.draw(Move { heading, pressure: @pressure }) {
+    show_last_stroke()
     save()
   } else {
-    motion.start(:bump(heading), 160ms)
-    sound.bump()
+    show_bump(heading)
   }
+}
+
+fn show_last_stroke() {
+  stroke = @game.strokes[@game.strokes.size - 1]
+  length = 140ms + 65ms * stroke.path.size
+  motion.start(:slide, length)
+  sound.scratch(length, stroke.pressure == :hard)
+  if @game.phase() == :finished { sound.chime(length) }
+}
+
+fn show_bump(heading: Direction) {
+  motion.start(:bump(heading), 160ms)
+  sound.bump()
+}
+
+fn show_tear(before: Game) {
+  motion.stop()
+  motion.toss(before)
+  sound.rip()
 }
 
 pub fn tear() {
   if @game.phase() != :page_solved { return }
-  motion.stop()
-  motion.toss(@game)
-  sound.rip()
+  show_tear(@game)
   @attempt.tear()
   @rubbing = Rubbing()
 }
@@ -93,6 +115,29 @@ pub fn shade() {
 }
 
 pub fn undo() { rewind(max(@game.strokes.size - 1, 0)) }
+
+pub fn redo() { redo_first(1) }
+
+pub fn redo_all() { redo_first(@attempt.kept.size) }
+
+// The strokes are all made at once, and only the last is seen to slide.
+pub fn redo_first(count: Size) {
+  if not @can_redo { return }
+  before = copy @game
+  met = @attempt.redo_first(count)
+  if @game.page > before.page { show_tear(before) }
+  if @game.strokes.size > before.strokes.size {
+    show_last_stroke()
+    save()
+  } else if @attempt.next_to_redo() is some(blocked) {
+    show_bump(blocked.move.heading)
+  }
+
+  // Reaching the ring, or spending the allowance, is the bigger news.
+  @snag = if @game.phase() == :drawing { met } else { none }
+}
+
+pub fn dismiss_snag() { @snag = none }
 
 pub action restart() {
   skip if running

@@ -3,7 +3,8 @@ import test_tabs { BrowserTab, css, open_blank_tab, open_tab, wait }
 import ./helpers { moves, played, spelled }
 import ./keys { commands }
 import ./page_helpers {
-  board, look_at, open_pad, play_keys, prompt, settle, restart_pad, tally, top_sheet,
+  board, go_back_to_start, look_at, open_pad, pencil, play_keys, prompt, settle, restart_pad, tally,
+  top_sheet,
 }
 import ./words
 
@@ -288,4 +289,50 @@ test "kept strokes alone are enough for Restart to ask, and Start again drops th
   expect spelled(stored_progress(tab).resume(pads[0]).kept) == "ud"
   restart_pad(tab)
   expect stored_progress(tab).resume(pads[0]).is_blank() and tab.is_disabled("Restart")
+}
+
+test "one stroke is changed, and Redo all finishes the pad and earns its star" {
+  set_time_limit(120s)
+  tab = open_tab("/")
+  open_pad(tab, "Bear Down")
+  play_keys(tab, "lDrU ll u")
+  expect pencil(tab) == "Wednesday, column 2, row 2"
+  go_back_to_start(tab)
+  play_keys(tab, "L")
+  expect spelled(stored_progress(tab).resume(pads[1]).kept) == "DrU ll u"
+  tab.click("Redo all")
+  expect prompt(tab) == "Finished in 7 strokes, the fewest possible."
+  expect tab.is_disabled("Redo") and tab.is_disabled("Redo all")
+  tab.reload()
+  tab.click("Pad 2 of 12")
+  expect tab.texts(css(".score")) == ["★ Perfect in 7"]
+}
+
+test "Redo shades a sheet that was torn off by hand, and the keys outlive its button" {
+  tab = open_tab("/")
+  play_keys(tab, "ruld u")
+  for key in ["z", "z", "y"] { tab.press(key) }
+  tab.click("Tear it off")
+  tab.click("Redo")
+  expect pencil(tab) == "Tuesday, column 3, row 2" and prompt(tab).starts_with("The pale grooves")
+  expect tab.is_disabled("Redo")
+  tab.press("z")
+  expect tally(tab) == "3 of 7 strokes left"
+}
+
+test "a Redo that's blocked or disabled doesn't erase another tab's strokes" {
+  set_time_limit(120s)
+  var left = Attempt(played(pads[11], "DLd rUlD Ud"))
+  left.rewind(0)
+  left.draw(moves(each("d", "u"))[0])
+  _ = left.redo_first(8)
+  var before = Progress()
+  before.record(left)
+  tab = open_blank_tab()
+  tab.store(:local, "progress", json.encode(before))
+  tab.visit("/")
+  elsewhere = save_elsewhere(tab, false)
+  for key in ["y", "a"] { tab.press(key) }
+  expect prompt(tab).starts_with("A wall") == tab.is_enabled("Redo")
+  expect stored_progress(tab) == elsewhere
 }

@@ -12,6 +12,8 @@ pub view Prompt(on.browse) {
         "Thinking…"
       } else if advice.hint is some(hint) {
         {words.advice(play.game, hint)}
+      } else if play.snag is some(snag) {
+        {words.snag(snag)}
       } else {
         {words.prompt(play.game)}
       }

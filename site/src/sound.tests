@@ -1,5 +1,5 @@
 import test_tabs { BrowserTab, open_tab }
-import ./page_helpers { play_keys, point_at, prompt }
+import ./page_helpers { go_back_to_start, play_keys, point_at, prompt }
 
 type SilentSounds {}
 
@@ -52,4 +52,18 @@ test "the switch silences a page that has already made a sound" {
   play_keys(tab, "l")
   tab.click("Sound")
   expect sounds_of_a_game(tab) == [1, 1, 1, 1, 1, 1]
+}
+
+test "Redo sounds like a stroke, and Redo all like one tear and its last stroke" {
+  set_time_limit(120s)
+  tab = open_tab("/")
+  play_keys(tab, "ruld d")
+  go_back_to_start(tab)
+  before = Sounds.play.calls.size
+  tab.press("y")
+  expect Sounds.play.calls.size == before + 1
+  tab.press("a")
+
+  // The chime has four notes.
+  expect Sounds.play.calls.size == before + 7
 }

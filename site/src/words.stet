@@ -1,5 +1,6 @@
 // What the page says about a game.
 import ./solver { Hint }
+import ./attempt { Snag }
 import ./game { Game, Move }
 import ./grid { Cell, Direction, Step }
 
@@ -29,6 +30,11 @@ pub fn prompt(game: Game) -> Text {
       "Finished in {game.strokes.size} strokes, the fewest possible."
     :finished => "Finished in {game.strokes.size} strokes. It can be done in {game.pad.fewest}."
   }
+}
+
+pub table snag(it: Snag) -> Str {
+  :blocked         => "A wall blocks the next kept stroke."
+  :ended_elsewhere => "That stroke now ends somewhere else."
 }
 
 pub fn advice(game: Game, hint: Hint) -> Text {
