@@ -1,5 +1,6 @@
 // Steps and questions that the page tests share.
 import test_tabs { BrowserTab, css, wait }
+import ./grid { Direction }
 import ./helpers { moves }
 
 // Plays moves such as "rD l" by keyboard. At a space, it tears off the sheet and shades the next.
@@ -26,6 +27,23 @@ pub fn settle(tab: BrowserTab) {
 pub fn prompt(tab: BrowserTab) -> Text { tab.texts(css(".prompt p")).join("") }
 
 pub fn tally(tab: BrowserTab) -> Text { tab.texts(css(".tally h2")).join("") }
+
+// The tally's "spent" or "kept" boxes, as in "Tue: rU d". A space is a new day.
+pub fn boxes(tab: BrowserTab, kind: Str) -> Text {
+  var letters = "", day = ""
+  first = if kind == "kept" { tab.count(css(".spent")) + 1 } else { 1 }
+  for i, shown_day in tab.texts(css(".{kind}")) {
+    if i > 0 and shown_day != day { letters += " " }
+    day = shown_day
+    if i == 0 { letters += "{day}: " }
+    class = tab.attribute(css(".tally li:nth-child({first + i}) .{kind}"), "class") else panic("no class")
+    classes = class.words().list()
+    way = Direction.all.first_where(it => classes.has(it.name)) else panic("the box has no arrow")
+    letters += if classes.has("hard") { way.name[..1].upper_ascii() } else { way.name[..1] }
+  }
+
+  letters
+}
 
 // The day of the sheet that's on top.
 pub fn top_sheet(tab: BrowserTab) -> Text {

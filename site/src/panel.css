@@ -38,24 +38,27 @@
   border-radius: 4px;
 }
 
-.spent {
+.box {
   display: grid;
   gap: 0;
   place-content: center;
   place-items: center;
   width: 100%;
   height: 100%;
-  border-radius: 4px;
-  color: #26252a;
-  background: var(--cream);
 }
 
-.spent:hover { outline: 2px solid var(--yellow) }
+.box:enabled:hover { outline: 2px solid var(--yellow) }
 
-.spent small {
+.box small {
   font-size: 0.65rem;
   line-height: 1.2;
   color: inherit;
+}
+
+.spent {
+  border-radius: 4px;
+  color: #26252a;
+  background: var(--cream);
 }
 
 .spent.hard {
@@ -64,10 +67,31 @@
   box-shadow: inset 0 0 0 1px var(--cream);
 }
 
-.spent.hard :global(svg) { stroke-width: 4 }
-.spent.right :global(svg) { rotate: 90deg }
-.spent.down :global(svg) { rotate: 180deg }
-.spent.left :global(svg) { rotate: 270deg }
+/* A drawn stroke is a solid square, and a kept one is a hollow, dashed oval. */
+.kept {
+  border: 1px dashed;
+  border-radius: 1.1rem;
+  font-style: italic;
+  color: var(--yellow);
+}
+
+.kept.hard { border-width: 2px }
+
+/* It has to be read even while it can't be redone. */
+.kept:disabled { opacity: 0.75 }
+
+.more {
+  margin-top: 0.25rem;
+  font-size: 0.85rem;
+  font-style: italic;
+  text-align: end;
+  color: var(--yellow);
+}
+
+.box.hard :global(svg) { stroke-width: 4 }
+.box.right :global(svg) { rotate: 90deg }
+.box.down :global(svg) { rotate: 180deg }
+.box.left :global(svg) { rotate: 270deg }
 
 .pressures, .tools {
   display: flex;

@@ -1,8 +1,9 @@
 // The controls beside the pad.
 import icons { Icon }
 import ./advice
+import ./attempt { KeptStroke }
 import ./dents { Pressure, Stroke }
-import ./game { move_of }
+import ./game { Move, move_of }
 import ./play
 import ./words
 
@@ -47,34 +48,65 @@ pub view Panel() {
   </div>
 }
 
-// A box for each stroke of the allowance.
+// A box for each stroke of the allowance. Kept strokes wait in those that aren't spent.
 view Tally() {
+  live left = play.game.strokes_left()
+  live kept = play.attempt.kept
+
   <div class="tally">
     <h2>
-      <strong>{play.game.strokes_left()}</strong>
+      <strong>{@left}</strong>
       " of {play.game.pad.allowance} strokes left"
     </h2>
     <ol>
       for i, stroke in play.game.strokes key i {
         <li><SpentStroke index={i} stroke={stroke}/></li>
       }
-      for i in 0..play.game.strokes_left() key i { <li class="unspent" aria-hidden="true"></li> }
+      for i in 0..@left key i {
+        if @kept.get(i) is some(stroke) {
+          <li><WaitingStroke index={i} stroke={stroke}/></li>
+        } else {
+          <li class="unspent" aria-hidden="true"></li>
+        }
+      }
     </ol>
+    if @kept.size > @left { <p class="more">"+{@kept.size - @left} more"</p> }
   </div>
 }
 
 view SpentStroke(index: Int, stroke: Stroke) {
-  live move = move_of(stroke)
-  live label = "Take back from stroke {index + 1}: {words.move(@move)} on {words.day(stroke.page)}"
+  <StrokeBox
+    class="spent"
+    effect="Take back from stroke {index + 1}"
+    page={stroke.page}
+    move={move_of(stroke)}
+    on.click={play.rewind(index)}
+  />
+}
+
+// `index` counts only the kept strokes.
+view WaitingStroke(index: Int, stroke: KeptStroke) {
+  <StrokeBox
+    class="kept"
+    effect="Redo as far as stroke {play.game.strokes.size + index + 1}"
+    page={stroke.page}
+    move={stroke.move}
+    disabled={not play.can_redo}
+    on.click={play.redo_first(index + 1)}
+  />
+}
+
+view StrokeBox(effect: Str, page: Int, move: Move, ...button) {
+  live label = "{effect}: {words.move(move)} on {words.day(page)}"
 
   <button
-    class="plain spent {@move.heading.name} {@move.pressure.name}"
+    class="plain box {move.heading.name} {move.pressure.name}"
     aria-label={@label}
     data-tip={@label}
-    on.click={play.rewind(index)}
+    ...
   >
     <Icon name={icons.arrow_up}/>
-    <small>{words.day(stroke.page).first_bytes(3)}</small>
+    <small>{words.day(page).first_bytes(3)}</small>
   </button>
 }
 

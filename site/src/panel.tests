@@ -1,7 +1,7 @@
 import test_tabs { BrowserTab, css, open_tab }
 import ./grid { Direction }
 import ./picture/layout { point, unit }
-import ./page_helpers { play_keys, prompt, restart_pad, tally }
+import ./page_helpers { go_back_to_start, play_keys, prompt, restart_pad, tally }
 
 with test_tabs
 
@@ -19,23 +19,25 @@ test "the tally counts the strokes of every page, but not a push into a wall" {
 // The ways in which a box's arrow has a barb on each side. A test can't read the page's pixels, so
 // this feels for them with the pointer, which hovers over a path only where that's drawn.
 fn arrow_heads(tab: BrowserTab, number: Int) -> List<Direction> {
-  spent = ".tally li:nth-child({number}) .spent"
-  (box, icon) = (tab.bounding_box(css(spent)), tab.bounding_box(css("{spent} svg")))
+  button = ".tally li:nth-child({number}) button"
+  (box, icon) = (tab.bounding_box(css(button)), tab.bounding_box(css("{button} svg")))
   middle = point(icon.x - box.x + icon.width / 2.0, icon.y - box.y + icon.height / 2.0)
   Direction.all.filter(way => {
     [way.clockwise(), way.counterclockwise()].all(side => {
       // An icon is 24 units wide, and the middle of a barb is 3.5 ahead and 3.5 aside.
       barb = middle + (unit(way) + unit(side)) * (icon.width * 3.5 / 24.0)
-      tab.point_at(css(spent), barb.x, barb.y)
-      tab.count(css("{spent} path:hover")) == 1
+      tab.point_at(css(button), barb.x, barb.y)
+      tab.count(css("{button} path:hover")) == 1
     })
   })
 }
 
-test "the tally's arrows point the way that each stroke was pushed" {
+test "the tally's arrows point the way that each stroke was pushed, drawn or kept" {
+  set_time_limit(120s)
   tab = open_tab("/")
   tab.set_reduced_motion(true)
   play_keys(tab, each("ruld", "RULD"))
+  if each(false, true) { go_back_to_start(tab) }
   expect [1, 2, 3, 4].map(number => arrow_heads(tab, number)) == [[:right], [:up], [:left], [:down]]
 }
 

@@ -3,25 +3,25 @@ import test_tabs { BrowserTab, css, open_blank_tab, open_tab, wait }
 import ./helpers { moves, played, spelled }
 import ./keys { commands }
 import ./page_helpers {
-  board, go_back_to_start, look_at, open_pad, pencil, play_keys, prompt, settle, restart_pad, tally,
-  top_sheet,
+  board, boxes, go_back_to_start, look_at, open_pad, pencil, play_keys, prompt, settle, restart_pad,
+  tally, top_sheet,
 }
 import ./words
 
 with test_tabs
 
-// Each way to take strokes back, and how many it leaves to spend once five have been made.
-table WayBack    | strokes_left: Int {
-  undo_key       | 3
-  usual_undo_key | 3
-  undo_button    | 3
-  tally_box      | 6
-  hint           | 4
-  restart_key    | 7
-  restart_button | 7
+// Each way to take strokes back, and what it leaves to spend and to redo once five have been made.
+table WayBack    | strokes_left: Int | kept: Str {
+  undo_key       | 3                 | "Mon: r"
+  usual_undo_key | 3                 | "Mon: r"
+  undo_button    | 3                 | "Mon: r"
+  tally_box      | 6                 | "Mon: lrlr"
+  hint           | 4                 | "Mon: lr"
+  restart_key    | 7                 | ""
+  restart_button | 7                 | ""
 }
 
-test "strokes that were taken back stay gone after a reload" {
+test "strokes that were taken back stay undrawn after a reload, and kept unless by Restart" {
   set_time_limit(120s)
   way = WayBack.all[each(0..WayBack.all.size)]
   tab = open_tab("/")
@@ -43,12 +43,12 @@ test "strokes that were taken back stay gone after a reload" {
     :restart_button => restart_pad(tab)
   }
 
-  expect tally(tab) == "{way.strokes_left} of 7 strokes left"
+  expect tally(tab) == "{way.strokes_left} of 7 strokes left" and boxes(tab, "kept") == way.kept
   tab.reload()
-  expect tally(tab) == "{way.strokes_left} of 7 strokes left"
+  expect tally(tab) == "{way.strokes_left} of 7 strokes left" and boxes(tab, "kept") == way.kept
 }
 
-test "a reload brings back the dents of the strokes that were kept, and no others" {
+test "a reload brings back the dents of the strokes that stayed drawn, and no others" {
   tab = open_tab("/")
   play_keys(tab, "Rlu")
   tab.press("z")
@@ -299,7 +299,7 @@ test "one stroke is changed, and Redo all finishes the pad and earns its star" {
   expect pencil(tab) == "Wednesday, column 2, row 2"
   go_back_to_start(tab)
   play_keys(tab, "L")
-  expect spelled(stored_progress(tab).resume(pads[1]).kept) == "DrU ll u"
+  expect boxes(tab, "kept") == "Mon: DrU ll u"
   tab.click("Redo all")
   expect prompt(tab) == "Finished in 7 strokes, the fewest possible."
   expect tab.is_disabled("Redo") and tab.is_disabled("Redo all")

@@ -1,5 +1,5 @@
 import test_tabs { BrowserTab, TestColor, css, open_tab }
-import ./page_helpers { open_pad, play_keys, point_at }
+import ./page_helpers { go_back_to_start, open_pad, play_keys, point_at }
 
 with test_tabs
 
@@ -69,4 +69,34 @@ test "a pencil line shows on its own page's miniature, and stays when that's tor
   play_keys(tab, "Ruld U")
   expect [0, 1].filter(page => color_on(tab, page, 406.0, 576.0).r < 60) == [0]
   expect [0, 1].filter(page => color_on(tab, page, 380.0, 370.0).r < 60) == [1]
+}
+
+// Samples a small page between each cell and the next, on a maze of six by six.
+fn colors_of(tab: BrowserTab, page: Int) -> List<TestColor> {
+  canvas = css(".sheets li:nth-child({page + 1}) canvas")
+  scale = tab.bounding_box(canvas).width / 540.0
+  List.filled_by(
+    30,
+    i => tab.color_at(
+      canvas,
+      (70.0 + 80.0 * F64(i % 6)) * scale,
+      (110.0 + 80.0 * F64(i / 6)) * scale,
+    ),
+  )
+}
+
+test "kept strokes dent no small page, and redoing them brings back the same dents" {
+  set_time_limit(120s)
+  tab = open_tab("/")
+  tab.set_reduced_motion(true)
+  open_pad(tab, "Palimpsest")
+  pages = [1, 2, 3, 4]
+  untouched = pages.map(page => colors_of(tab, page))
+  play_keys(tab, "DLd rUlD Ud lr")
+  drawn = pages.map(page => colors_of(tab, page))
+  for i in 0..pages.size { expect drawn[i] != untouched[i] }
+  go_back_to_start(tab)
+  expect pages.map(page => colors_of(tab, page)) == untouched
+  tab.press("a")
+  expect pages.map(page => colors_of(tab, page)) == drawn
 }

@@ -1,0 +1,150 @@
+// Whole sittings with kept strokes, as the owner described them.
+import test_tabs { BrowserTab, css, open_tab, wait }
+import ./page_helpers {
+  boxes, go_back_to_start, open_pad, pencil, play_keys, prompt, restart_pad, tally,
+}
+
+with test_tabs
+
+fn open_and_play(title: Str, letters: Str) -> BrowserTab {
+  tab = open_tab("/")
+  tab.set_reduced_motion(true)
+  open_pad(tab, title)
+  play_keys(tab, letters)
+  tab
+}
+
+fn press_times(tab: BrowserTab, key: Str, times: Int) {
+  for _ in 0..times { tab.press(key) }
+}
+
+fn kept(tab: BrowserTab) -> Text { boxes(tab, "kept") }
+
+test "a pad that's taken back is kept, and redone by key, by box and all at once" {
+  set_time_limit(120s)
+  tab = open_and_play("Palimpsest", "DLd rUlD Ud lr")
+  go_back_to_start(tab)
+  expect tally(tab) == "13 of 13 strokes left" and kept(tab) == "Mon: DLd rUlD Ud lr"
+  expect tab.count(css(".unspent")) == 2 and tab.count(css(".more")) == 0
+  open_pad(tab, "Bear Down")
+  expect kept(tab) == ""
+  tab.reload()
+  open_pad(tab, "Palimpsest")
+  expect kept(tab) == "Mon: DLd rUlD Ud lr"
+
+  tab.click("Hard")
+  press_times(tab, "y", 3)
+  expect prompt(tab) == "Monday is done." and tally(tab) == "10 of 13 strokes left"
+  expect boxes(tab, "spent") == "Mon: DLd" and tab.attribute("Hard", "aria-pressed") == "true"
+  tab.press("y")
+  expect pencil(tab) == "Tuesday, column 3, row 3" and tally(tab) == "9 of 13 strokes left"
+  expect prompt(tab) == "The pale grooves will catch the pencil and steer it."
+
+  expect tab.attribute(css(".tally li:nth-child(9) button"), "aria-label")
+    == "Redo as far as stroke 9: light down on Wednesday"
+  tab.click(css(".tally li:nth-child(9) button"))
+  expect prompt(tab) == "Wednesday is done." and tally(tab) == "4 of 13 strokes left"
+  expect kept(tab) == "Thu: lr"
+  tab.press("a")
+  expect prompt(tab) == "Thursday is done." and tally(tab) == "2 of 13 strokes left"
+  expect tab.is_disabled("Redo") and tab.is_disabled("Redo all")
+  tab.reload()
+  expect boxes(tab, "spent") == "Mon: DLd rUlD Ud lr" and kept(tab) == ""
+}
+
+test "Redo all stops where a change first matters, and a wall then blocks Redo" {
+  set_time_limit(120s)
+  tab = open_and_play("Palimpsest", "DLd rUlD Ud lr l")
+  go_back_to_start(tab)
+  play_keys(tab, "d")
+  if each(false, true) { tab.reload() }
+  tab.press("a")
+  expect boxes(tab, "spent") == "Mon: dLd rUlD U" and pencil(tab) == "Wednesday, column 2, row 4"
+  expect prompt(tab) == "That stroke now ends somewhere else."
+  expect tally(tab) == "5 of 13 strokes left" and kept(tab) == "Wed: d lr l"
+  tab.press("y")
+  expect prompt(tab) == "A wall blocks the next kept stroke."
+  expect tally(tab) == "5 of 13 strokes left" and kept(tab) == "Wed: d lr l"
+}
+
+test "a kept stroke that now reaches the ring drops the rest of its day's" {
+  set_time_limit(120s)
+  tab = open_and_play("Palimpsest", "DLd rUlD Ud lr l")
+  press_times(tab, "z", 6)
+  play_keys(tab, "d")
+  tab.press("a")
+  expect prompt(tab) == "Thursday is done." and tally(tab) == "3 of 13 strokes left"
+  expect kept(tab) == "Fri: l"
+  tab.press("y")
+  expect pencil(tab) == "Friday, column 6, row 4" and tally(tab) == "2 of 13 strokes left"
+  expect kept(tab) == "" and prompt(tab) == "That stroke now ends somewhere else."
+}
+
+test "strokes by hand replace or drop their own day's kept strokes, and spare the next day's" {
+  set_time_limit(120s)
+  tab = open_and_play("First Impression", "rlruld d")
+  go_back_to_start(tab)
+  play_keys(tab, "l")
+  expect kept(tab) == "Mon: rlruld d"
+  play_keys(tab, "r")
+  expect kept(tab) == "Mon: lruld d"
+  play_keys(tab, "u")
+  expect kept(tab) == "Tue: d" and tab.is_disabled("Redo") and tab.is_disabled(css(".kept"))
+  play_keys(tab, "ld")
+  tab.press("y")
+  expect prompt(tab) == "Finished in 5 strokes, the fewest possible."
+}
+
+test "kept strokes that don't fit the allowance are counted, and aren't lost" {
+  set_time_limit(120s)
+  tab = open_and_play("First Impression", "ruld ur")
+  go_back_to_start(tab)
+  play_keys(tab, "udruld")
+  expect tally(tab) == "1 of 7 strokes left" and kept(tab) == "Tue: u"
+  expect tab.texts(css(".more")) == ["+1 more"]
+  tab.press("a")
+  expect pencil(tab) == "Tuesday, column 3, row 2"
+  expect prompt(tab) == "You're out of strokes. Go back, and leave better dents."
+  expect tab.is_disabled("Redo") and tab.texts(css(".more")) == ["+1 more"]
+  tab.press("z")
+  expect kept(tab) == "Tue: u" and tab.texts(css(".more")) == ["+1 more"]
+
+  // With room for both, they show.
+  go_back_to_start(tab)
+  play_keys(tab, "r")
+  expect kept(tab) == "Tue: ur" and tab.count(css(".more")) == 0
+}
+
+test "hints ignore kept strokes, and Restart asks before it drops them" {
+  set_time_limit(120s)
+  tab = open_and_play("First Impression", "ud")
+  press_times(tab, "z", 2)
+  tab.click("Hint")
+  wait(50ms)
+  expect prompt(tab) == "Try a light stroke right."
+  tab.press("r")
+  expect tab.is_visible("Restart this pad?")
+  for key in ["y", "a", "escape"] { tab.press(key) }
+  expect tally(tab) == "7 of 7 strokes left" and kept(tab) == "Mon: ud"
+  restart_pad(tab)
+  expect kept(tab) == ""
+  tab.reload()
+  tab.press("r")
+  expect kept(tab) == "" and not tab.is_visible("Restart this pad?")
+}
+
+test "of two tabs on one pad, the later one's kept strokes are found with its drawn ones" {
+  set_time_limit(120s)
+  first = open_tab("/")
+  second = open_tab("/")
+  play_keys(first, "rul")
+  play_keys(second, "UdR")
+  press_times(first, "z", 2)
+  second.press("z")
+  expect kept(first) == "Mon: ul"
+  open_pad(first, "First Impression")
+  expect boxes(first, "spent") == "Mon: Ud" and kept(first) == "Mon: R"
+  first.press("y")
+  second.reload()
+  expect boxes(second, "spent") == "Mon: UdR" and kept(second) == ""
+}
