@@ -35,6 +35,14 @@ test "keys make no strokes behind the rules, and work again once those are close
   expect tab.count(css(".spent")) == 1
 }
 
+test "the help explains kept strokes, and lists the keys that redo them" {
+  tab = open_tab("/")
+  tab.click("How to play")
+  expect tab.texts(css("dialog li b"))[2..] == ["kept", "Redo", "Redo all"]
+  tab.click(css("dialog summary"))
+  expect tab.has_text(css("dialog details"), "Redo all")
+}
+
 test "a key that's held down acts only once" {
   tab = open_tab("/")
   play_keys(tab, "rul")

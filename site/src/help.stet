@@ -37,6 +37,18 @@ pub view Help(on.close) {
         "it could turn left or right at the same depth, it goes the way that they point."
       </li>
       <li>"Undo takes a stroke's dents off every page, and puts torn sheets back."</li>
+      <li>
+        "A stroke that you take back is " <b>"kept"</b> ", as a dashed oval in the tally. It dents "
+        "nothing and costs nothing until " <b>"Redo"</b> " pushes it again, through today's dents."
+      </li>
+      <li>
+        "Go back, change a stroke, and press " <b>"Redo all"</b> ". It stops at a wall, or when a "
+        "stroke ends somewhere new. Click a kept stroke to go no further than that one."
+      </li>
+      <li>
+        "Drawing the same way as the day's next kept stroke replaces just that one. Going another "
+        "way, or reaching the ring, drops the rest of that day's. Other days' are left alone."
+      </li>
     </ul>
     <details>
       <summary>"Keys"</summary>
