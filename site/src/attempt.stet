@@ -1,9 +1,10 @@
 // A game, and the strokes that have been taken back from it. Those are kept beside the game and not
 // in it, so dents, the allowance, scores and hints know nothing of them.
 import json { Json }
-import ./dents { Stroke }
-import ./game { Game, Move, move_of }
-import ./grid { Cell }
+import ./dents { Stroke, dents_on }
+import ./game { Game, Move, move_of, next_stroke_is_on_page_to_solve, solves }
+import ./grid { Cell, Step }
+import ./slide { Sheet }
 
 // `end` is where it ended when it was last drawn.
 pub data KeptStroke { page: Int, move: Move, end: Cell }
@@ -18,7 +19,10 @@ fn keep(stroke: Stroke) -> KeptStroke {
 
 pub type Attempt { pub readonly game: Game, pub readonly kept: List<KeptStroke> = [] }
   // Strokes are kept only for the days that are still to be done, and day by day.
-  claim every stroke in @kept { @game.page_to_solve() <= stroke.page < @game.pad.mazes.size }
+  claim every stroke in @kept {
+    @game.page <= stroke.page < @game.pad.mazes.size
+      and not solves(stroke.page, @game.pad.mazes[stroke.page], @game.strokes)
+  }
   claim every i, stroke in @kept {
     every j in 0..i { @kept[j].page <= stroke.page }
   }
@@ -30,15 +34,22 @@ pub fn Attempt.new(game: Game, saved: [KeptStroke] = []) -> Attempt {
 
   // Nothing is lost from what was really kept for these strokes.
   claim every real: Attempt {
-    if identical(real.game.pad, game.pad)
-        and real.game.strokes == game.strokes
-        and real.kept == saved {
-      result.kept == saved
+    if is_same_drawing(real.game, game) and real.kept == saved { result.kept == saved }
+  }
+
+  first_page = game.page_to_solve()
+  kept = saved.filter(stroke => first_page <= stroke.page < game.pad.mazes.size)
+  prove every real: Attempt {
+    if is_same_drawing(real.game, game) {
+      every stroke in real.kept { first_page <= stroke.page }
     }
   }
 
-  kept = saved.filter(stroke => game.page_to_solve() <= stroke.page < game.pad.mazes.size)
   Attempt { game, kept: kept.sorted_by(stroke => stroke.page) }
+}
+
+spec fn is_same_drawing(a: Game, b: Game) -> Bool {
+  identical(a.pad, b.pad) and a.strokes == b.strokes
 }
 
 spec fn kept_on(page: Int, kept: [KeptStroke]) -> [KeptStroke] {
@@ -124,6 +135,13 @@ pub type Snag = blocked | ended_elsewhere
 
 // Pushes the next kept stroke, and tears and shades on the way.
 fn Attempt.redo(edit self) -> Snag? {
+  claim identical(@game.pad, old @game.pad)
+  claim if old @next_to_redo() is some(next) {
+    is_redone(next, old self, self, result)
+  } else {
+    result is none and identical(self, old self)
+  }
+
   next = @next_to_redo() else return none
   @tear()
   @shade()
@@ -131,14 +149,153 @@ fn Attempt.redo(edit self) -> Snag? {
   if @game.pencil() == next.end { none } else { :ended_elsewhere }
 }
 
+// It's pushed from where the pencil now is, at its own pressure, and today's dents steer it.
+spec fn is_redone(next: KeptStroke, before: Attempt, after: Attempt, snag: Snag?) -> Bool {
+  sheet = Sheet {
+    maze: before.game.pad.mazes[next.page],
+    dents: dents_on(next.page, before.game.strokes),
+  }
+
+  from = if next.page == before.game.page { before.game.pencil() } else { sheet.maze.start }
+  push = Step { from, heading: next.move.heading }
+  if not sheet.maze.allows(push) {
+    return snag == :blocked
+      and after.game.strokes == before.game.strokes
+      and after.kept == before.kept
+  }
+
+  made = after.game.strokes.last() else return false
+  after.game.strokes == before.game.strokes + [made]
+    and made.page == next.page
+    and made.pressure == next.move.pressure
+    and made.path == sheet.slide(push)
+    and (if made.end() == next.end { snag is none } else { snag == :ended_elsewhere })
+    and if made.end() == sheet.maze.goal {
+      after.kept == before.kept.filter(it => it.page != next.page)
+    } else {
+      after.kept == before.kept[1..]
+    }
+}
+
 // Redoes the first `count` kept strokes, or as far as the first snag.
 pub fn Attempt.redo_first(edit self, count: Size) -> Snag? {
+  claim terminates
+
+  // It goes no further than it's asked, and stops short only for a reason.
+  claim @game.strokes.size <= old @game.strokes.size + count
+  claim if result is none {
+    @kept.size <= old @kept.size - count or @next_to_redo() is none
+  }
+
+  // Strokes that were taken back, with nothing changed since, come back just as they were.
+  claim every earlier: Attempt {
+    if was_taken_back(old self, earlier)
+        and old @game.strokes.size + count <= earlier.game.strokes.size {
+      result is none
+        and was_taken_back(self, earlier)
+        and @game.strokes.size == old @game.strokes.size + count
+    }
+  }
+
   beyond = @kept.size - count
   while @kept.size > beyond and @next_to_redo() is not none {
-    if @redo() is some(snag) { return snag }
+    decreases @kept.size
+    invariant @game.strokes.size + max(@kept.size, beyond)
+      <= old @game.strokes.size + old @kept.size
+    invariant every earlier: Attempt {
+      if was_taken_back(old self, earlier)
+          and old @game.strokes.size + count <= earlier.game.strokes.size {
+        was_taken_back(self, earlier) and @kept.size >= beyond
+      }
+    }
+
+    spec before = self
+    snag = @redo()
+    prove every earlier: Attempt {
+      if is_short_of(before, earlier) {
+        snag is none
+          and was_taken_back(self, earlier)
+          and @game.strokes.size == before.game.strokes.size + 1
+      }
+    } by {
+      next_to_redo_was_next(before, earlier)
+      redo_retraces(before, self, snag, earlier)
+    }
+
+    if snag is not none { return snag }
   }
 
   none
+}
+
+// Whether `now` is `earlier` with none or more of its last strokes taken back.
+spec fn was_taken_back(now: Attempt, earlier: Attempt) -> Bool {
+  staying = now.game.strokes.size
+  identical(now.game.pad, earlier.game.pad)
+    and staying <= earlier.game.strokes.size
+    and now.game.strokes == earlier.game.strokes[..staying]
+    and now.kept == earlier.game.strokes[staying..].map(keep) + earlier.kept
+}
+
+spec fn is_short_of(now: Attempt, earlier: Attempt) -> Bool {
+  was_taken_back(now, earlier) and now.game.strokes.size < earlier.game.strokes.size
+}
+
+proof fn next_to_redo_was_next(now: Attempt, earlier: Attempt) {
+  require is_short_of(now, earlier)
+  claim now.next_to_redo() == keep(earlier.game.strokes[now.game.strokes.size])
+
+  next_stroke_is_on_page_to_solve(now.game, earlier.game)
+}
+
+proof fn redo_retraces(before: Attempt, after: Attempt, snag: Snag?, earlier: Attempt) {
+  require is_short_of(before, earlier) and identical(after.game.pad, before.game.pad)
+
+  spec at = before.game.strokes.size
+  spec stroke = earlier.game.strokes[at]
+
+  require is_redone(keep(stroke), before, after, snag)
+
+  claim snag is none and was_taken_back(after, earlier) and after.game.strokes.size == at + 1
+
+  next_stroke_is_on_page_to_solve(before.game, earlier.game)
+  prove stroke.path[0].from
+    == if stroke.page == before.game.page {
+      before.game.pencil()
+    } else {
+      before.game.pad.mazes[stroke.page].start
+    }
+
+  prove after.game.strokes == before.game.strokes + [stroke]
+  prove before.kept[1..] == earlier.game.strokes[at + 1..].map(keep) + earlier.kept
+  prove if stroke.end() == before.game.pad.mazes[stroke.page].goal {
+    every later in earlier.game.strokes[at + 1..] { later.page > stroke.page }
+  }
+
+  prove if stroke.end() == before.game.pad.mazes[stroke.page].goal {
+    every later in earlier.kept { later.page > stroke.page }
+  }
+
+  prove if stroke.end() == before.game.pad.mazes[stroke.page].goal {
+    every later in before.kept[1..] { later.page > stroke.page }
+  }
+
+  prove after.kept == before.kept[1..]
+}
+
+// Taking back any number of strokes, and then redoing as many, loses nothing. The dents are worked
+// out from the strokes, so they're the same too.
+pub proof fn redoing_restores(before: Attempt, count: Size) {
+  require count <= before.game.strokes.size
+  claim if there_and_back(before, count) returns after {
+    after.game.strokes == before.game.strokes and after.kept == before.kept
+  }
+}
+
+fn there_and_back(take attempt: Attempt, count: Size) -> Attempt {
+  attempt.rewind(attempt.game.strokes.size - count)
+  _ = attempt.redo_first(count)
+  attempt
 }
 
 pub fn Attempt.is_blank(self) -> Bool { @game.strokes.is_empty() and @kept.is_empty() }

@@ -65,7 +65,7 @@ spec fn solves_all_above(page: Int, pad: Pad, strokes: [Stroke]) -> Bool {
   }
 }
 
-spec fn solves(page: Int, maze: Maze, strokes: [Stroke]) -> Bool {
+pub spec fn solves(page: Int, maze: Maze, strokes: [Stroke]) -> Bool {
   any stroke in strokes { stroke.page == page and stroke.end() == maze.goal }
 }
 
@@ -112,6 +112,9 @@ pub fn Game.is_page_solved(self) -> Bool {
 
 // The first page whose ring hasn't been reached. On a finished pad, it's one past the last.
 pub fn Game.page_to_solve(self) -> Int {
+  claim solves_all_above(result, @pad, @strokes)
+  claim if result < @pad.mazes.size { not solves(result, @pad.mazes[result], @strokes) }
+
   if @is_page_solved() { @page + 1 } else { @page }
 }
 
@@ -272,4 +275,15 @@ proof fn retraces(game: Game, played: Game) {
   require game.strokes == played.strokes[..game.strokes.size]
   require game.phase() != :page_solved and not game.needs_shading
   claim is_about_to_make(game, played.strokes[game.strokes.size])
+}
+
+pub proof fn next_stroke_is_on_page_to_solve(game: Game, played: Game) {
+  require identical(game.pad, played.pad) and game.strokes.size < played.strokes.size
+  require game.strokes == played.strokes[..game.strokes.size]
+
+  spec next = played.strokes[game.strokes.size]
+  claim next.page == game.page_to_solve()
+
+  prove solves_all_above(next.page, game.pad, game.strokes)
+  prove not solves(next.page, game.pad.mazes[next.page], game.strokes)
 }

@@ -36,7 +36,8 @@ pub fn boxes(tab: BrowserTab, kind: Str) -> Text {
     if i > 0 and shown_day != day { letters += " " }
     day = shown_day
     if i == 0 { letters += "{day}: " }
-    class = tab.attribute(css(".tally li:nth-child({first + i}) .{kind}"), "class") else panic("no class")
+    class =
+      tab.attribute(css(".tally li:nth-child({first + i}) .{kind}"), "class") else panic("no class")
     classes = class.words().list()
     way = Direction.all.first_where(it => classes.has(it.name)) else panic("the box has no arrow")
     letters += if classes.has("hard") { way.name[..1].upper_ascii() } else { way.name[..1] }
