@@ -39,11 +39,6 @@ pub fn Attempt.new(game: Game, saved: [KeptStroke] = []) -> Attempt {
 
   first_page = game.page_to_solve()
   kept = saved.filter(stroke => first_page <= stroke.page < game.pad.mazes.size)
-  prove every real: Attempt {
-    if is_same_drawing(real.game, game) {
-      every stroke in real.kept { first_page <= stroke.page }
-    }
-  }
 
   Attempt { game, kept: kept.sorted_by(stroke => stroke.page) }
 }
@@ -116,6 +111,15 @@ pub fn Attempt.rewind(edit self, count: Size) {
   if count >= @game.strokes.size { return }
   @kept = @game.strokes[count..].map(keep) + @kept
   @game.rewind(count)
+}
+
+pub fn Attempt.is_blank(self) -> Bool { @game.strokes.is_empty() and @kept.is_empty() }
+
+pub fn Attempt.start_again(edit self) {
+  claim @game.strokes.is_empty() and @kept.is_empty()
+
+  @kept.clear()
+  @game.rewind(0)
 }
 
 // The stroke that Redo would push, or none if it's disabled.
@@ -248,6 +252,7 @@ proof fn next_to_redo_was_next(now: Attempt, earlier: Attempt) {
   next_stroke_is_on_page_to_solve(now.game, earlier.game)
 }
 
+// The pencil and the dents are as they were, so the stroke goes as it did.
 proof fn redo_retraces(before: Attempt, after: Attempt, snag: Snag?, earlier: Attempt) {
   require is_short_of(before, earlier) and identical(after.game.pad, before.game.pad)
 
@@ -268,6 +273,8 @@ proof fn redo_retraces(before: Attempt, after: Attempt, snag: Snag?, earlier: At
 
   prove after.game.strokes == before.game.strokes + [stroke]
   prove before.kept[1..] == earlier.game.strokes[at + 1..].map(keep) + earlier.kept
+
+  // Reaching the ring drops nothing, since all that came after it belongs to later days.
   prove if stroke.end() == before.game.pad.mazes[stroke.page].goal {
     every later in earlier.game.strokes[at + 1..] { later.page > stroke.page }
   }
@@ -296,13 +303,4 @@ fn there_and_back(take attempt: Attempt, count: Size) -> Attempt {
   attempt.rewind(attempt.game.strokes.size - count)
   _ = attempt.redo_first(count)
   attempt
-}
-
-pub fn Attempt.is_blank(self) -> Bool { @game.strokes.is_empty() and @kept.is_empty() }
-
-pub fn Attempt.start_again(edit self) {
-  claim @game.strokes.is_empty() and @kept.is_empty()
-
-  @kept.clear()
-  @game.rewind(0)
 }

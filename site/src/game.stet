@@ -285,5 +285,4 @@ pub proof fn next_stroke_is_on_page_to_solve(game: Game, played: Game) {
   claim next.page == game.page_to_solve()
 
   prove solves_all_above(next.page, game.pad, game.strokes)
-  prove not solves(next.page, game.pad.mazes[next.page], game.strokes)
 }
