@@ -25,8 +25,8 @@ It's written in Stet, whose pages are experimental, and has been tried only in C
 - **Undo** with Z, or click a stroke in the tally to go back to it. **Hint** (?) gives the next
   stroke, or says how far back you need to go.
 - **Redo** (Y) draws a stroke that you took back. Those are kept, and wait in the tally's empty
-  boxes. So go back, change one stroke, and press **Redo all** (A): it stops where the change first
-  matters. Click a kept stroke to redo no further than that one.
+  boxes as dashed ovals. So go back, change one stroke, and press **Redo all** (A): it stops where
+  the change first matters. Click a kept stroke to redo no further than that one.
 - **Restart** (R) asks first, if there are drawn or kept strokes to lose. Escape leaves them, and
   the game's keys do nothing until you've answered.
 - Finishing a pad in the fewest strokes possible earns a star. A finished pad opens as it was left,
@@ -119,19 +119,32 @@ nothing of numbers large enough to overflow, which no pad has.
   finished exactly when a stroke has ended on every page's ring.
 - **Undo (rule 8).** It lowers every groove on every page by just that stroke's dent, and returns to
   where the stroke began, ready to draw.
+- **Kept strokes (rules 10 and 11).** Going back keeps just the strokes that it takes back, in order,
+  and starting again leaves none. Which of its own day's a stroke replaces or drops, that it leaves
+  every other day's, and that a push into a wall drops none.
+- **Redo (rules 12 to 14).** Which stroke is next, and exactly when there's none. That stroke is
+  pushed from the pencil's place at its own pressure, and steered by today's dents. Whether it was
+  blocked or ended elsewhere is told rightly, and a blocked one spends and drops nothing. Redoing
+  several always ends, and draws no more than were asked for. That it stops at the first one to go
+  differently is only tested.
+- **There and back (rule 16).** Taking back any number of strokes and redoing as many gives the same
+  strokes, and so the same dents, and the same kept strokes.
+- **Whatever is saved (rule 17).** Every game obeys the rules above, however it was made, and its
+  dents, allowance and score depend on its drawn strokes alone.
 - **Scores.** Recording a finished game leaves its pad with the better of that score and the one
-  before. No other pad's score or moves change, and an unfinished game changes no score. A star
-  is earned just by finishing in the pad's "fewest", and is kept, so long as no score is below that.
-- **Resuming.** The moves that are recorded for a game give just its strokes again, and resuming a
-  pad changes no saved move or score. That the page records them after each change, gets them back
-  from the browser and has the right sheet on top is only tested.
+  before. No other pad's score, moves or kept strokes change, and an unfinished game changes no
+  score. A star is earned just by finishing in the pad's "fewest", and is kept, so long as no score
+  is below that.
+- **Resuming.** What's recorded for a game gives just its drawn and kept strokes again, and resuming
+  a pad changes no saved move, kept stroke or score. That the page records them after each change,
+  gets them back from the browser and has the right sheet on top is only tested.
 - **Restarting (rule 9).** The function that restarts a pad runs only once the player has said yes
   to a question. Its wording, that a yes does restart, and that the keys do nothing meanwhile are
   only tested.
 - **Sound.** While the switch is off, the function that hands out the speaker gives none. That every
   sound goes through it is only tested.
 
-The compiler checks that no handler draws, undoes or makes a new game except by way of the two
+The compiler checks that no handler draws, undoes or makes a new game except by way of the four
 functions that save, or to load a game or find a hint. It also checks that nothing writes to the
 browser's storage but saving a game, opening a pad and the sound's switch. That those three write
 the right thing is only tested. And it checks that opening a pad takes no stroke back and records no
@@ -149,24 +162,28 @@ These are only tested:
 - The solver behind those and the hints. Its strokes, and how far it says to go back, are compared
   with trying every move in every position of forty small pads. On each real pad, following the
   hints earns the star, and they're compared on every way of spending that game's last five strokes.
+- That the rules for kept strokes work together. They're compared with a plain model, on generated
+  play. Old saves and forged ones are tried too.
 - What the page shows and does: the picture, which is read back by its pixels, down to the way that
-  chevrons point, with or without a line over them; the tally and its arrows; gestures, keys and
-  hints; and saving, with a reload after each way of taking strokes back, and with two tabs at once.
+  chevrons point, with or without a line over them; the tally, its arrows and its kept strokes;
+  gestures, keys and hints; Redo's buttons and boxes, and how long its prompts last; and saving,
+  with a reload after each way of taking strokes back, and with two tabs at once.
 - The top sheet's heading, by its length and by differing from the other days'.
 - That each step starts its sound while the switch is on, and none while it's off.
 - That the game is in view at 390×700 and at 800×380, on every page of every pad, and where the
   columns stand at 1280×800.
 
-Nothing checks how the sounds sound, the rest of the lettering on the canvas, or the figures in the
-help.
+Nothing checks how the sounds sound, the rest of the lettering on the canvas, the figures in the
+help, or that a kept stroke's box looks unlike a drawn one's.
 
 ## The code
 
-It's all in site/src, with each file's tests beside it.
+It's all in site/src, with each file's tests beside it. redo.tests has whole sittings with kept
+strokes.
 
 | Part | Files |
 |-|-|
-| The rules, with no vars or views | grid, maze, dents, slide, game, solver, progress |
+| The rules, with no vars or views | grid, maze, dents, slide, game, attempt, solver, progress |
 | The puzzles and the wording | pads, words |
 | State and input | play, advice, motion, hand, keys, sound |
 | Views | app, board, sheets, panel, prompt, shelf, help |
@@ -176,6 +193,7 @@ The mazes were found by a throwaway search, which isn't kept here. To add a pad,
 pads.stet, and the tests will check its numbers.
 
 The page uses Stet's look, icons, dialog, tooltips and shortcuts. It leaves out three parts that
-might have fitted. extra/undo keeps copies of a value, but the list of strokes is already the
-history. extra/gestures is for panning and zooming, and a stroke has to be aimed by hovering too.
-widgets/tabs would let the player choose a page, which the rules don't.
+might have fitted. extra/undo goes back and forth between copies of a value, but Redo has to push a
+stroke afresh after an earlier one has changed. extra/gestures is for panning and zooming, and a
+stroke has to be aimed by hovering too. widgets/tabs would let the player choose a page, which the
+rules don't.
