@@ -324,7 +324,8 @@ test "a Redo that's blocked or disabled doesn't erase another tab's strokes" {
   set_time_limit(120s)
   var left = Attempt(played(pads[11], "DLd rUlD Ud"))
   left.rewind(0)
-  left.draw(moves(each("d", "u"))[0])
+  is_blocked = each(true, false)
+  left.draw(moves(if is_blocked { "d" } else { "u" })[0])
   _ = left.redo_first(8)
   var before = Progress()
   before.record(left)
@@ -333,6 +334,6 @@ test "a Redo that's blocked or disabled doesn't erase another tab's strokes" {
   tab.visit("/")
   elsewhere = save_elsewhere(tab, false)
   for key in ["y", "a"] { tab.press(key) }
-  expect prompt(tab).starts_with("A wall") == tab.is_enabled("Redo")
+  expect prompt(tab).starts_with("A wall") == is_blocked and tab.is_enabled("Redo") == is_blocked
   expect stored_progress(tab) == elsewhere
 }
