@@ -27,6 +27,9 @@ It's written in Stet, whose pages are experimental, and has been tried only in C
 - **Redo** (Y) draws a stroke that you took back. Those are kept, and wait in the tally's empty
   boxes as dashed ovals. So go back, change one stroke, and press **Redo all** (A): it stops where
   the change first matters. Click a kept stroke to redo no further than that one.
+- **Switch** a drawn stroke between light and hard by right-clicking its box in the tally, by holding
+  a finger on the box, or with P while the box has the focus. You carry on from where you were,
+  unless the new dents send a later stroke somewhere else.
 - **Restart** (R) asks first, if there are drawn or kept strokes to lose. Escape leaves them, and
   the game's keys do nothing until you've answered.
 - Finishing a pad in the fewest strokes possible earns a star. A finished pad opens as it was left,
@@ -86,6 +89,29 @@ Here a † marks a choice that was made where the owner's request was silent.
     and kept strokes that were there before.
 17. A kept stroke dents nothing, costs nothing and scores nothing, and hints ignore it. Whatever is
     saved, Redo makes only a game that could be played by hand, and that scores as if it had been.
+
+### Switching a stroke's pressure
+
+The owner's request doesn't say what happens when the new dents steer a later stroke somewhere else.
+Rules 21 and 22 are the answer that was chosen, and are open to the owner's correction.
+
+18. Any drawn stroke can be switched, even with no strokes left or on a finished pad. It keeps its
+    place, its day and its direction, and the choice of Light or Hard stays as it was. A switch is
+    saved. A kept stroke can't be switched.
+19. A switch never leaves less of the allowance, and loses no stroke and no best score. Every stroke
+    is still there, drawn or kept, in the same order, and none that was kept gets drawn.
+20. The later strokes are steered by the new dents. If each still ends in the same cell, they all
+    stay drawn, and the same sheet is on top, shaded or not, with the pencil where it was.
+21. Otherwise the switch stops where Redo all would: the first stroke to end in a different cell is
+    drawn, with its sheet on top and the prompt of rule 13, and those after it are kept.† If that
+    stroke finishes the pad, it scores.† Switching back doesn't redo the kept ones.†
+22. But if that stroke would now reach the ring while its day has more strokes, drawn or kept,
+    drawing it would drop those (rule 11). So it's kept too, and the prompt says what Redo would do,
+    for as long as rule 13's prompts last.†
+23. A finger switches a box after half a second on it, just once, and lifting it then does nothing.
+    One that scrolls the page switches nothing, and nor does one under which the game changes.† P
+    acts only on the drawn box that has the focus, which keeps it. The browser's menu doesn't open
+    on a drawn box, and the keyboard's menu key counts as a right click.†
 
 ## The limits of saving
 
