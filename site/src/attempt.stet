@@ -134,8 +134,8 @@ pub fn Attempt.next_to_redo(self) -> KeptStroke? {
   if next.page == @game.page_to_solve() and @game.strokes_left() > 0 { next } else { none }
 }
 
-// How a kept stroke failed to go as it did last time.
-pub type Snag = blocked | ended_elsewhere
+// How a kept stroke failed to go as it did last time. Only a switch stops short of the ring.
+pub type Snag = blocked | ended_elsewhere | short_of_ring
 
 // Pushes the next kept stroke, and tears and shades on the way.
 fn Attempt.redo(edit self) -> Snag? {
@@ -303,4 +303,31 @@ fn there_and_back(take attempt: Attempt, count: Size) -> Attempt {
   attempt.rewind(attempt.game.strokes.size - count)
   _ = attempt.redo_first(count)
   attempt
+}
+
+// Draws a stroke again at the other pressure, and redoes those that were drawn after it, as far as
+// the first snag.
+pub fn Attempt.switch_pressure(edit self, index: Size) -> Snag? {
+  require index < @game.strokes.size
+
+  before = copy @game
+  @rewind(index)
+  @kept[0].move.pressure = @kept[0].move.pressure.other()
+  while @game.strokes.size < before.strokes.size {
+    @tear()
+    @shade()
+    if @would_redo_drop_strokes() { return :short_of_ring }
+    if @redo() is some(snag) { return snag }
+  }
+
+  // The player may have gone on to a sheet that has no strokes yet.
+  if @game.page < before.page { @tear() }
+  if not before.needs_shading { @shade() }
+  none
+}
+
+// Whether the next kept stroke would reach the top sheet's ring, with more of that day's behind it.
+fn Attempt.would_redo_drop_strokes(self) -> Bool {
+  [next, following, ..] = @kept else return false
+  following.page == next.page and @game.preview(next.move)?.end() == @game.maze().goal
 }

@@ -86,6 +86,48 @@ test "with no stroke for the day, or no allowance, Redo doesn't even tear" {
   expect attempt.next_to_redo() is none and attempt.redo_first(7) is none and attempt == before
 }
 
+test "a switch that changes no stroke's end leaves the top sheet and the kept strokes alone" {
+  var attempt = Attempt(played(pads[0], "ruld ur"))
+  attempt.rewind(3)
+  attempt.draw(moves("d")[0])
+  var expected = played(pads[0], "rUld")
+  steps = each(0..3)
+  if steps > 0 {
+    attempt.tear()
+    expected.tear()
+  }
+
+  if steps > 1 {
+    attempt.shade()
+    expected.shade()
+  }
+
+  expect attempt.switch_pressure(1) is none
+  expect attempt.game == expected and spelled(attempt.kept) == " ur"
+}
+
+test "a switch stops after a stroke that now ends somewhere else, and keeps the rest" {
+  var attempt = Attempt(played(pads[11], "DLd rUlD Ud lr l"))
+  attempt.rewind(each(8, 9, 12))
+  expect attempt.switch_pressure(0) == :ended_elsewhere
+  expect attempt.game == played(pads[11], "dLd rUlD U") and spelled(attempt.kept) == "  d lr l"
+}
+
+test "a switch stops short of a ring that would drop the day's other strokes, drawn or kept" {
+  var attempt = Attempt(played(pads[11], "DLd rUlD Ud lr l"))
+  attempt.rewind(each(10, 11, 12))
+  expect attempt.switch_pressure(6) == :short_of_ring
+  expect attempt.game.strokes == played(pads[11], "DLd rUld Ud").strokes
+  expect attempt.game.page == 3 and attempt.game.phase() == :drawing
+  expect spelled(attempt.kept) == "   lr l"
+}
+
+test "a switch lets a stroke reach the ring if that drops nothing" {
+  var attempt = Attempt(played(pads[1], "lDrU ll u"))
+  expect attempt.game.phase() == :drawing and attempt.switch_pressure(0) == :ended_elsewhere
+  expect attempt.game == played(pads[1], "LDrU ll u") and attempt.game.phase() == :finished
+}
+
 // The rules as the owner worded them, with a list of kept strokes for each day.
 data Model { game: Game, days: List<List<KeptStroke>> }
 
@@ -118,8 +160,34 @@ fn Model.redo(edit self, times: Int) -> Snag? {
   none
 }
 
+fn Model.count_strokes(self) -> Int { @game.strokes.size + @days.sum(day => day.size) }
+
+// It takes the player's four steps, and gives up on any Redo that turns out to lose a stroke.
+fn Model.switch_pressure(edit self, index: Int) -> Snag? {
+  before = copy self
+  Stroke { path, pressure, .. } = before.game.strokes[index]
+  while @game.strokes.size > index { @undo() }
+  @draw(Move { heading: path[0].heading, pressure: if pressure == :hard { :light } else { :hard } })
+  for _ in index + 1..before.game.strokes.size {
+    var tried = copy self
+    snag = tried.redo(1)
+    if tried.count_strokes() < before.count_strokes() {
+      @game.tear()
+      @game.shade()
+      return :short_of_ring
+    }
+
+    self = tried
+    if snag is not none { return snag }
+  }
+
+  if before.game.page > @game.page { @game.tear() }
+  if not before.game.needs_shading { @game.shade() }
+  none
+}
+
 // `change` goes back, and draws that stroke again at the other pressure.
-type Act = draw(Move) | tear | shade | go_back(u8) | change(u8) | redo(u8)
+type Act = draw(Move) | tear | shade | go_back(u8) | change(u8) | redo(u8) | switch_pressure(u8)
 
 // Each game starts out finished, since strokes at random would seldom get past the first page.
 const finished = [
@@ -154,6 +222,11 @@ fn take_step(edit attempt: Attempt, edit model: Model, act: Act) {
       take_step(edit attempt, edit model, :draw(other))
     }
     :redo(times) => expect attempt.redo_first(times) == model.redo(times)
+    :switch_pressure(number) => {
+      if model.game.strokes.is_empty() { return }
+      index = Int(number) % model.game.strokes.size
+      expect attempt.switch_pressure(index) == model.switch_pressure(index)
+    }
   }
 }
 
@@ -173,5 +246,28 @@ test "keeping and redoing agree with a plain model, and what's taken back can be
     again.rewind(attempt.game.strokes.size - count)
     for _ in 0..count { expect again.redo_first(1) is none }
     expect again.game.strokes == attempt.game.strokes and again.kept == attempt.kept
+  }
+}
+
+// Every stroke that the player has, drawn or kept, as in "rU d".
+fn all_spelled(attempt: Attempt) -> Text { spelled(attempt.game.strokes.map(keep) + attempt.kept) }
+
+test "wherever the player has got to, two switches lose no stroke and none of the allowance" {
+  game = finished[each(0..finished.size)]
+  for drawn in 1..=game.strokes.size {
+    var start = Attempt(game)
+    start.rewind(drawn)
+    for first in 0..drawn {
+      var once = copy start
+      _ = once.switch_pressure(first)
+      expect once.game.strokes_left() >= start.game.strokes_left()
+      for second in 0..once.game.strokes.size {
+        var twice = copy once
+        _ = twice.switch_pressure(second)
+        expect twice.game.strokes_left() >= once.game.strokes_left()
+        expect all_spelled(twice).lower_ascii() == all_spelled(start).lower_ascii()
+        expect (all_spelled(twice) == all_spelled(start)) == (second == first)
+      }
+    }
   }
 }

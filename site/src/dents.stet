@@ -10,6 +10,10 @@ pub table Pressure | sheets_dented: Int {
 
 pub Pressure is Json
 
+pub fn Pressure.other(self) -> Pressure {
+  if self == :light { :hard } else { :light }
+}
+
 // Pages are counted from 0, at the top of the pad.
 pub data Stroke { page: Int, pressure: Pressure, path: List<Step> } where path.size > 0
 

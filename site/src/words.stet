@@ -35,6 +35,7 @@ pub fn prompt(game: Game) -> Text {
 pub table snag(it: Snag) -> Str {
   :blocked         => "A wall blocks the next kept stroke."
   :ended_elsewhere => "That stroke now ends somewhere else."
+  :short_of_ring   => "Redo would now reach the ring, and drop the day's other strokes."
 }
 
 pub fn advice(game: Game, hint: Hint) -> Text {
