@@ -18,8 +18,14 @@ import ./solver
 
 // These functions of `play` save what they do, so no handler may draw or undo in any other way.
 // `resume` only loads a game, and `hint` searches a copy.
-claim never uses Game.draw except [play.push, play.redo_first, Progress.resume]
-claim never uses Game.undo except [play.rewind, play.start_again, solver.hint]
+claim never uses Game.draw except [
+  play.push,
+  play.redo_first,
+  play.switch_pressure,
+  Progress.resume,
+]
+
+claim never uses Game.undo except [play.rewind, play.start_again, play.switch_pressure, solver.hint]
 
 // Nor may one swap the game for a new one, which would take its strokes back unsaved.
 claim never uses Game.new except [Progress.resume]
@@ -30,6 +36,9 @@ claim never uses Attempt.new except [Progress.resume]
 claim before play.start_again() { dialog.confirm returned true }
 claim never uses Attempt.start_again except [play.start_again]
 claim never uses play.rewind except [play.undo, panel.SpentStroke, prompt.Prompt]
+
+// A switch may take strokes back too, so only a drawn stroke's box makes one.
+claim never uses play.switch_pressure except [panel.SpentStroke]
 
 // Nothing else can write over the player's progress.
 claim never uses Storage.set except [play.save, play.open, sound.toggle]

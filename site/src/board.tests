@@ -5,7 +5,10 @@ import ./helpers { played }
 import ./maze { Maze }
 import ./picture/layout { Point, center, unit }
 import ./pads { pads }
-import ./page_helpers { board, look_at, on_board, open_pad, play_keys, point_at, settle, tally }
+import ./page_helpers {
+  board, box, boxes, look_at, on_board, open_and_play, open_pad, play_keys, point_at, settle, tally,
+  top_sheet,
+}
 
 with test_tabs
 
@@ -83,6 +86,54 @@ test "a groove has a chevron for each unit of its depth" {
   play_keys(tab, "RlrUld ")
   settle(tab)
   expect marks_along(tab, 440.0, 576.0) == 4 and marks_along(tab, 440.0, 216.0) == 1
+}
+
+// How many dark marks there are from top to bottom along a groove, within 15 units of a point.
+fn marks_down(tab: BrowserTab, x: F64, y: F64) -> Int {
+  dark = dark_pixels(tab, x, y, :down, reach: 15)
+  dark.count(along => not dark.has(along - 1))
+}
+
+// The chevrons at each step of "ruld": up column 4, and then everywhere else.
+fn chevrons_of_ruld(tab: BrowserTab) -> (List<Int>, List<Int>) {
+  across = [(200.0, 576.0), (320.0, 576.0), (440.0, 576.0), (440.0, 216.0), (320.0, 216.0)]
+  (
+    [276.0, 396.0, 516.0].map(y => marks_down(tab, 500.0, y)),
+    across.map(((x, y)) => marks_along(tab, x, y)) + [marks_down(tab, 260.0, 276.0)],
+  )
+}
+
+test "a switch changes its groove's chevrons, and leaves the top sheet unshaded or shaded" {
+  set_time_limit(120s)
+  tab = open_and_play("First Impression", "ruld")
+  tab.click("Tear it off")
+  tab.right_click(box(2))
+  expect boxes(tab, "spent") == "Mon: rUld" and tally(tab) == "3 of 7 strokes left"
+  expect top_sheet(tab) == "Tuesday" and look_at(tab, 140.0, 420.0) == :paper
+  tab.click("Shade it")
+  expect chevrons_of_ruld(tab) == ([2, 2, 2], [1, 1, 1, 1, 1, 1])
+  tab.right_click(box(2))
+  expect top_sheet(tab) == "Tuesday" and look_at(tab, 140.0, 420.0) == :shading
+  expect chevrons_of_ruld(tab) == ([1, 1, 1], [1, 1, 1, 1, 1, 1])
+}
+
+test "a switch redraws its line at the new pressure, even in the middle of a slide" {
+  tab = open_tab("/")
+  lines = ["R", "r"].map(letter => {
+    play_keys(tab, letter)
+    wait(500ms)
+    line = dark_pixels(tab, 260.0, 576.0, :down)
+    tab.press("z")
+    line
+  })
+
+  expect lines[0] != lines[1]
+
+  play_keys(tab, "r")
+  for line in lines {
+    tab.right_click(box(1))
+    expect dark_pixels(tab, 260.0, 576.0, :down) == line
+  }
 }
 
 // Whether the chevrons at a point have their tips further this way than their arms.

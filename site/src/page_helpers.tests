@@ -1,5 +1,5 @@
 // Steps and questions that the page tests share.
-import test_tabs { BrowserTab, css, wait }
+import test_tabs { BrowserTab, TestColor, css, open_tab, wait }
 import ./grid { Direction }
 import ./helpers { moves }
 
@@ -27,6 +27,9 @@ pub fn settle(tab: BrowserTab) {
 pub fn prompt(tab: BrowserTab) -> Text { tab.texts(css(".prompt p")).join("") }
 
 pub fn tally(tab: BrowserTab) -> Text { tab.texts(css(".tally h2")).join("") }
+
+// A box of the tally, drawn or kept, counting from 1.
+pub fn box(number: Int) -> Text { css(".tally li:nth-child({number}) button") }
 
 // The tally's "spent" or "kept" boxes, as in "Tue: rU d". A space is a new day.
 pub fn boxes(tab: BrowserTab, kind: Str) -> Text {
@@ -97,4 +100,28 @@ pub fn restart_pad(tab: BrowserTab) {
 pub fn open_pad(tab: BrowserTab, title: Str) {
   tab.click(css("nav button:first-child"))
   tab.click(css(".cover strong", text: title))
+}
+
+pub fn open_and_play(title: Str, letters: Str) -> BrowserTab {
+  tab = open_tab("/")
+  tab.set_reduced_motion(true)
+  open_pad(tab, title)
+  play_keys(tab, letters)
+  tab
+}
+
+pub fn press_times(tab: BrowserTab, key: Str, times: Int) {
+  for _ in 0..times { tab.press(key) }
+}
+
+pub fn kept(tab: BrowserTab) -> Text { boxes(tab, "kept") }
+
+pub const flat = TestColor { r: 0xf8, g: 0xf1, b: 0xde, a: 255 }
+pub const dented = TestColor { r: 0xd3, g: 0xc6, b: 0xa2, a: 255 }
+
+// The color of a page's miniature, at a point that's given in the large picture's units.
+pub fn color_on(tab: BrowserTab, page: Int, x: F64, y: F64) -> TestColor {
+  canvas = css(".sheets li:nth-child({page + 1}) canvas")
+  scale = tab.bounding_box(canvas).width / 540.0
+  tab.color_at(canvas, (x - 50.0) * scale, (y - 126.0) * scale)
 }

@@ -81,6 +81,7 @@ view SpentStroke(index: Int, stroke: Stroke) {
     page={stroke.page}
     move={move_of(stroke)}
     on.click={play.rewind(index)}
+    on.contextmenu.prevent={play.switch_pressure(index)}
   />
 }
 

@@ -22,7 +22,7 @@ pub live game = @attempt.game
 pub var pressure = Pressure.light
 pub var rubbing = Rubbing()
 
-// What stopped the last Redo, for as long as the prompt should say so.
+// What stopped the last Redo or switch, for as long as the prompt should say so.
 pub var snag: Snag? = none
 
 pub live can_redo = @attempt.next_to_redo() is not none
@@ -133,7 +133,19 @@ pub fn redo_first(count: Size) {
     show_bump(blocked.move.heading)
   }
 
-  // Reaching the ring, or spending the allowance, is the bigger news.
+  report_snag(met)
+}
+
+pub fn switch_pressure(index: Size) {
+  motion.stop()
+  met = @attempt.switch_pressure(index)
+  if met == :ended_elsewhere { show_last_stroke() }
+  save()
+  report_snag(met)
+}
+
+// Reaching the ring, or spending the allowance, is the bigger news.
+fn report_snag(met: Snag?) {
   @snag = if @game.phase() == :drawing { met } else { none }
 }
 

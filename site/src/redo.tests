@@ -1,24 +1,11 @@
 // Whole sittings with kept strokes, as the owner described them.
-import test_tabs { BrowserTab, css, open_tab, wait }
+import test_tabs { css, open_tab, wait }
 import ./page_helpers {
-  boxes, go_back_to_start, open_pad, pencil, play_keys, prompt, restart_pad, tally,
+  boxes, go_back_to_start, kept, open_and_play, open_pad, pencil, play_keys, press_times, prompt,
+  restart_pad, tally,
 }
 
 with test_tabs
-
-fn open_and_play(title: Str, letters: Str) -> BrowserTab {
-  tab = open_tab("/")
-  tab.set_reduced_motion(true)
-  open_pad(tab, title)
-  play_keys(tab, letters)
-  tab
-}
-
-fn press_times(tab: BrowserTab, key: Str, times: Int) {
-  for _ in 0..times { tab.press(key) }
-}
-
-fn kept(tab: BrowserTab) -> Text { boxes(tab, "kept") }
 
 test "a pad that's taken back is kept, and redone by key, by box and all at once" {
   set_time_limit(120s)

@@ -1,17 +1,7 @@
 import test_tabs { BrowserTab, TestColor, css, open_tab }
-import ./page_helpers { go_back_to_start, open_pad, play_keys, point_at }
+import ./page_helpers { color_on, dented, flat, go_back_to_start, open_pad, play_keys, point_at }
 
 with test_tabs
-
-const flat = TestColor { r: 0xf8, g: 0xf1, b: 0xde, a: 255 }
-const dented = TestColor { r: 0xd3, g: 0xc6, b: 0xa2, a: 255 }
-
-// The color of a page's miniature, at a point that's given in the large picture's units.
-fn color_on(tab: BrowserTab, page: Int, x: F64, y: F64) -> TestColor {
-  canvas = css(".sheets li:nth-child({page + 1}) canvas")
-  scale = tab.bounding_box(canvas).width / 540.0
-  tab.color_at(canvas, (x - 50.0) * scale, (y - 126.0) * scale)
-}
 
 test "the sheet below shows a stroke's dent coming, made and undone" {
   tab = open_tab("/")

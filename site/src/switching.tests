@@ -1,0 +1,106 @@
+// Whole sittings in which a stroke's pressure is switched from the tally.
+import test_tabs { BrowserTab, css, open_tab }
+import ./page_helpers {
+  box, boxes, color_on, dented, flat, kept, open_and_play, open_pad, pencil, play_keys, press_times,
+  prompt, tally,
+}
+
+with test_tabs
+
+fn drawn(tab: BrowserTab) -> Text { boxes(tab, "spent") }
+
+// On Bear Down, whether Wednesday's small page has a dent in row 2, between columns 1 and 2.
+fn has_dent_on_wednesday(tab: BrowserTab) -> Bool {
+  color = color_on(tab, 2, 160.0, 300.0)
+  expect color == dented or color == flat
+  color == dented
+}
+
+fn shelf_says(tab: BrowserTab, score: Str) -> Bool {
+  tab.click(css("nav button:first-child"))
+  is_shown = tab.has_text(css("dialog"), score)
+  tab.press("escape")
+  is_shown
+}
+
+test "a right click switches an earlier day's stroke, and the player carries on" {
+  set_time_limit(120s)
+  tab = open_and_play("Bear Down", "lDrU ll")
+  expect not has_dent_on_wednesday(tab)
+  tab.right_click(box(1))
+  expect drawn(tab) == "Mon: LDrU ll" and tally(tab) == "2 of 8 strokes left"
+  expect prompt(tab) == "Tuesday is done." and tab.attribute("Light", "aria-pressed") == "true"
+  expect has_dent_on_wednesday(tab)
+  play_keys(tab, " u")
+  expect prompt(tab) == "Finished in 7 strokes, the fewest possible."
+}
+
+test "a switch draws no kept stroke, and a kept stroke can't be switched" {
+  set_time_limit(120s)
+  tab = open_and_play("Palimpsest", "DLd rUlD Ud lr l")
+  press_times(tab, "z", 5)
+  for number in [7, 8] {
+    tab.right_click(box(number))
+    expect drawn(tab) == "Mon: DLd rUld" and tally(tab) == "6 of 13 strokes left"
+    expect kept(tab) == "Wed: Ud lr l" and pencil(tab) == "Wednesday, column 1, row 6"
+    expect prompt(tab) == "The pale grooves will catch the pencil and steer it."
+  }
+
+  tab.press("a")
+  expect prompt(tab) == "Thursday is done." and tally(tab) == "3 of 13 strokes left"
+}
+
+test "a finished pad's strokes can be switched, and Undo keeps one at its new pressure" {
+  set_time_limit(120s)
+  tab = open_and_play("The Long Way Round", "drul u")
+  tab.right_click(box(1))
+  tab.right_click(box(5))
+  expect drawn(tab) == "Mon: Drul U" and tab.attribute("Light", "aria-pressed") == "true"
+  expect prompt(tab) == "Finished in 5 strokes, the fewest possible."
+  expect shelf_says(tab, "★ Perfect in 5")
+  tab.press("z")
+  expect kept(tab) == "Tue: U"
+}
+
+test "a switch stops where Redo all would, and costs neither a stroke nor the star" {
+  set_time_limit(120s)
+  tab = open_and_play("Palimpsest", "DLd rUlD Ud lr l")
+  tab.right_click(box(1))
+  expect prompt(tab) == "That stroke now ends somewhere else."
+  tab.reload()
+  expect drawn(tab) == "Mon: dLd rUlD U" and pencil(tab) == "Wednesday, column 2, row 4"
+  expect kept(tab) == "Wed: d lr l" and tally(tab) == "5 of 13 strokes left"
+  expect shelf_says(tab, "★ Perfect in 12")
+  tab.right_click(box(1))
+  tab.press("a")
+  expect drawn(tab) == "Mon: DLd rUlD Ud lr l" and prompt(tab).starts_with("Finished in 12")
+}
+
+test "a switch leaves it to the player to reach a ring that would drop strokes" {
+  set_time_limit(120s)
+  tab = open_and_play("Palimpsest", "DLd rUlD Ud lr l")
+  tab.right_click(box(7))
+  expect prompt(tab) == "Redo would now reach the ring, and drop the day's other strokes."
+  if each(false, true) { tab.reload() }
+  expect drawn(tab) == "Mon: DLd rUld Ud" and kept(tab) == "Thu: lr l"
+  tab.press("y")
+  expect prompt(tab) == "Thursday is done." and kept(tab) == "Fri: l"
+}
+
+test "a switch that finishes the pad earns its score" {
+  set_time_limit(120s)
+  tab = open_and_play("Bear Down", "lDrU ll u")
+  expect not shelf_says(tab, "★ Perfect in 7")
+  tab.right_click(box(1))
+  expect prompt(tab) == "Finished in 7 strokes, the fewest possible."
+  expect shelf_says(tab, "★ Perfect in 7")
+}
+
+test "of two tabs on one pad, the later one's switch wins, and the other's score stays" {
+  set_time_limit(120s)
+  first = open_and_play("First Impression", "ru")
+  second = open_and_play("First Impression", "ld d")
+  first.right_click(box(2))
+  open_pad(second, "First Impression")
+  expect drawn(second) == "Mon: rU" and shelf_says(second, "★ Perfect in 5")
+}
