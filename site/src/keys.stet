@@ -25,7 +25,16 @@ pub fn commands() -> List<Command<Action>> {
   ]
 }
 
+// This one works only on a drawn stroke's box, which listens for it.
+pub fn box_command() -> Command<Bool> {
+  Command { id: true, label: "Switch the focused stroke's pressure", keys: "p" }
+}
+
 var listener = shortcuts.Listener()
+
+pub fn asks_to_switch(event: KeyEvent) -> Bool {
+  @listener.press(event, [box_command()]) is not none and not event.repeat
+}
 
 pub fn press(event: KeyEvent) {
   chosen = @listener.press(event, commands()) else return

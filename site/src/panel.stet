@@ -4,6 +4,7 @@ import ./advice
 import ./attempt { KeptStroke }
 import ./dents { Pressure, Stroke }
 import ./game { Move, move_of }
+import ./keys
 import ./play
 import ./words
 
@@ -75,13 +76,23 @@ view Tally() {
 }
 
 view SpentStroke(index: Int, stroke: Stroke) {
+  fn press(key: KeyEvent) {
+    if not keys.asks_to_switch(key) { return }
+    play.switch_pressure(index)
+
+    // A button that the switch brings up under the pad would take the focus.
+    Window.focus("stroke-{index}")
+  }
+
   <StrokeBox
+    id="stroke-{index}"
     class="spent"
     effect="Take back from stroke {index + 1}"
     page={stroke.page}
     move={move_of(stroke)}
     on.click={play.rewind(index)}
     on.contextmenu.prevent={play.switch_pressure(index)}
+    on.keydown={press(event)}
   />
 }
 

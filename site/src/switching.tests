@@ -1,5 +1,5 @@
 // Whole sittings in which a stroke's pressure is switched from the tally.
-import test_tabs { BrowserTab, css, open_tab }
+import test_tabs { BrowserTab, css, wait }
 import ./page_helpers {
   box, boxes, color_on, dented, flat, kept, open_and_play, open_pad, pencil, play_keys, press_times,
   prompt, tally,
@@ -103,4 +103,57 @@ test "of two tabs on one pad, the later one's switch wins, and the other's score
   first.right_click(box(2))
   open_pad(second, "First Impression")
   expect drawn(second) == "Mon: rU" and shelf_says(second, "★ Perfect in 5")
+}
+
+test "P switches the drawn box that has the focus, even with no strokes left" {
+  set_time_limit(120s)
+  tab = open_and_play("First Impression", "udududu")
+  tab.press_in(box(3), "p")
+  expect drawn(tab) == "Mon: udUdudu" and tally(tab) == "0 of 7 strokes left"
+  expect kept(tab) == "" and tab.count(css(".more")) == 0
+  tab.press("p")
+  expect drawn(tab) == "Mon: udududu"
+  tab.press("p")
+  tab.reload()
+  expect drawn(tab) == "Mon: udUdudu"
+  tab.press_in("Hint", "p")
+  expect drawn(tab) == "Mon: udUdudu"
+}
+
+test "P acts once if it's held down, and not with Ctrl, on a kept box or under the pointer" {
+  set_time_limit(120s)
+  tab = open_and_play("First Impression", "rul")
+  tab.press("z")
+  tab.hover(box(1))
+  tab.press("p")
+  tab.press_in(box(3), "p")
+  tab.press_in(box(1), "ctrl+p")
+  expect drawn(tab) == "Mon: ru" and kept(tab) == "Mon: l"
+  tab.key_down("p")
+  tab.key_repeat("p")
+  tab.key_up("p")
+  expect drawn(tab) == "Mon: Ru"
+
+  // The other keys still work from there.
+  tab.press("y")
+  expect drawn(tab) == "Mon: Rul"
+}
+
+test "the box keeps the focus when P brings up a button under the pad" {
+  set_time_limit(120s)
+  tab = open_and_play("Bear Down", "lDrU ll u")
+  tab.press_in(box(1), "p")
+  expect tab.is_visible("Next pad") and tab.is_focused(box(1))
+  tab.press("p")
+  expect not tab.is_visible("Next pad") and tab.is_focused(box(1))
+}
+
+test "a switch puts away a hint that was for the old dents" {
+  set_time_limit(120s)
+  tab = open_and_play("First Impression", "udududu")
+  tab.press("?")
+  wait(50ms)
+  expect prompt(tab) == "The pad can't be finished from here."
+  tab.press_in(box(1), "p")
+  expect prompt(tab).starts_with("You're out of strokes.") and tab.is_focused(box(1))
 }
