@@ -1,6 +1,6 @@
-import test_tabs { BoundingBox, BrowserTab, css, open_blank_tab, open_tab, wait }
+import test_tabs { BoundingBox, BrowserTab, css, open_tab, wait }
 import ./helpers { played }
-import ./page_helpers { board, open_pad, play_keys, point_at, prompt, tally }
+import ./page_helpers { board, open_on_touch_screen, open_pad, play_keys, point_at, prompt, tally }
 
 with test_tabs
 
@@ -159,17 +159,6 @@ test "the row of buttons fits a smaller phone too" {
   tab.resize(width, height)
   expect not tab.overflows_horizontally(css(".tools"))
   expect not tab.overflows_horizontally(css(".pressures"))
-}
-
-// A touch screen has taller buttons than a window of the same size.
-fn open_on_touch_screen(title: Str) -> BrowserTab {
-  tab = open_blank_tab()
-  tab.add_touch_screen()
-  tab.set_reduced_motion(true)
-  tab.visit("/")
-  tab.resize(phones[0].0, phones[0].1)
-  open_pad(tab, title)
-  tab
 }
 
 fn check_both_ways_up(tab: BrowserTab, game: Game) {

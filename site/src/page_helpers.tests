@@ -1,5 +1,5 @@
 // Steps and questions that the page tests share.
-import test_tabs { BrowserTab, TestColor, css, open_tab, wait }
+import test_tabs { BrowserTab, TestColor, css, open_blank_tab, open_tab, wait }
 import ./grid { Direction }
 import ./helpers { moves }
 
@@ -107,6 +107,17 @@ pub fn open_and_play(title: Str, letters: Str) -> BrowserTab {
   tab.set_reduced_motion(true)
   open_pad(tab, title)
   play_keys(tab, letters)
+  tab
+}
+
+// A touch screen has taller buttons than a window of the same size.
+pub fn open_on_touch_screen(title: Str) -> BrowserTab {
+  tab = open_blank_tab()
+  tab.add_touch_screen()
+  tab.set_reduced_motion(true)
+  tab.visit("/")
+  tab.resize(390, 700)
+  open_pad(tab, title)
   tab
 }
 

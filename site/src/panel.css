@@ -59,6 +59,10 @@
   border-radius: 4px;
   color: #26252a;
   background: var(--cream);
+
+  /* A finger that's held here selects no text. */
+  -webkit-user-select: none;
+  user-select: none;
 }
 
 .spent.hard {

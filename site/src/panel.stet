@@ -75,8 +75,38 @@ view Tally() {
   </div>
 }
 
+const hold_length = 500ms
+
+// What a drawn stroke's box was last pressed with. A finger becomes a hold once it has stayed.
+type Press = finger | hold | other
+
 view SpentStroke(index: Int, stroke: Stroke) {
+  var last_press = Press.other
+
+  fn put_down(pointer: PointerEvent) {
+    @last_press = if pointer.touch { :finger } else { :other }
+    if pointer.touch { wait_for_hold() }
+  }
+
+  action wait_for_hold() {
+    restart if running
+
+    before = copy play.game
+    await sleep(hold_length)
+    @last_press = :hold
+
+    // As on the pad, a press is dropped if the game changes under it or a question covers it.
+    if play.game == before and not play.restart.running { play.switch_pressure(index) }
+  }
+
+  // Some phones ask for the menu during a hold, which has its own switch. That may have moved
+  // another box under the finger by then.
+  fn right_click(pointer: PointerEvent) {
+    if @last_press == :other and not pointer.touch { play.switch_pressure(index) }
+  }
+
   fn press(key: KeyEvent) {
+    @last_press = :other
     if not keys.asks_to_switch(key) { return }
     play.switch_pressure(index)
 
@@ -91,8 +121,13 @@ view SpentStroke(index: Int, stroke: Stroke) {
     page={stroke.page}
     move={move_of(stroke)}
     on.click={play.rewind(index)}
-    on.contextmenu.prevent={play.switch_pressure(index)}
+    on.contextmenu.prevent={right_click(event)}
     on.keydown={press(event)}
+    on.pointerdown={put_down(event)}
+    on.pointerup={wait_for_hold.stop()}
+    on.pointercancel={wait_for_hold.stop()}
+    // A hold ends in no click, here or on whatever the switch has moved under the finger.
+    on.touchend={if @last_press == :hold { event.prevent_default() }}
   />
 }
 

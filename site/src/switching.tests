@@ -1,8 +1,8 @@
 // Whole sittings in which a stroke's pressure is switched from the tally.
 import test_tabs { BrowserTab, css, wait }
 import ./page_helpers {
-  box, boxes, color_on, dented, flat, kept, open_and_play, open_pad, pencil, play_keys, press_times,
-  prompt, tally,
+  box, boxes, color_on, dented, flat, kept, open_and_play, open_on_touch_screen, open_pad, pencil,
+  play_keys, press_times, prompt, tally,
 }
 
 with test_tabs
@@ -156,4 +156,99 @@ test "a switch puts away a hint that was for the old dents" {
   expect prompt(tab) == "The pad can't be finished from here."
   tab.press_in(box(1), "p")
   expect prompt(tab).starts_with("You're out of strokes.") and tab.is_focused(box(1))
+}
+
+fn play_on_phone(title: Str, letters: Str) -> BrowserTab {
+  tab = open_on_touch_screen(title)
+  play_keys(tab, letters)
+  tab
+}
+
+fn touch(tab: BrowserTab, number: Int) { tab.finger_down(box(number), 20.0, 20.0) }
+
+test "a finger that's held on a box switches it once, and a tap still goes back" {
+  set_time_limit(120s)
+  tab = play_on_phone("Bear Down", "LD")
+  expect has_dent_on_wednesday(tab)
+  touch(tab, 1)
+  wait(2s)
+  tab.finger_up()
+  expect drawn(tab) == "Mon: lD" and tally(tab) == "6 of 8 strokes left" and kept(tab) == ""
+  expect not has_dent_on_wednesday(tab)
+  tab.tap(box(1))
+  wait(1s)
+  expect tally(tab) == "8 of 8 strokes left" and kept(tab) == "Mon: lD"
+}
+
+test "a hold takes half a second, and a phone's own long press doesn't switch it again" {
+  set_time_limit(120s)
+  tab = play_on_phone("Bear Down", "LD")
+  touch(tab, 1)
+  wait(450ms)
+  tab.fire_event(box(1), "contextmenu")
+  expect drawn(tab) == "Mon: LD"
+  wait(100ms)
+  expect drawn(tab) == "Mon: lD"
+  tab.fire_event(box(1), "contextmenu")
+  expect drawn(tab) == "Mon: lD"
+  tab.finger_up()
+  tab.fire_event(box(1), "contextmenu")
+  expect drawn(tab) == "Mon: lD"
+
+  // A mouse and the keys work on that box afterwards.
+  if each(false, true) {
+    tab.right_click(box(1))
+    expect drawn(tab) == "Mon: LD"
+  } else {
+    tab.press_in(box(1), "enter")
+    expect kept(tab) == "Mon: lD"
+  }
+}
+
+test "a finger that scrolls, or is called away, or rests on a kept box, switches nothing" {
+  set_time_limit(120s)
+  tab = play_on_phone("Bear Down", "LDr")
+  tab.press("z")
+  touch(tab, 3)
+  wait(1s)
+  tab.cancel_touch()
+  touch(tab, 2)
+  tab.cancel_touch()
+  touch(tab, 1)
+  top = tab.bounding_box(css("main")).y
+  tab.finger_move(box(1), 20.0, -60.0)
+  wait(1s)
+  tab.finger_up()
+  expect tab.bounding_box(css("main")).y < top
+  expect drawn(tab) == "Mon: LD" and kept(tab) == "Mon: r"
+}
+
+test "a hold is dropped if the game changes under it, or a question covers it" {
+  set_time_limit(120s)
+  (key, number, left) = each(("z", 1, "Mon: L"), ("z", 2, "Mon: L"), ("r", 1, "Mon: LD"))
+  tab = play_on_phone("Bear Down", "LD")
+  touch(tab, number)
+  tab.press(key)
+  wait(1s)
+  expect drawn(tab) == left
+}
+
+test "a hold ends quietly even if its switch moves the tally from under the finger" {
+  set_time_limit(120s)
+  tab = play_on_phone("Palimpsest", "DLd rUlD Ud lr l")
+  touch(tab, 1)
+  before = tab.bounding_box(box(1))
+  wait(1s)
+  expect tab.bounding_box(box(1)) != before
+  tab.finger_up()
+  expect drawn(tab) == "Mon: dLd rUlD U" and kept(tab) == "Wed: d lr l"
+}
+
+test "a mouse that's held on a box only clicks it" {
+  tab = open_and_play("First Impression", "ru")
+  tab.hover(box(2))
+  tab.pointer_down()
+  wait(1s)
+  tab.pointer_up()
+  expect drawn(tab) == "Mon: r" and kept(tab) == "Mon: u"
 }
