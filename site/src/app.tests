@@ -38,7 +38,7 @@ test "keys make no strokes behind the rules, and work again once those are close
 test "the help explains kept strokes, and lists the keys that redo them" {
   tab = open_tab("/")
   tab.click("How to play")
-  expect tab.texts(css("dialog li b"))[2..] == ["kept", "Redo", "Redo all"]
+  expect tab.texts(css("dialog li b"))[2..] == ["kept", "Redo", "Redo all", "switch"]
   tab.click(css("dialog summary"))
   expect tab.has_text(css("dialog details"), "Redo all")
 }

@@ -49,6 +49,11 @@ pub view Help(on.close) {
         "Drawing the same way as the day's next kept stroke replaces just that one. Going another "
         "way, or reaching the ring, drops the rest of that day's. Other days' are left alone."
       </li>
+      <li>
+        "To " <b>"switch"</b> " a drawn stroke between light and hard, right-click its box in the "
+        "tally, hold a finger on it, or press P while it has the focus. If the new dents send a "
+        "later stroke somewhere else, you carry on from there, and the rest are kept."
+      </li>
     </ul>
     <details>
       <summary>"Keys"</summary>

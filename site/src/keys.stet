@@ -5,7 +5,15 @@ import ./dents { Pressure }
 import ./grid { Direction }
 import ./play
 
-pub type Action = push(Direction) | choose(Pressure) | undo | redo | redo_all | restart | hint
+pub type Action =
+  | push(Direction)
+  | choose(Pressure)
+  | undo
+  | redo
+  | redo_all
+  | restart
+  | hint
+  | switch_pressure
 
 // As a constant, this would stop the proof of app.stet's claim about restarting.
 pub fn commands() -> List<Command<Action>> {
@@ -22,18 +30,14 @@ pub fn commands() -> List<Command<Action>> {
     Command { id: :redo_all, label: "Redo all", keys: "a" },
     Command { id: :restart, label: "Restart the pad", keys: "r" },
     Command { id: :hint, label: "Hint", keys: "?" },
+    Command { id: :switch_pressure, label: "Switch the focused stroke's pressure", keys: "p" },
   ]
-}
-
-// This one works only on a drawn stroke's box, which listens for it.
-pub fn box_command() -> Command<Bool> {
-  Command { id: true, label: "Switch the focused stroke's pressure", keys: "p" }
 }
 
 var listener = shortcuts.Listener()
 
 pub fn asks_to_switch(event: KeyEvent) -> Bool {
-  @listener.press(event, [box_command()]) is not none and not event.repeat
+  @listener.press(event, commands()) == :switch_pressure and not event.repeat
 }
 
 pub fn press(event: KeyEvent) {
@@ -49,5 +53,7 @@ pub fn press(event: KeyEvent) {
     :redo_all => play.redo_all()
     :restart => play.restart()
     :hint => advice.ask()
+    // A drawn stroke's box listens for this itself.
+    :switch_pressure => {}
   }
 }

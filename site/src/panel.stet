@@ -77,11 +77,15 @@ view Tally() {
 
 const hold_length = 500ms
 
+// panel.css lays them out.
+const boxes_in_a_row = 7
+
 // What a drawn stroke's box was last pressed with. A finger becomes a hold once it has stayed.
 type Press = finger | hold | other
 
 view SpentStroke(index: Int, stroke: Stroke) {
   var last_press = Press.other
+  live other = stroke.pressure.other().name
 
   fn put_down(pointer: PointerEvent) {
     @last_press = if pointer.touch { :finger } else { :other }
@@ -118,6 +122,9 @@ view SpentStroke(index: Int, stroke: Stroke) {
     id="stroke-{index}"
     class="spent"
     effect="Take back from stroke {index + 1}"
+    more_tip=". To switch it to {@other}, right-click it, hold a finger on it, or focus it and press P."
+    // It's tall enough to hide the other row.
+    data-tip-side={if index < boxes_in_a_row { "top" } else { "bottom" }}
     page={stroke.page}
     move={move_of(stroke)}
     on.click={play.rewind(index)}
@@ -143,13 +150,13 @@ view WaitingStroke(index: Int, stroke: KeptStroke) {
   />
 }
 
-view StrokeBox(effect: Str, page: Int, move: Move, ...button) {
+view StrokeBox(effect: Str, page: Int, move: Move, more_tip: Str = "", ...button) {
   live label = "{effect}: {words.move(move)} on {words.day(page)}"
 
   <button
     class="plain box {move.heading.name} {move.pressure.name}"
     aria-label={@label}
-    data-tip={@label}
+    data-tip="{@label}{more_tip}"
     ...
   >
     <Icon name={icons.arrow_up}/>

@@ -1,5 +1,5 @@
 // Whole sittings in which a stroke's pressure is switched from the tally.
-import test_tabs { BrowserTab, css, wait }
+import test_tabs { BrowserTab, css, role, wait }
 import ./page_helpers {
   box, boxes, color_on, dented, flat, kept, open_and_play, open_on_touch_screen, open_pad, pencil,
   play_keys, press_times, prompt, tally,
@@ -251,4 +251,41 @@ test "a mouse that's held on a box only clicks it" {
   wait(1s)
   tab.pointer_up()
   expect drawn(tab) == "Mon: r" and kept(tab) == "Mon: u"
+}
+
+test "a drawn box's tooltip and the help say how to switch, and a kept box's tooltip doesn't" {
+  set_time_limit(120s)
+  tab = open_and_play("First Impression", "rUl")
+  tab.press("z")
+  tips = [1, 2, 3].flat_map(number => {
+    tab.hover(box(number))
+    wait(1s)
+    tab.texts(role(:tooltip))
+  })
+
+  how = "right-click it, hold a finger on it, or focus it and press P."
+  expect tips == [
+    "Take back from stroke 1: light right on Monday. To switch it to hard, {how}",
+    "Take back from stroke 2: hard up on Monday. To switch it to light, {how}",
+    "Redo as far as stroke 3: light left on Monday",
+  ]
+
+  tab.click("How to play")
+  expect tab.has_text(
+    css("dialog ul"),
+    "right-click its box in the tally, hold a finger on it, or press P",
+  )
+  tab.click(css("dialog summary"))
+  expect tab.has_text(css("dialog details"), "Switch the focused stroke's pressure")
+}
+
+test "a drawn box's tooltip covers no other box" {
+  set_time_limit(120s)
+  tab = open_and_play("Palimpsest", "lrlrlrlrlrlrl")
+  for number in [1, 7, 8, 13] {
+    tab.hover(box(number))
+    wait(1s)
+    tip = tab.bounding_box(role(:tooltip))
+    expect not tab.bounding_boxes(css(".spent")).any(it => it.overlaps(tip))
+  }
 }
