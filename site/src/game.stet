@@ -44,6 +44,8 @@ pub type Game {
   }
   // Each stroke went where its page's walls, and the dents of the strokes before it, steered it.
   claim every i, stroke in @strokes { was_steered(stroke, @pad, @strokes[..i]) }
+  // None was pushed into a wall.
+  claim every stroke in @strokes { @pad.mazes[stroke.page].allows(stroke.path[0]) }
   // Pages are drawn on in order, and never one that's still under the top sheet.
   claim every i, stroke in @strokes {
     stroke.page <= @page and (every j in 0..i { @strokes[j].page <= stroke.page })
@@ -58,8 +60,10 @@ pub type Game {
   claim if @needs_shading {
     @page > 0 and (every stroke in @strokes { stroke.page < @page })
   }
+  // A sheet is torn off only by a player who has a stroke left for the next.
+  claim if @strokes.last() is some(last) and last.page < @page { @strokes.size < @pad.allowance }
 
-spec fn solves_all_above(page: Int, pad: Pad, strokes: [Stroke]) -> Bool {
+pub spec fn solves_all_above(page: Int, pad: Pad, strokes: [Stroke]) -> Bool {
   every above, maze in pad.mazes {
     if above < page { solves(above, maze, strokes) }
   }
@@ -285,4 +289,41 @@ pub proof fn next_stroke_is_on_page_to_solve(game: Game, played: Game) {
   claim next.page == game.page_to_solve()
 
   prove solves_all_above(next.page, game.pad, game.strokes)
+}
+
+// Whether the first `count` strokes of each game end in the same cells of the same pages.
+pub spec fn end_alike(a: Game, b: Game, count: Int) -> Bool {
+  every i in 0..count {
+    a.strokes[i].page == b.strokes[i].page and a.strokes[i].end() == b.strokes[i].end()
+  }
+}
+
+// Which page comes next depends on where the strokes ended, and not on how they got there.
+pub proof fn goes_on_to_same_page(game: Game, played: Game) {
+  require identical(game.pad, played.pad) and 0 < game.strokes.size < played.strokes.size
+  require end_alike(game, played, game.strokes.size)
+
+  spec at = game.strokes.size
+  spec next = played.strokes[at]
+  claim next.page == game.page_to_solve()
+
+  prove solves_all_above(next.page, game.pad, game.strokes)
+}
+
+// A game is on the page of its last stroke, unless the player has torn that off.
+pub proof fn top_sheet_follows_last_stroke(game: Game) {
+  require game.strokes.size > 0
+
+  spec last = game.strokes[game.strokes.size - 1]
+  claim if game.page == last.page {
+    not game.needs_shading
+  } else {
+    game.page == last.page + 1
+      and last.end() == game.pad.mazes[last.page].goal
+      and game.strokes.size < game.pad.allowance
+  }
+
+  prove if game.page > last.page {
+    solves(game.page - 1, game.pad.mazes[game.page - 1], game.strokes)
+  }
 }
