@@ -4,7 +4,7 @@ import json { Json }
 import ./dents { Stroke, dents_on }
 import ./game {
   Game, Move, end_alike, goes_on_to_same_page, move_of, next_stroke_is_on_page_to_solve, solves,
-  solves_all_above, top_sheet_follows_last_stroke,
+  top_sheet_follows_last_stroke,
 }
 import ./grid { Cell, Direction, Step }
 import ./slide { Sheet }
@@ -401,23 +401,13 @@ fn Attempt.redraw_at_other_pressure(edit self, index: Size) {
   @draw(Move { heading, pressure: pressure.other() })
   prove @game.strokes.size == index + 1
   prove @game.strokes[index].path == stroke.path
+
+  // Reaching the ring drops nothing, since all that came after it belongs to later days.
   prove if stroke.end() == @game.maze().goal {
     every later in before.game.strokes[index + 1..] { later.page > stroke.page }
   }
 
-  prove if stroke.end() == @game.maze().goal {
-    every later in before.kept { later.page > stroke.page }
-  }
-
-  prove if stroke.end() == @game.maze().goal {
-    every later in rewound.kept[1..] { later.page > stroke.page }
-  }
-
   proof only_first_is_on(stroke.page, rewound.kept)
-  prove if stroke.end() == @game.maze().goal {
-    @kept == rewound.kept.filter(it => it.page != stroke.page)
-  }
-
   prove @kept == rewound.kept[1..]
 }
 
@@ -433,20 +423,6 @@ fn Attempt.turn_to_sheet_of(edit self, before: Game) {
     and identical(@game.pad, old @game.pad)
 
   proof top_sheet_follows_last_stroke(before)
-  proof top_sheet_follows_last_stroke(@game)
-  prove @game.strokes[@game.strokes.size - 1].page == before.strokes[@game.strokes.size - 1].page
-  prove if @game.page < before.page {
-    solves(@game.page, @game.pad.mazes[@game.page], @game.strokes)
-  }
-
-  prove if @game.page < before.page {
-    not solves(before.page, before.pad.mazes[before.page], @game.strokes)
-  }
-
-  prove if @game.page < before.page {
-    not solves_all_above(before.pad.mazes.size, before.pad, @game.strokes)
-  }
-
   if @game.page < before.page { @tear() }
   if not before.needs_shading { @shade() }
 }
@@ -528,6 +504,8 @@ proof fn redo_follows_switch(
   prove after.game.strokes[..at] == now.game.strokes
   prove after.game.strokes[at].path[0] == stroke.path[0]
   prove now.kept[1..] == earlier.game.strokes[at + 1..].map(keep) + earlier.kept
+
+  // Reaching the ring drops nothing, since it isn't early.
   prove if after.game.strokes[at].end() == now.game.maze().goal {
     every later in now.kept[1..] { later.page > stroke.page }
   }
@@ -541,8 +519,6 @@ proof fn only_first_is_on(page: Int, kept: [KeptStroke]) {
   claim if (every later in kept[1..] { later.page > page }) {
     kept.filter(it => it.page != page) == kept[1..]
   }
-
-  prove kept == [kept[0]] + kept[1..]
 }
 
 // A switch loses none of the player's strokes.

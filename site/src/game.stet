@@ -63,7 +63,7 @@ pub type Game {
   // A sheet is torn off only by a player who has a stroke left for the next.
   claim if @strokes.last() is some(last) and last.page < @page { @strokes.size < @pad.allowance }
 
-pub spec fn solves_all_above(page: Int, pad: Pad, strokes: [Stroke]) -> Bool {
+spec fn solves_all_above(page: Int, pad: Pad, strokes: [Stroke]) -> Bool {
   every above, maze in pad.mazes {
     if above < page { solves(above, maze, strokes) }
   }
