@@ -155,12 +155,19 @@ nothing of numbers large enough to overflow, which no pad has.
   differently is only tested.
 - **There and back (rule 16).** Taking back any number of strokes and redoing as many gives the same
   strokes, and so the same dents, and the same kept strokes.
+- **Switching (rules 18 to 22).** It always ends, leaves no less of the allowance, and leaves every
+  stroke drawn or kept, in order, with its day and direction. The chosen stroke stays drawn where it
+  was, and is the only one whose pressure changes. Strokes that were kept stay so, unchanged. It
+  stops just after the first stroke to end in a different cell, or just before one that would reach
+  the ring and drop others, and tells rightly which. Otherwise every stroke stays drawn and ends
+  where it did, and the same sheet is on top, shaded or not. That a box switches its own stroke, and
+  that the page saves the switch, is only tested.
 - **Whatever is saved (rule 17).** Every game obeys the rules above, however it was made, and its
   dents, allowance and score depend on its drawn strokes alone.
 - **Scores.** Recording a finished game leaves its pad with the better of that score and the one
   before. No other pad's score, moves or kept strokes change, and an unfinished game changes no
-  score. A star is earned just by finishing in the pad's "fewest", and is kept, so long as no score
-  is below that.
+  score, so a switch loses none. A star is earned just by finishing in the pad's "fewest", and is
+  kept, so long as no score is below that.
 - **Resuming.** What's recorded for a game gives just its drawn and kept strokes again, and resuming
   a pad changes no saved move, kept stroke or score. That the page records them after each change,
   gets them back from the browser and has the right sheet on top is only tested.
@@ -170,12 +177,12 @@ nothing of numbers large enough to overflow, which no pad has.
 - **Sound.** While the switch is off, the function that hands out the speaker gives none. That every
   sound goes through it is only tested.
 
-The compiler checks that no handler draws, undoes or makes a new game except by way of the four
+The compiler checks that no handler draws, undoes or makes a new game except by way of the five
 functions that save, or to load a game or find a hint. It also checks that nothing writes to the
 browser's storage but saving a game, opening a pad and the sound's switch. That those three write
 the right thing is only tested. And it checks that opening a pad takes no stroke back and records no
 game, and that only Undo, a restart, the tally's boxes and the prompt's button take strokes back.
-How many each of those takes is only tested.
+How many each of those takes is only tested. Only a drawn stroke's box can make a switch.
 
 Three things are checked at run time wherever they aren't proved: a pad has a page, a stroke has a
 step, and a groove has some depth.
@@ -188,24 +195,27 @@ These are only tested:
 - The solver behind those and the hints. Its strokes, and how far it says to go back, are compared
   with trying every move in every position of forty small pads. On each real pad, following the
   hints earns the star, and they're compared on every way of spending that game's last five strokes.
-- That the rules for kept strokes work together. They're compared with a plain model, on generated
-  play. Old saves and forged ones are tried too.
+- That the rules for kept strokes and switches work together. They're compared with a plain model,
+  on generated play. Old saves and forged ones are tried too.
 - What the page shows and does: the picture, which is read back by its pixels, down to the way that
   chevrons point, with or without a line over them; the tally, its arrows and its kept strokes;
   gestures, keys and hints; Redo's buttons and boxes, and how long its prompts last; and saving,
   with a reload after each way of taking strokes back, and with two tabs at once.
+- Switching by a right click, a held finger and P: the box, line and dents that it shows, its
+  prompts, the focus, a finger that scrolls, and the tooltip.
 - The top sheet's heading, by its length and by differing from the other days'.
 - That each step starts its sound while the switch is on, and none while it's off.
 - That the game is in view at 390×700 and at 800×380, on every page of every pad, and where the
   columns stand at 1280×800.
 
 Nothing checks how the sounds sound, the rest of the lettering on the canvas, the figures in the
-help, or that a kept stroke's box looks unlike a drawn one's.
+help, that a kept stroke's box looks unlike a drawn one's, or that the browser's menu stays shut on a
+drawn one. A phone's own long press is only imitated.
 
 ## The code
 
 It's all in site/src, with each file's tests beside it. redo.tests has whole sittings with kept
-strokes.
+strokes, and switching.tests with switches.
 
 | Part | Files |
 |-|-|
@@ -220,6 +230,6 @@ pads.stet, and the tests will check its numbers.
 
 The page uses Stet's look, icons, dialog, tooltips and shortcuts. It leaves out three parts that
 might have fitted. extra/undo goes back and forth between copies of a value, but Redo has to push a
-stroke afresh after an earlier one has changed. extra/gestures is for panning and zooming, and a
-stroke has to be aimed by hovering too. widgets/tabs would let the player choose a page, which the
-rules don't.
+stroke afresh after an earlier one has changed. extra/gestures is for panning and zooming, and has no
+long press, and a stroke has to be aimed by hovering too. widgets/tabs would let the player choose a
+page, which the rules don't.
