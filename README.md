@@ -27,9 +27,9 @@ It's written in Stet, whose pages are experimental, and has been tried only in C
 - **Redo** (Y) draws a stroke that you took back. Those are kept, and wait in the tally's empty
   boxes as dashed ovals. So go back, change one stroke, and press **Redo all** (A): it stops where
   the change first matters. Click a kept stroke to redo no further than that one.
-- **Switch** a drawn stroke between light and hard by right-clicking its box in the tally, by holding
-  a finger on the box, or with P while the box has the focus. You carry on from where you were,
-  unless the new dents send a later stroke somewhere else.
+- **Switch** a drawn stroke between light and hard by right-clicking its box in the tally, by
+  holding a finger on the box, or with P while the box has the focus. You carry on from where you
+  were, unless the new dents send a later stroke somewhere else.
 - **Restart** (R) asks first, if there are drawn or kept strokes to lose. Escape leaves them, and
   the game's keys do nothing until you've answered.
 - Finishing a pad in the fewest strokes possible earns a star. A finished pad opens as it was left,
@@ -209,8 +209,8 @@ These are only tested:
   columns stand at 1280×800.
 
 Nothing checks how the sounds sound, the rest of the lettering on the canvas, the figures in the
-help, that a kept stroke's box looks unlike a drawn one's, or that the browser's menu stays shut on a
-drawn one. A phone's own long press is only imitated.
+help, that a kept stroke's box looks unlike a drawn one's, or that the browser's menu stays shut on
+a drawn one. A phone's own long press is only imitated.
 
 ## The code
 
@@ -230,6 +230,6 @@ pads.stet, and the tests will check its numbers.
 
 The page uses Stet's look, icons, dialog, tooltips and shortcuts. It leaves out three parts that
 might have fitted. extra/undo goes back and forth between copies of a value, but Redo has to push a
-stroke afresh after an earlier one has changed. extra/gestures is for panning and zooming, and has no
-long press, and a stroke has to be aimed by hovering too. widgets/tabs would let the player choose a
-page, which the rules don't.
+stroke afresh after an earlier one has changed. extra/gestures is for panning and zooming, and has
+no long press, and a stroke has to be aimed by hovering too. widgets/tabs would let the player
+choose a page, which the rules don't.
