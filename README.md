@@ -127,12 +127,13 @@ Rules 21 and 22 are the answer that was chosen, and are open to the owner's corr
 
 ## What's proved, and what's only tested
 
-These are proved for every maze and every game. The proofs cover calls that return, so they say
-nothing of numbers large enough to overflow, which no pad has.
+These are proved for every maze and every game, apart from numbers large enough to overflow, which
+no pad has. The proofs are about the rules. That each click, key or touch calls on the right rule,
+and that the page shows and saves the result, is only tested.
 
 - **Dents (rules 1 and 3).** Which sheets a stroke dents and how deeply. A groove's depth is the sum
   of those dents and nothing else, and its direction is that of the last step to dent it.
-- **Steering (rules 2 to 4).** Each choice of the way to go, and that a groove under a wall makes
+- **Steering (rules 2 to 4).** Which way the pencil goes at each cell. A groove under a wall makes
   no difference. A step is blocked by a wall or the border, and by nothing else.
 - **A stroke (rules 4 and 5).** It starts where the last one ended, or at its page's start, and goes
   the way that it was pushed. From there it's steered by its own page's walls and dents. It always
@@ -146,43 +147,43 @@ nothing of numbers large enough to overflow, which no pad has.
 - **Undo (rule 8).** It lowers every groove on every page by just that stroke's dent, and returns to
   where the stroke began, ready to draw.
 - **Kept strokes (rules 10 and 11).** Going back keeps just the strokes that it takes back, in order,
-  and starting again leaves none. Which of its own day's a stroke replaces or drops, that it leaves
-  every other day's, and that a push into a wall drops none.
+  and starting again leaves none. A new stroke replaces or drops its own day's kept strokes as rule
+  11 says, and leaves every other day's. A push into a wall drops none.
 - **Redo (rules 12 to 14).** Which stroke is next, and exactly when there's none. That stroke is
-  pushed from the pencil's place at its own pressure, and steered by today's dents. Whether it was
-  blocked or ended elsewhere is told rightly, and a blocked one spends and drops nothing. Redoing
-  several always ends, and draws no more than were asked for. That it stops at the first one to go
-  differently is only tested.
+  pushed from the pencil's place at its own pressure, and steered by today's dents. Redoing always
+  ends, and draws no more strokes than were asked for. What happens when a stroke is blocked or ends
+  somewhere else is only tested: that Redo stops there, gives the right reason, and drops no more
+  kept strokes than it should.
 - **There and back (rule 16).** Taking back any number of strokes and redoing as many gives the same
   strokes, and so the same dents, and the same kept strokes.
-- **Switching (rules 18 to 22).** It always ends, leaves no less of the allowance, and leaves every
-  stroke drawn or kept, in order, with its day and direction. The chosen stroke stays drawn where it
-  was, and is the only one whose pressure changes. Strokes that were kept stay so, unchanged. It
-  stops just after the first stroke to end in a different cell, or just before one that would reach
-  the ring and drop others, and tells rightly which. Otherwise every stroke stays drawn and ends
-  where it did, and the same sheet is on top, shaded or not. That a box switches its own stroke, and
-  that the page saves the switch, is only tested.
-- **Whatever is saved (rule 17).** Every game obeys the rules above, however it was made, and its
-  dents, allowance and score depend on its drawn strokes alone.
-- **Scores.** Recording a finished game leaves its pad with the better of that score and the one
-  before. No other pad's score, moves or kept strokes change, and an unfinished game changes no
-  score, so a switch loses none. A star is earned just by finishing in the pad's "fewest", and is
-  kept, so long as no score is below that.
-- **Resuming.** What's recorded for a game gives just its drawn and kept strokes again, and resuming
-  a pad changes no saved move, kept stroke or score. That the page records them after each change,
-  gets them back from the browser and has the right sheet on top is only tested.
-- **Restarting (rule 9).** The function that restarts a pad runs only once the player has said yes
-  to a question. Its wording, that a yes does restart, and that the keys do nothing meanwhile are
-  only tested.
-- **Sound.** While the switch is off, the function that hands out the speaker gives none. That every
-  sound goes through it is only tested.
+- **What a switch keeps (rules 18 and 19).** It leaves no less of the allowance. Every stroke of the
+  game in that tab is still drawn or kept, in order, with its day and direction. The chosen stroke
+  stays drawn where it was, and no other's pressure changes. Kept strokes stay as they were.
+- **Where a switch stops (rules 20 to 22).** It always ends. It stops just after the first stroke to
+  end in a different cell, or just before one that would reach the ring and drop others. Otherwise
+  every stroke stays drawn and ends where it did, and the same sheet is on top, shaded or not.
+- **Whatever is saved (rule 17).** No save can make a game that breaks the rules above. A game's
+  dents, allowance and score depend on its drawn strokes alone. A saved best score isn't checked.
+- **Scores.** Saving a finished game leaves its pad with the better of that score and the one
+  before. No other pad's score or strokes change, and an unfinished game changes no score, so a
+  switch loses none. Only finishing in the pad's "fewest" earns a star, and a worse try leaves it.
+  "The limits of saving" has the ways in which a score or a star can still be lost.
+- **Resuming.** A game's record gives back just its drawn and kept strokes, and opening a pad
+  changes no saved stroke or score. That a reload or the shelf brings that game back, with the right
+  sheet on top, is only tested.
+- **Restarting (rule 9).** A pad is restarted only once the player has said yes to a question. Its
+  wording, and that the keys do nothing meanwhile, are only tested.
+- **Sound.** With the sound off, the page's speaker can't be used. That every sound goes through
+  that speaker is only tested.
 
-The compiler checks that no handler draws, undoes or makes a new game except by way of the five
-functions that save, or to load a game or find a hint. It also checks that nothing writes to the
-browser's storage but saving a game, opening a pad and the sound's switch. That those three write
-the right thing is only tested. And it checks that opening a pad takes no stroke back and records no
-game, and that only Undo, a restart, the tally's boxes and the prompt's button take strokes back.
-How many each of those takes is only tested. Only a drawn stroke's box can make a switch.
+The compiler also checks what each part of the page can do:
+
+- Strokes change only by drawing, redoing, switching, going back, restarting or loading a game. A
+  hint works on a copy.
+- Only Undo, a restart, the tally's boxes and the prompt's button take strokes back. How many each
+  takes is only tested. Only a drawn stroke's box can make a switch.
+- Only saving a game, opening a pad and the Sound button write to the browser's storage.
+- Opening a pad takes no stroke back, and saves no game over another.
 
 Three things are checked at run time wherever they aren't proved: a pad has a page, a stroke has a
 step, and a groove has some depth.
@@ -195,6 +196,7 @@ These are only tested:
 - The solver behind those and the hints. Its strokes, and how far it says to go back, are compared
   with trying every move in every position of forty small pads. On each real pad, following the
   hints earns the star, and they're compared on every way of spending that game's last five strokes.
+  Hints don't try switches, so one may say that a pad can't be finished when a switch would do it.
 - That the rules for kept strokes and switches work together. They're compared with a plain model,
   on generated play. Old saves and forged ones are tried too.
 - What the page shows and does: the picture, which is read back by its pixels, down to the way that
@@ -204,7 +206,7 @@ These are only tested:
 - Switching by a right click, a held finger and P: the box, line and dents that it shows, its
   prompts, the focus, a finger that scrolls, and the tooltip.
 - The top sheet's heading, by its length and by differing from the other days'.
-- That each step starts its sound while the switch is on, and none while it's off.
+- That each step starts its sound while the sound is on, and none while it's off.
 - That the game is in view at 390×700 and at 800×380, on every page of every pad, and where the
   columns stand at 1280×800.
 
