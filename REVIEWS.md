@@ -50,3 +50,61 @@ A real phone and other browsers weren't tried.
 4. **A damaged save loses every pad's score, silently.** Earn a star, cut the last character off the
    stored "progress", and reload. The shelf says "0 of 12 finished", and nothing says why. One
    misspelled stroke is enough to start afresh too. Should the page say so, or keep what it can read?
+
+## 2027-01-08, a second review, at ec7245e
+
+The code is the same as above, so that review's bugs and questions still stand. Strokes are written
+as in TICKET.md, and "go back to the start" means click the tally's first box. Each case starts with
+nothing saved, on the built page in Chromium, at 1280×800 unless it gives a size.
+
+### What was tried
+
+- Double clicks and double taps on the buttons, covers and questions, repeated taps on a phone
+  that's scrolled, a pinch, and swipes and rubs that leave the pad.
+- Hints in 344 positions on all twelve pads, against a separate list of every way to finish each.
+  Each gave a shortest way on, or the fewest strokes to take back. The slowest took half a second.
+- Twelve more window sizes from 320×568 to 1920×1080, and high contrast.
+- Keys with modifiers or Caps Lock, keys under the help and the question, and a held Enter.
+- Storage that's refused, the copy of a damaged save, and the Back button after another tab's play.
+
+The touch screen was emulated. A real phone and other browsers weren't tried.
+
+### Bugs
+
+**1. A double click on "Keep my strokes", or on a pad's cover, draws a stroke and drops kept ones.**
+
+- Input: on Bear Down play "lDrU ll", and go back to the start, so that six strokes are kept. Click
+  Restart, and double-click the middle of "Keep my strokes". Or, in place of Restart, open the shelf
+  and double-click the middle of Bear Down's cover.
+- Right answer: nothing is drawn, and "lDrU ll" is still kept. Rule 9 in README.md says that opening
+  a pad, or declining to restart, changes no drawn or kept stroke.
+- What it did: it drew "d" on Monday ("u" by the cover), and dropped Monday's four kept strokes for
+  good, from the save too. Only "ll" was left kept. That happened with 80 and with 250 ms between
+  the clicks, and with a double tap at 390×700. With nothing saved, a double click on the cover
+  spent a stroke on ten of the twelve pads.
+
+**2. On a phone, the page jumps while Redo is being tapped, and the next tap drops kept strokes.**
+
+- Input: at 390×700, with a touch screen, on Dead Heat play "lurD u lur", and go back to the start.
+  Scroll to the bottom, where the tally and Redo show together. Tap Redo eight times, in one spot,
+  0.7 seconds apart.
+- Right answer: "Finished in 8 strokes, the fewest possible.", which the same taps give if the page
+  isn't scrolled. Redoing what was taken back restores it (rule 16), and the player didn't scroll.
+- What it did: at the sixth tap, as the last sheet came to the top, the buttons and the pad jumped
+  down by 121 pixels, which put the pad under the finger. The seventh drew "r" and dropped the kept
+  "ur" for good, leaving "lurD u lr" and none kept. It's the same at 390×844, and on Foolscap. At
+  800×380 the page jumped to its top at the fourth tap, and the fifth opened the shelf.
+
+### For the owner to decide
+
+1. **A pinch on the pad draws, and doesn't zoom.** At 390×700, on Bear Down, play "lDrU ll", go back
+   to the start, and spread two fingers up and down from the middle of the pad. It draws "u", and
+   drops Monday's four kept strokes. A test has a second finger leave the first one's swipe alone,
+   but chevrons are small on a phone, and invite a pinch. Should it call the stroke off?
+2. **Undo doesn't bring back the kept strokes that a stray stroke dropped.** That's rule 11, but
+   it's why both bugs, the pinch and the first review's bug 1 lose strokes for good. Should it?
+3. **Enter doesn't tear or shade after a click on the pad.** Play "ruld", press Enter, click the
+   unshaded sheet once, and press Enter. Nothing happens, though README.md says that Enter shades.
+4. **Short phones hide the small pages.** At 375×553 only their top quarter is in view. README.md
+   says that they show "on a phone", but only 390×700 and 800×380 were asked for.
+5. **In a light high-contrast theme, the Sound button is all but invisible,** cream on white.
