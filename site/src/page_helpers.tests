@@ -2,6 +2,7 @@
 import test_tabs { BrowserTab, TestColor, css, open_blank_tab, open_tab, wait }
 import ./grid { Direction }
 import ./helpers { moves }
+import ./picture/layout { Point, point }
 
 // Plays moves such as "rD l" by keyboard. At a space, it tears off the sheet and shades the next.
 pub fn play_keys(tab: BrowserTab, letters: Str) {
@@ -121,9 +122,45 @@ pub fn open_on_touch_screen(title: Str) -> BrowserTab {
   tab
 }
 
+pub type Pointer = mouse | finger
+
+// A mouse plays in a wide window, and a finger on a phone.
+pub fn open_for(pointer: Pointer, title: Str, letters: Str) -> BrowserTab {
+  if pointer == :mouse { return open_and_play(title, letters) }
+  tab = open_on_touch_screen(title)
+  play_keys(tab, letters)
+  tab
+}
+
+// Where an element's middle is in the window.
+pub fn middle_of(tab: BrowserTab, target: Str) -> Point {
+  area = tab.bounding_box(target)
+  point(area.x + area.width / 2.0, area.y + area.height / 2.0)
+}
+
+// Clicks or taps a spot in the window, whatever is there, and scrolls nothing into view.
+pub fn hit(tab: BrowserTab, pointer: Pointer, spot: Point) {
+  layer = css(if tab.count(css("dialog")) > 0 { "dialog" } else { "main" })
+  area = tab.bounding_box(layer)
+  at = spot - point(area.x, area.y)
+  match pointer {
+    :mouse => {
+      tab.point_at(layer, at.x, at.y)
+      tab.pointer_down()
+      tab.pointer_up()
+    }
+    :finger => {
+      tab.finger_down(layer, at.x, at.y)
+      tab.finger_up()
+    }
+  }
+}
+
 pub fn press_times(tab: BrowserTab, key: Str, times: Int) {
   for _ in 0..times { tab.press(key) }
 }
+
+pub fn drawn(tab: BrowserTab) -> Text { boxes(tab, "spent") }
 
 pub fn kept(tab: BrowserTab) -> Text { boxes(tab, "kept") }
 

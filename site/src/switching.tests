@@ -1,13 +1,11 @@
 // Whole sittings in which a stroke's pressure is switched from the tally.
 import test_tabs { BrowserTab, css, role, wait }
 import ./page_helpers {
-  box, boxes, color_on, dented, flat, kept, open_and_play, open_on_touch_screen, open_pad, pencil,
+  box, color_on, dented, drawn, flat, kept, open_and_play, open_for, open_pad, pencil,
   play_keys, press_times, prompt, tally,
 }
 
 with test_tabs
-
-fn drawn(tab: BrowserTab) -> Text { boxes(tab, "spent") }
 
 // On Bear Down, whether Wednesday's small page has a dent in row 2, between columns 1 and 2.
 fn has_dent_on_wednesday(tab: BrowserTab) -> Bool {
@@ -158,17 +156,11 @@ test "a switch puts away a hint that was for the old dents" {
   expect prompt(tab).starts_with("You're out of strokes.") and tab.is_focused(box(1))
 }
 
-fn play_on_phone(title: Str, letters: Str) -> BrowserTab {
-  tab = open_on_touch_screen(title)
-  play_keys(tab, letters)
-  tab
-}
-
 fn touch(tab: BrowserTab, number: Int) { tab.finger_down(box(number), 20.0, 20.0) }
 
 test "a finger that's held on a box switches it once, and a tap still goes back" {
   set_time_limit(120s)
-  tab = play_on_phone("Bear Down", "LD")
+  tab = open_for(:finger, "Bear Down", "LD")
   expect has_dent_on_wednesday(tab)
   touch(tab, 1)
   wait(2s)
@@ -182,7 +174,7 @@ test "a finger that's held on a box switches it once, and a tap still goes back"
 
 test "a hold takes half a second, and a phone's own long press doesn't switch it again" {
   set_time_limit(120s)
-  tab = play_on_phone("Bear Down", "LD")
+  tab = open_for(:finger, "Bear Down", "LD")
   touch(tab, 1)
   wait(450ms)
   tab.fire_event(box(1), "contextmenu")
@@ -207,7 +199,7 @@ test "a hold takes half a second, and a phone's own long press doesn't switch it
 
 test "a finger that scrolls, or is called away, or rests on a kept box, switches nothing" {
   set_time_limit(120s)
-  tab = play_on_phone("Bear Down", "LDr")
+  tab = open_for(:finger, "Bear Down", "LDr")
   tab.press("z")
   touch(tab, 3)
   wait(1s)
@@ -226,7 +218,7 @@ test "a finger that scrolls, or is called away, or rests on a kept box, switches
 test "a hold is dropped if the game changes under it, or a question covers it" {
   set_time_limit(120s)
   (key, number, left) = each(("z", 1, "Mon: L"), ("z", 2, "Mon: L"), ("r", 1, "Mon: LD"))
-  tab = play_on_phone("Bear Down", "LD")
+  tab = open_for(:finger, "Bear Down", "LD")
   touch(tab, number)
   tab.press(key)
   wait(1s)
@@ -235,7 +227,7 @@ test "a hold is dropped if the game changes under it, or a question covers it" {
 
 test "a hold ends quietly even if its switch moves the tally from under the finger" {
   set_time_limit(120s)
-  tab = play_on_phone("Palimpsest", "DLd rUlD Ud lr l")
+  tab = open_for(:finger, "Palimpsest", "DLd rUlD Ud lr l")
   touch(tab, 1)
   before = tab.bounding_box(box(1))
   wait(1s)
