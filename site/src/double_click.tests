@@ -2,6 +2,7 @@ import test_tabs { BrowserTab, css, wait }
 import ./page_helpers {
   Pointer, drawn, go_back_to_start, hit, kept, middle_of, open_and_play, open_for, open_pad, tally,
 }
+import ./picture/layout { point }
 
 with test_tabs
 
@@ -48,4 +49,84 @@ test "a double click on Start again draws nothing, but a key at once or a later 
   wait(1s)
   hit(tab, :mouse, spot)
   expect drawn(tab) == "Mon: u"
+}
+
+fn has_dialog(tab: BrowserTab) -> Bool { tab.count(css("dialog")) > 0 }
+
+// What's shown, what's saved, and which button has the focus.
+fn state_of(tab: BrowserTab) -> (Text, Text?, List<Text>) {
+  (tab.screen(), tab.stored(:local, "progress"), tab.texts(css("button:focus")))
+}
+
+test "wherever a click closes a dialog, a second and a third there change nothing" {
+  set_time_limit(120s)
+  pointer = each(Pointer.mouse, Pointer.finger)
+  opener = each(shelf_button, "How to play", "Restart")
+  tab = open_for(pointer, "Bear Down", "lDrU ll")
+  tab.press("z")
+  tab.click(opener)
+
+  // The page's own buttons come first. Those that lie beside the dialog are under its backdrop.
+  spots = tab.bounding_boxes(css("button"))
+    .map(it => point(it.x + it.width / 2.0, it.y + it.height / 2.0))
+  var closings = 0
+  for spot in spots.filter(it => it.y < 700.0) {
+    if not has_dialog(tab) { tab.click(opener) }
+    hit(tab, pointer, spot)
+    if has_dialog(tab) { continue }
+    closings += 1
+    after_one = state_of(tab)
+    for _ in 0..2 {
+      wait(150ms)
+      hit(tab, pointer, spot)
+    }
+
+    wait(1s)
+    expect state_of(tab) == after_one
+  }
+
+  expect closings >= 1
+}
+
+test "only a click within half a second and 30 pixels of the closing one is ignored" {
+  set_time_limit(120s)
+  pointer = each(Pointer.mouse, Pointer.finger)
+  tab = open_for(pointer, "Bear Down", "l")
+  for (delay, offset, is_ignored) in [
+    (0ms, point(0.0, 0.0), true),
+    (480ms, point(-20.0, 20.0), true),
+    (520ms, point(0.0, 0.0), false),
+    (0ms, point(-23.0, 23.0), false),
+  ] {
+    go_back_to_start(tab)
+    tab.click("Restart")
+    spot = middle_of(tab, "Keep my strokes")
+    hit(tab, pointer, spot)
+    wait(delay)
+    hit(tab, pointer, spot + offset)
+    expect (drawn(tab) == "") == is_ignored
+    if is_ignored { tab.press("left") }
+  }
+}
+
+test "a click works at once if it was a key that closed the dialog" {
+  set_time_limit(120s)
+  tab = open_and_play("Bear Down", "")
+  tab.click("How to play")
+  spot = middle_of(tab, css("dialog li:last-child"))
+  hit(tab, :mouse, spot)
+  expect has_dialog(tab)
+  tab.press("escape")
+  hit(tab, :mouse, spot)
+  expect drawn(tab) == "Mon: d"
+}
+
+test "Enter works at once, even after a click that was ignored" {
+  set_time_limit(120s)
+  tab = open_and_play("First Impression", "ruld")
+  tab.click("Restart")
+  spot = middle_of(tab, "Keep my strokes")
+  for _ in 0..2 { hit(tab, :mouse, spot) }
+  tab.press_in("Tear it off", "enter")
+  expect tab.is_visible("Shade it")
 }
