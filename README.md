@@ -113,6 +113,13 @@ Rules 21 and 22 are the answer that was chosen, and are open to the owner's corr
     acts only on the drawn box that has the focus, which keeps it. The browser's menu doesn't open
     on a drawn box, and the keyboard's menu key counts as a right click.†
 
+### Clicks, taps and Enter
+
+24. Closing the shelf, the help or the question never draws a stroke. Once a click or a tap has
+    closed one, a second within half a second and 30 pixels of it does nothing, whatever is then
+    under it. That goes by where and when the second begins, so it covers a swipe or a hold too.†
+    Keys work at once, and a click somewhere else works and ends the wait.†
+
 ## The limits of saving
 
 - The last tab to change a pad wins. Its drawn and kept strokes replace the other tab's, and they're
@@ -223,7 +230,7 @@ strokes, and switching.tests with switches.
 |-|-|
 | The rules, with no vars or views | grid, maze, dents, slide, game, attempt, solver, progress |
 | The puzzles and the wording | pads, words |
-| State and input | play, advice, motion, hand, keys, sound |
+| State and input | play, advice, motion, hand, keys, double_click, sound |
 | Views | app, board, sheets, panel, prompt, shelf, help |
 | Drawing on the canvas | picture/ |
 

@@ -1,3 +1,4 @@
+import browser
 import icons { Icon }
 import widgets/dialog
 import widgets/tooltips
@@ -5,6 +6,7 @@ import ./help { Help }
 import ./sound
 import ./attempt { Attempt }
 import ./board { Board }
+import ./double_click
 import ./game { Game }
 import ./keys
 import ./pads { pads }
@@ -49,7 +51,11 @@ view Page() {
   var shows_shelf = false
   var shows_help = false
 
-  <main class="dark" on.keydown={keys.press(event)}>
+  <main
+    class="dark"
+    on.mount={double_click.ignore_after_closing(element)}
+    on.keydown={keys.press(event)}
+  >
     <header>
       <h1>"Dents " <span>"from yesterday's page"</span></h1>
       <nav>

@@ -98,7 +98,7 @@ test "only a click within half a second and 30 pixels of the closing one is igno
     (520ms, point(0.0, 0.0), false),
     (0ms, point(-23.0, 23.0), false),
   ] {
-    go_back_to_start(tab)
+    tab.press("z")
     tab.click("Restart")
     spot = middle_of(tab, "Keep my strokes")
     hit(tab, pointer, spot)

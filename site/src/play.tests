@@ -272,7 +272,9 @@ test "while the question is open no key does anything, and declining saves nothi
   for command in commands() {
     tab.press("r")
     tab.press(command.keys.replace("mod", "ctrl"))
-    wait(50ms)
+
+    // Any sooner, this would be a double click with the last answer.
+    wait(600ms)
     tab.click("Keep my strokes")
     expect tab.screen() == before
     expect stored_progress(tab).attempts == elsewhere.attempts

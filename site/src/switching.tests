@@ -1,8 +1,8 @@
 // Whole sittings in which a stroke's pressure is switched from the tally.
 import test_tabs { BrowserTab, css, role, wait }
 import ./page_helpers {
-  box, color_on, dented, drawn, flat, kept, open_and_play, open_for, open_pad, pencil,
-  play_keys, press_times, prompt, tally,
+  box, color_on, dented, drawn, flat, kept, open_and_play, open_for, open_pad, pencil, play_keys,
+  press_times, prompt, tally,
 }
 
 with test_tabs
