@@ -1,6 +1,6 @@
 import test_tabs { BrowserTab, css, wait }
 import ./page_helpers {
-  Pointer, drawn, go_back_to_start, hit, kept, middle_of, open_and_play, open_for, open_pad, tally,
+  Pointer, drawn, go_back_to_start, hit, kept, middle_of, open_and_play, open_for, tally,
 }
 import ./picture/layout { point }
 
@@ -39,7 +39,8 @@ test "a double click on Start again draws nothing, but a key at once or a later 
   hit_twice(tab, :mouse, "Start again")
   expect tally(tab) == "8 of 8 strokes left" and drawn(tab) == "" and kept(tab) == ""
 
-  open_pad(tab, "First Impression")
+  tab.click(shelf_button)
+  tab.click(cover("First Impression"))
   tab.press("right")
   expect drawn(tab) == "Mon: r"
 

@@ -194,9 +194,6 @@ test "at every size of maze, a badge can be clicked from edge to edge, and the p
   tip = center(maze, maze.start)
   tab = open_tab("/")
   open_pad(tab, pad.title)
-
-  // A badge may lie where the cover was just clicked.
-  settle(tab)
   for heading in Direction.all.filter(heading => maze.allows(Step { from: maze.start, heading })) {
     ray = List.filled_by(25, i => tip + unit(heading) * F64(2 * i))
     badge = ray.filter(spot => look_at(tab, spot.x, spot.y) == :guide)

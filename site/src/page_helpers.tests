@@ -101,6 +101,9 @@ pub fn restart_pad(tab: BrowserTab) {
 pub fn open_pad(tab: BrowserTab, title: Str) {
   tab.click(css("nav button:first-child"))
   tab.click(css(".cover strong", text: title))
+
+  // The test's next click may be where the cover was, and isn't meant as a double click.
+  wait(600ms)
 }
 
 pub fn open_and_play(title: Str, letters: Str) -> BrowserTab {
