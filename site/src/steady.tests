@@ -1,5 +1,5 @@
 // Playing moves nothing that a finger may be about to land on.
-import test_tabs { BrowserTab, css, wait }
+import test_tabs { BoundingBox, BrowserTab, css, wait }
 import ./page_helpers { box, go_back_to_start, hit, kept, middle_of, open_for, prompt }
 
 with test_tabs
@@ -48,4 +48,56 @@ test "going back from Palimpsest's last sheet leaves the tally where it is" {
   scroll(tab, 2000.0)
   tap_first_box(tab)
   expect kept(tab) == "Mon: DLd rUlD Ud lr"
+}
+
+fn places(tab: BrowserTab) -> List<BoundingBox> {
+  tab.bounding_boxes(css("#board, .pressures button, .tools button, .tally li"))
+}
+
+// A test's click would scroll to its button, so this plays by keyboard.
+fn press_steadily(tab: BrowserTab, keys: Str) {
+  before = places(tab)
+  for key in keys.words() {
+    tab.press(key)
+    if key == "?" { wait(50ms) }
+    expect places(tab) == before
+  }
+}
+
+const windows = phones[..] + [(1280, 800)]
+
+fn open_in(window: (Int, Int), title: Str, letters: Str) -> BrowserTab {
+  tab = open_for(if window.0 < 1000 { :finger } else { :mouse }, title, letters)
+  tab.resize(window.0, window.1)
+  tab
+}
+
+// At the bottom, a part that changes height moves either those above it or those below. Palimpsest
+// has every number of small pages, and keeps the most strokes.
+test "nothing moves on any sheet, under any prompt, or as kept strokes overflow the tally" {
+  set_time_limit(120s)
+  tab = open_in(windows[each(0..windows.size)], "Palimpsest", "")
+  scroll(tab, 2000.0)
+  press_steadily(tab, "h down left l down ? enter enter right h up l left h down enter enter")
+  press_steadily(tab, "up l down enter enter left right enter enter left")
+  expect prompt(tab).starts_with("Finished")
+  press_steadily(tab, "z y " + "z ".repeat(12) + "down a y")
+  expect prompt(tab).starts_with("A wall")
+  press_steadily(tab, "z ".repeat(8) + "left right ".repeat(6) + "left")
+  expect prompt(tab).starts_with("You're out") and tab.is_visible("+9 more")
+  press_steadily(tab, "?")
+  expect prompt(tab) == "The pad can't be finished from here."
+  press_steadily(tab, "enter")
+}
+
+test "nothing moves when a switch brings up a button, takes one away or changes the sheet" {
+  set_time_limit(120s)
+  tab = open_in(phones[each(0..phones.size)], "Bear Down", "lDrU ll u")
+  for down in [-2000.0, 2000.0] {
+    for number in [1, 2] {
+      tab.focus(box(number))
+      scroll(tab, down)
+      press_steadily(tab, "p p a")
+    }
+  }
 }
