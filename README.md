@@ -119,6 +119,9 @@ Rules 21 and 22 are the answer that was chosen, and are open to the owner's corr
     closed one, a second within half a second and 30 pixels of it does nothing, whatever is then
     under it. That goes by where and when the second begins, so it covers a swipe or a hold too.†
     Keys work at once, and a click somewhere else works and ends the wait.†
+25. Playing never moves the pad, the row of buttons or the tally's boxes on the screen, however the
+    page is scrolled. So a phone keeps the small pages' row on the last sheet, where it's empty,†
+    and the button under the pad takes the focus without being scrolled to.
 
 ## The limits of saving
 

@@ -9,6 +9,8 @@
   font: 1.1rem/1.35 var(--font-heading);
 }
 
+.tally { position: relative }
+
 .tally h2 {
   margin-bottom: 0.5rem;
   font-size: 1.1rem;
@@ -27,6 +29,7 @@
   grid-template-columns: repeat(7, 1fr);
   grid-auto-rows: 2.6rem;
   gap: 0.25rem;
+  margin-bottom: 0;
   padding: 0;
   list-style: none;
 }
@@ -84,10 +87,13 @@
 /* It has to be read even while it can't be redone. */
 .kept:disabled { opacity: 0.75 }
 
+/* It hangs in the gap under the boxes, so that nothing moves when it comes or goes. */
 .more {
-  margin-top: 0.25rem;
+  position: absolute;
+  inset: 100% 0 auto;
   font-size: 0.85rem;
   font-style: italic;
+  line-height: 1.25rem;
   text-align: end;
   color: var(--yellow);
 }
@@ -181,7 +187,10 @@
 
   .pressures, .tools { gap: 0.25rem }
 
-  .keys { grid-area: keys }
+  .keys {
+    grid-area: keys;
+    margin-top: 0.85rem;
+  }
 
   .pressures button { padding: 0.25rem 0 }
 

@@ -1,4 +1,5 @@
 // The controls beside the pad.
+import browser
 import icons { Icon }
 import ./advice
 import ./attempt { KeptStroke }
@@ -84,6 +85,7 @@ const boxes_in_a_row = 7
 type Press = finger | hold | other
 
 view SpentStroke(index: Int, stroke: Stroke) {
+  var button: HTMLElement? = none
   var last_press = Press.other
   live other = stroke.pressure.other().name
 
@@ -103,8 +105,7 @@ view SpentStroke(index: Int, stroke: Stroke) {
     if play.game == before and not play.restart.running { play.switch_pressure(index) }
   }
 
-  // Some phones ask for the menu during a hold, which has its own switch. That may have moved
-  // another box under the finger by then.
+  // Some phones ask for the menu during a hold, which has its own switch.
   fn right_click(pointer: PointerEvent) {
     if @last_press == :other and not pointer.touch { play.switch_pressure(index) }
   }
@@ -113,13 +114,18 @@ view SpentStroke(index: Int, stroke: Stroke) {
     @last_press = :other
     if not keys.asks_to_switch(key) { return }
     play.switch_pressure(index)
+    keep_focus()
+  }
 
-    // A button that the switch brings up under the pad would take the focus.
-    Window.focus("stroke-{index}")
+  // A button that a switch brings up under the pad takes the focus, so this takes it back.
+  action keep_focus() {
+    restart if running
+
+    await next_draw()
+    if @button is some(button) { button.focus(prevent_scroll: true) }
   }
 
   <StrokeBox
-    id="stroke-{index}"
     class="spent"
     effect="Take back from stroke {index + 1}"
     more_tip=". To switch it to {@other}, right-click it, hold a finger on it, or focus it and press P."
@@ -127,13 +133,14 @@ view SpentStroke(index: Int, stroke: Stroke) {
     data-tip-side={if index < boxes_in_a_row { "top" } else { "bottom" }}
     page={stroke.page}
     move={move_of(stroke)}
+    on.mount={@button = element}
     on.click={play.rewind(index)}
     on.contextmenu.prevent={right_click(event)}
     on.keydown={press(event)}
     on.pointerdown={put_down(event)}
     on.pointerup={wait_for_hold.stop()}
     on.pointercancel={wait_for_hold.stop()}
-    // A hold ends in no click, here or on whatever the switch has moved under the finger.
+    // A hold ends in no click.
     on.touchend={if @last_press == :hold { event.prevent_default() }}
   />
 }

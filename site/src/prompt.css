@@ -41,6 +41,9 @@
 @media (width < 56rem), (height < 30rem) {
   .prompt {
     grid-area: prompt;
+
+    /* A third line spills into the gaps, and doesn't push the buttons down. */
+    height: 3.25rem;
     padding: 0;
     font-size: 1rem;
   }

@@ -1,4 +1,5 @@
 // The line under the pad, which says what to do next, and the stamp on a finished pad.
+import browser
 import ./advice
 import ./motion
 import ./pads { pads }
@@ -43,7 +44,10 @@ view NextStep(on.browse) {
 }
 
 // The button takes the focus, so Enter carries a keyboard player from one page to the next.
-view Next(children: view(), ...button) {<button class="primary" autofocus ...>children()</button>}
+// With `autofocus`, the page would scroll to it.
+view Next(children: view(), ...button) {
+  <button class="primary" on.mount={element.focus(prevent_scroll: true)} ...>children()</button>
+}
 
 pub view Stamp() {
   live is_perfect = play.game.strokes.size == play.game.pad.fewest

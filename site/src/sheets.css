@@ -50,14 +50,17 @@ small {
 
 .sheet-reached small { color: var(--yellow) }
 
-/* On a phone there's only room for the sheets that are still to come. */
+/* On a phone there's only room for the sheets that are still to come. Their row has one height
+   however many there are, even none, so that nothing moves when a sheet is torn off. */
 @media (width < 56rem), (height < 30rem) {
   .sheets {
+    --sheet-width: clamp(5.5rem, 12svh, 6.5rem);
     grid-template-columns: none;
-    grid-auto-columns: minmax(0, clamp(5.5rem, 12svh, 6.5rem));
+    grid-auto-columns: minmax(0, var(--sheet-width));
     grid-auto-flow: column;
     gap: 0.5rem;
     justify-content: center;
+    height: calc(var(--sheet-width) + 2.0625rem);
     padding: 0;
   }
 

@@ -50,8 +50,9 @@ test "going back from Palimpsest's last sheet leaves the tally where it is" {
   expect kept(tab) == "Mon: DLd rUlD Ud lr"
 }
 
+// The whole page is among them, since one that grows will jump when it shrinks again.
 fn places(tab: BrowserTab) -> List<BoundingBox> {
-  tab.bounding_boxes(css("#board, .pressures button, .tools button, .tally li"))
+  tab.bounding_boxes(css("main, #board, .pressures button, .tools button, .tally li"))
 }
 
 // A test's click would scroll to its button, so this plays by keyboard.

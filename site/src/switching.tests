@@ -225,13 +225,13 @@ test "a hold is dropped if the game changes under it, or a question covers it" {
   expect drawn(tab) == left
 }
 
-test "a hold ends quietly even if its switch moves the tally from under the finger" {
+test "a hold whose switch changes the top sheet leaves its box under the finger, and ends quietly" {
   set_time_limit(120s)
   tab = open_for(:finger, "Palimpsest", "DLd rUlD Ud lr l")
   touch(tab, 1)
   before = tab.bounding_box(box(1))
   wait(1s)
-  expect tab.bounding_box(box(1)) != before
+  expect tab.bounding_box(box(1)) == before
   tab.finger_up()
   expect drawn(tab) == "Mon: dLd rUlD U" and kept(tab) == "Wed: d lr l"
 }
