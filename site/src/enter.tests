@@ -1,6 +1,8 @@
 // What Enter and Space act on, once a mouse or a finger has been used.
-import test_tabs { css }
-import ./page_helpers { board, box, drawn, kept, open_and_play, prompt, top_sheet }
+import test_tabs { BrowserTab, css, wait }
+import ./page_helpers {
+  board, box, drawn, kept, on_board, open_and_play, play_keys, prompt, top_sheet,
+}
 
 with test_tabs
 
@@ -33,4 +35,86 @@ test "Enter tears and shades after a click on the pad, and leaves a right-clicke
   expect drawn(tab) == "Mon: rUld" and kept(tab) == ""
   tab.press("down")
   expect prompt(tab) == "Finished in 5 strokes, the fewest possible."
+}
+
+// None of these takes a stroke back.
+type Touch = click_pad | tap_pad | right_click_box | hold_box | slip_off_box
+
+fn touch(tab: BrowserTab, way: Touch) {
+  // On the first pad, this is beyond the wall that stops "ru".
+  (x, y) = on_board(tab, 610.0, 216.0)
+  match way {
+    :click_pad => {
+      tab.point_at(board, x, y)
+      tab.pointer_down()
+      tab.pointer_up()
+    }
+    :tap_pad => {
+      tab.finger_down(board, x, y)
+      tab.finger_up()
+    }
+    :right_click_box => tab.right_click(box(2))
+    :hold_box => {
+      tab.finger_down(box(2), 20.0, 20.0)
+      wait(600ms)
+      tab.finger_up()
+    }
+    :slip_off_box => {
+      tab.hover(box(2))
+      tab.pointer_down()
+      tab.point_at(box(2), 20.0, -100.0)
+      tab.pointer_up()
+    }
+  }
+}
+
+test "after any press on the pad or a box, Enter does what the button under the pad says, or nothing" {
+  set_time_limit(120s)
+  way = each(Touch.click_pad, :tap_pad, :right_click_box, :hold_box, :slip_off_box)
+  tab = open_and_play("First Impression", "ru")
+  for focused in [box(1), box(2), "Undo"] {
+    tab.focus(focused)
+    touch(tab, way)
+    before = tab.screen()
+    for key in ["enter", "space"] { tab.press(key) }
+    expect tab.screen() == before and tab.count(css(".spent")) == 2
+  }
+
+  for (letters, button, outcome) in [
+    ("lrld", "Tear it off", "Rub the page"),
+    ("", "Shade it", "The pale grooves"),
+    ("u", "How far back?", "The pad can't be finished"),
+    ("", "Take back 1 stroke", "The pale grooves"),
+    ("d", "Next pad", "Slide the pencil"),
+  ] {
+    play_keys(tab, letters)
+    tab.focus(box(2))
+    touch(tab, way)
+
+    // A switch puts a hint away.
+    if button.starts_with("Take") and tab.is_visible("How far back?") { press_enter(tab) }
+    expect tab.texts(css(".prompt button")) == [button]
+    press_enter(tab)
+    expect prompt(tab).starts_with(outcome)
+  }
+}
+
+// A hint takes a moment.
+fn press_enter(tab: BrowserTab) {
+  tab.press("enter")
+  wait(50ms)
+}
+
+test "a box that's switched from the keyboard keeps the focus, and answers Enter and Space" {
+  set_time_limit(120s)
+  tab = open_and_play("Bear Down", "lDrU ll u")
+  tab.right_click(box(1))
+  tab.right_click(box(1))
+  tab.focus(box(1))
+
+  // The menu key sends this event, with no press of a pointer before it.
+  if each(true, false) { tab.press("p") } else { tab.fire_event(box(1), "contextmenu") }
+  expect tab.is_visible("Next pad") and tab.is_focused(box(1))
+  tab.press(each("enter", "space"))
+  expect drawn(tab) == "" and kept(tab) == "Mon: LDrU ll u"
 }
