@@ -122,6 +122,9 @@ Rules 21 and 22 are the answer that was chosen, and are open to the owner's corr
 25. Playing never moves the pad, the row of buttons or the tally's boxes on the screen, however the
     page is scrolled. So a phone keeps the small pages' row on the last sheet, where it's empty,†
     and the button under the pad takes the focus without being scrolled to.
+26. After a click on the pad, or a switch by mouse or finger, Enter does what the button under the
+    pad says, or nothing if there's none. So does Space.† Only the keyboard leaves the focus on a
+    box,† which then answers Enter and Space, and keeps the focus after P or the menu key.
 
 ## The limits of saving
 

@@ -8,6 +8,7 @@ import ./picture/pen { pen_for }
 import ./picture/scene { Scene, draw_scene, draw_top_sheet }
 import ./picture/textures { Textures }
 import ./play
+import ./prompt
 import ./words
 
 live scene = Scene {
@@ -50,6 +51,7 @@ pub view Board() {
     role="img"
     aria-label={words.description(play.game)}
     on.mount={attach(element)}
+    on.mousedown.prevent={prompt.take_focus()}
     on.pointerdown={hand.put_down(event)}
     on.pointermove={hand.move(event)}
     on.pointerup={hand.lift(event)}

@@ -7,6 +7,7 @@ import ./dents { Pressure, Stroke }
 import ./game { Move, move_of }
 import ./keys
 import ./play
+import ./prompt
 import ./words
 
 pub view Panel() {
@@ -100,29 +101,36 @@ view SpentStroke(index: Int, stroke: Stroke) {
     before = copy play.game
     await sleep(hold_length)
     @last_press = :hold
+    prompt.take_focus()
 
     // As on the pad, a press is dropped if the game changes under it or a question covers it.
     if play.game == before and not play.restart.running { play.switch_pressure(index) }
   }
 
-  // Some phones ask for the menu during a hold, which has its own switch.
   fn right_click(pointer: PointerEvent) {
-    if @last_press == :other and not pointer.touch { play.switch_pressure(index) }
+    if @last_press == :other and not pointer.touch {
+      switch_pressure()
+    } else {
+      // Some phones focus the box and ask for the menu during a hold, which has its own switch.
+      prompt.take_focus()
+    }
   }
 
   fn press(key: KeyEvent) {
     @last_press = :other
-    if not keys.asks_to_switch(key) { return }
-    play.switch_pressure(index)
-    keep_focus()
+    if keys.asks_to_switch(key) { switch_pressure() }
   }
 
-  // A button that a switch brings up under the pad takes the focus, so this takes it back.
-  action keep_focus() {
-    restart if running
+  action switch_pressure() {
+    overlap if running
 
+    box = @button else return
+    had_focus = box.matches(":focus")
+    play.switch_pressure(index)
+
+    // A button that the switch brings up under the pad takes the focus, so this takes it back.
     await next_draw()
-    if @button is some(button) { button.focus(prevent_scroll: true) }
+    if had_focus { box.focus(prevent_scroll: true) }
   }
 
   <StrokeBox
@@ -164,6 +172,8 @@ view StrokeBox(effect: Str, page: Int, move: Move, more_tip: Str = "", ...button
     class="plain box {move.heading.name} {move.pressure.name}"
     aria-label={@label}
     data-tip="{@label}{more_tip}"
+    // Only the keyboard leaves the focus on a box, where Enter and Space would act on it.
+    on.mousedown.prevent={prompt.take_focus()}
     ...
   >
     <Icon name={icons.arrow_up}/>

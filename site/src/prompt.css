@@ -8,6 +8,9 @@
   font: 1.15rem/1.25 var(--font-heading);
 }
 
+/* With the focus here Enter does nothing, so there's nothing to point out. */
+.prompt:focus { outline: none }
+
 .prompt button {
   flex: none;
   font: 600 1rem var(--font-sans);

@@ -6,8 +6,16 @@ import ./pads { pads }
 import ./play
 import ./words
 
+var line: HTMLElement? = none
+
+// Leaves Enter to do what the button says, or nothing if there's none.
+pub fn take_focus() {
+  shown = @line else return
+  (shown.query_selector(".primary")?.as<HTMLElement>() else shown).focus(prevent_scroll: true)
+}
+
 pub view Prompt(on.browse) {
-  <div class="prompt">
+  <div class="prompt" tabindex="-1" on.mount={@line = element}>
     <p role="status">
       if advice.ask.running {
         "Thinking…"
