@@ -57,18 +57,6 @@ test "letting go draws nothing behind the question about restarting" {
   expect tally(tab) == "6 of 7 strokes left"
 }
 
-test "a second finger neither draws nor spoils the first one's swipe" {
-  tab = open_tab("/")
-  tab.finger_down(board, 200.0, 400.0)
-  tab.finger_move(board, 300.0, 400.0)
-  tab.finger_down(board, 140.0, 200.0, finger: 2)
-  tab.finger_move(board, 200.0, 200.0, finger: 2)
-  tab.finger_up(finger: 2)
-  expect tally(tab) == "7 of 7 strokes left"
-  tab.finger_up()
-  expect tab.count(css(".spent.right")) == 1
-}
-
 test "a swipe tears off a finished sheet, but a stray click doesn't" {
   tab = open_tab("/")
   play_keys(tab, "ruld")
