@@ -125,6 +125,8 @@ Rules 21 and 22 are the answer that was chosen, and are open to the owner's corr
 26. After a click on the pad, or a switch by mouse or finger, Enter does what the button under the
     pad says, or nothing if there's none. So does Space.† Only the keyboard leaves the focus on a
     box,† which then answers Enter and Space, and keeps the focus after P or the menu key.
+27. Two fingers on the pad never draw or tear. A second calls the swipe or tap off, whichever lifts
+    first. It doesn't stop the first from rubbing, and the pad doesn't zoom.
 
 ## The limits of saving
 

@@ -53,6 +53,7 @@ pub view Board() {
     on.mount={attach(element)}
     on.mousedown.prevent={prompt.take_focus()}
     on.pointerdown={hand.put_down(event)}
+    on.touchstart={hand.count_fingers(event.handle)}
     on.pointermove={hand.move(event)}
     on.pointerup={hand.lift(event)}
     on.pointercancel={hand.withdraw(event)}

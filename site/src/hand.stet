@@ -1,4 +1,5 @@
 // What a mouse, a finger or a pen does on the pad.
+import browser
 import ./game { Game, Move }
 import ./grid { Direction }
 import ./picture/layout { Point, badge_distance, badge_radius, center, point, whole_picture }
@@ -8,7 +9,13 @@ import ./play
 const shortest_swipe = 24.0
 
 // `game` is as it was when the press began.
-data Press { id: Int, origin: Point, game: Game, is_swipe: Bool = false }
+data Press {
+  id: Int,
+  origin: Point,
+  game: Game,
+  is_swipe: Bool = false,
+  is_called_off: Bool = false,
+}
 
 pub var pointer: Point? = none
 var last_press: Press? = none
@@ -31,6 +38,7 @@ pub live preview = if aim() is some(heading) {
 // A swipe aims the way that it goes. Otherwise the aim is from the pencil to the pointer.
 fn aim() -> Direction? {
   at = try @pointer
+  if @press is some(press) and press.is_called_off { return none }
   if @press is some(press) and press.is_swipe {
     return direction_of(at - press.origin, shortest_swipe)
   }
@@ -60,6 +68,13 @@ pub fn put_down(event: PointerEvent) {
   @pointer = position(event)
   @last_press = Press { id: event.id, origin: position(event), game: play.game }
   play.rub(position(event), position(event))
+}
+
+// A second finger calls off the swipe or the tap, though not the rubbing. The browser's count is
+// used because it includes a finger whose own press was ignored or dropped.
+pub fn count_fingers(touch: EventHandle) {
+  fingers = browser.event_of(touch)?.as<TouchEvent>()?.target_touches else return
+  if fingers.size > 1 and edit @last_press is some(held) { held.is_called_off = true }
 }
 
 pub fn move(event: PointerEvent) {
