@@ -1,7 +1,10 @@
-import test_tabs { BrowserTab, css, open_tab }
+import test_tabs { BrowserTab, css, open_tab, role, wait }
 import ./grid { Direction }
 import ./picture/layout { point, unit }
-import ./page_helpers { go_back_to_start, play_keys, prompt, restart_pad, tally }
+import ./page_helpers {
+  box, drawn, go_back_to_start, hit, middle_of, open_and_play, play_keys, prompt, restart_pad,
+  tally,
+}
 
 with test_tabs
 
@@ -20,8 +23,8 @@ test "the tally counts the strokes of every page, but not a push into a wall" {
 // this feels for them with the pointer, which hovers over a path only where that's drawn.
 fn arrow_heads(tab: BrowserTab, number: Int) -> List<Direction> {
   button = ".tally li:nth-child({number}) button"
-  (box, icon) = (tab.bounding_box(css(button)), tab.bounding_box(css("{button} svg")))
-  middle = point(icon.x - box.x + icon.width / 2.0, icon.y - box.y + icon.height / 2.0)
+  (frame, icon) = (tab.bounding_box(css(button)), tab.bounding_box(css("{button} svg")))
+  middle = point(icon.x - frame.x + icon.width / 2.0, icon.y - frame.y + icon.height / 2.0)
   Direction.all.filter(way => {
     [way.clockwise(), way.counterclockwise()].all(side => {
       // An icon is 24 units wide, and the middle of a barb is 3.5 ahead and 3.5 aside.
@@ -77,4 +80,15 @@ test "a box in the tally takes back its stroke and the later ones, and Restart t
   expect tally(tab) == "5 of 7 strokes left"
   restart_pad(tab)
   expect tally(tab) == "7 of 7 strokes left"
+}
+
+test "a click reaches Hard through the tooltip of the box above it" {
+  set_time_limit(120s)
+  tab = open_and_play("Palimpsest", "DLd rUlD Ud l")
+  tab.hover(box(9))
+  wait(1s)
+  expect tab.bounding_box(role(:tooltip)).overlaps(tab.bounding_box("Hard"))
+  hit(tab, :mouse, middle_of(tab, "Hard"))
+  tab.press("right")
+  expect drawn(tab) == "Mon: DLd rUlD Ud lR" and prompt(tab) == "Thursday is done."
 }
