@@ -92,3 +92,34 @@ test "a click reaches Hard through the tooltip of the box above it" {
   tab.press("right")
   expect drawn(tab) == "Mon: DLd rUlD Ud lR" and prompt(tab) == "Thursday is done."
 }
+
+test "the pointer reaches whatever lies under any tooltip" {
+  set_time_limit(120s)
+
+  // A scroll hides a tooltip, so the window with a phone's layout is tall enough to need none.
+  (width, height) = each((1280, 800), (800, 600))
+  tab = open_and_play("Palimpsest", "DLd rUlD Ud lr l")
+  tab.press("z")
+  tab.resize(width, height)
+  var covered = 0
+  icons = [role(:button, "Sound"), role(:button, "How to play")]
+  for owner in List.filled_by(12, i => box(i + 1)) + icons {
+    tab.hover(owner)
+    wait(1s)
+    tip = tab.bounding_box(role(:tooltip))
+    for control in tab.bounding_boxes(css("button, #board")).filter(it => it.overlaps(tip)) {
+      covered += 1
+      tab.hover(owner)
+      wait(1s)
+
+      // This is the middle of the part that's covered.
+      x = (max(tip.x, control.x) + min(tip.x + tip.width, control.x + control.width)) / 2.0
+      y = (max(tip.y, control.y) + min(tip.y + tip.height, control.y + control.height)) / 2.0
+      tab.point_at(css("main"), x, y - tab.bounding_box(css("main")).y)
+      expect tab.count(css("button:hover, #board:hover")) == 1
+      expect tab.bounding_box(css("button:hover, #board:hover")) == control
+    }
+  }
+
+  expect covered > 0
+}
