@@ -127,6 +127,7 @@ Rules 21 and 22 are the answer that was chosen, and are open to the owner's corr
     box,† which then answers Enter and Space, and keeps the focus after P or the menu key.
 27. Two fingers on the pad never draw or tear. A second calls the swipe or tap off, whichever lifts
     first. It doesn't stop the first from rubbing, and the pad doesn't zoom.
+28. A click on a button or a box reaches it, even where a tooltip was showing.
 
 ## The limits of saving
 

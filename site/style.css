@@ -81,6 +81,9 @@ nav button:first-child { flex: 1 }
 
 .quiet:enabled:hover { background: rgb(248 241 222 / 0.1) }
 
+/* A click goes through a tooltip, to whatever it covers. */
+.tip { pointer-events: none }
+
 dialog {
   width: 44rem;
   max-width: calc(100vw - 1.5rem);

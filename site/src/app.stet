@@ -94,6 +94,6 @@ view Page() {
     if @shows_shelf { <Shelf on.close={@shows_shelf = false}/> }
     if @shows_help { <Help on.close={@shows_help = false}/> }
     <div class="light question"><dialog.ConfirmDialog/></div>
-    <tooltips.Tooltips/>
+    <tooltips.Tooltips popup_class="tip"/>
   </main>
 }
