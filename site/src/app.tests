@@ -1,6 +1,8 @@
 import test_tabs { BoundingBox, BrowserTab, css, open_tab, wait }
 import ./helpers { played }
-import ./page_helpers { board, open_on_touch_screen, open_pad, play_keys, point_at, prompt, tally }
+import ./page_helpers {
+  board, open_on_touch_screen, open_pad, phones, play_keys, point_at, prompt, tally,
+}
 
 with test_tabs
 
@@ -84,9 +86,6 @@ test "clicking about at random breaks nothing" {
   play_keys(tab, "ruld")
   tab.run_random_steps(40)
 }
-
-// A phone that's upright, and one on its side.
-const phones = [(390, 700), (800, 380)]
 
 // All that it takes to play is in the window, with nothing scrolled and nothing overlapping.
 fn check_in_view(tab: BrowserTab, window: (Int, Int), sheets_below: Int) {

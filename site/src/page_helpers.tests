@@ -114,6 +114,9 @@ pub fn open_and_play(title: Str, letters: Str) -> BrowserTab {
   tab
 }
 
+// The sizes that README.md names: two phones that are upright, and one on its side.
+pub const phones = [(390, 700), (390, 844), (800, 380)]
+
 // A touch screen has taller buttons than a window of the same size.
 pub fn open_on_touch_screen(title: Str) -> BrowserTab {
   tab = open_blank_tab()

@@ -1,10 +1,8 @@
 // Playing moves nothing that a finger may be about to land on.
 import test_tabs { BoundingBox, BrowserTab, css, wait }
-import ./page_helpers { box, go_back_to_start, hit, kept, middle_of, open_for, prompt }
+import ./page_helpers { box, go_back_to_start, hit, kept, middle_of, open_for, phones, prompt }
 
 with test_tabs
-
-const phones = [(390, 700), (390, 844), (800, 380)]
 
 fn scroll(tab: BrowserTab, down: F64) {
   tab.scroll_by(css("main"), 0.0, down)
