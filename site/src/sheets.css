@@ -60,6 +60,8 @@ small {
     grid-auto-flow: column;
     gap: 0.5rem;
     justify-content: center;
+
+    /* That's a sheet and the two lines of its caption. */
     height: calc(var(--sheet-width) + 2.0625rem);
     padding: 0;
   }
