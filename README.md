@@ -35,8 +35,9 @@ It's written in Stet, whose pages are experimental, and has been tried only in C
 - Finishing a pad in the fewest strokes possible earns a star. A finished pad opens as it was left,
   and Restart is the way to play it afresh.
 
-On a phone, upright or on its side, the maze, the prompt, the buttons and the small pages that are
-still to come show together. The pad's note and the tally are below them.
+On a phone of 390×700 or 390×844, or 800×380 on its side, the maze, the prompt, the buttons and the
+small pages that are still to come show together. The pad's note and the tally are below them. On a
+shorter screen, such as 375×553, you have to scroll to see the small pages.
 
 Scores and strokes, drawn and kept, are saved in the browser. A reload returns to just after your
 last stroke.
@@ -91,9 +92,6 @@ Here a † marks a choice that was made where the owner's request was silent.
     saved, Redo makes only a game that could be played by hand, and that scores as if it had been.
 
 ### Switching a stroke's pressure
-
-The owner's request doesn't say what happens when the new dents steer a later stroke somewhere else.
-Rules 21 and 22 are the answer that was chosen, and are open to the owner's correction.
 
 18. Any drawn stroke can be switched, even with no strokes left or on a finished pad. It keeps its
     place, its day and its direction, and the choice of Light or Hard stays as it was. A switch is
@@ -223,17 +221,21 @@ These are only tested:
   prompts, the focus, a finger that scrolls, and the tooltip.
 - The top sheet's heading, by its length and by differing from the other days'.
 - That each step starts its sound while the sound is on, and none while it's off.
-- That the game is in view at 390×700 and at 800×380, on every page of every pad, and where the
-  columns stand at 1280×800.
+- That the game is in view at 390×700, 390×844 and 800×380, on every page of every pad, and where
+  the columns stand at 1280×800.
+- Rules 24 to 28: a second click or tap after each way of closing a dialog, and its two limits; that
+  nothing moves during play in those four windows; Enter after each kind of press, with and without
+  a button under the pad; two fingers, lifted in either order; and the pointer under each tooltip.
 
 Nothing checks how the sounds sound, the rest of the lettering on the canvas, the figures in the
 help, that a kept stroke's box looks unlike a drawn one's, or that the browser's menu stays shut on
-a drawn one. A phone's own long press is only imitated.
+a drawn one. A phone's own long press is only imitated, and all touch is emulated.
 
 ## The code
 
 It's all in site/src, with each file's tests beside it. redo.tests has whole sittings with kept
-strokes, and switching.tests with switches.
+strokes, and switching.tests with switches. steady.tests, enter.tests and pinch.tests are for rules
+25 to 27.
 
 | Part | Files |
 |-|-|
