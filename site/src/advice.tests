@@ -1,6 +1,8 @@
-import test_tabs { BrowserTab, open_tab, wait }
+import test_tabs { BrowserTab, css, open_tab, wait }
 import ./grid { Direction }
-import ./page_helpers { look_at, open_pad, play_keys, point_at, prompt, restart_pad, tally }
+import ./page_helpers {
+  box, drawn, open_and_play, look_at, open_pad, play_keys, point_at, prompt, restart_pad, tally,
+}
 
 with test_tabs
 
@@ -26,6 +28,17 @@ test "a hint says when the pad is lost, and offers to go back just far enough" {
   expect ask_hint(tab) == "The pad can't be finished from here."
   tab.click("Take back 2 strokes")
   expect tally(tab) == "4 of 7 strokes left" and ask_hint(tab) == "Try a light stroke up."
+}
+
+test "a hint doesn't try switches, so it gives up on a pad that one would finish" {
+  set_time_limit(120s)
+  tab = open_and_play("Light Touch", "lur uld r")
+  expect ask_hint(tab) == "The pad can't be finished from here."
+  expect tab.texts(css(".prompt button")) == ["Take back 7 strokes"]
+  tab.right_click(box(1))
+  expect drawn(tab) == "Mon: Lur uld r"
+  expect prompt(tab) == "Finished in 7 strokes, the fewest possible."
+  expect tab.texts(css(".prompt button")) == ["Next pad"]
 }
 
 test "between pages a hint only reassures, and a finished pad has none" {

@@ -2,7 +2,7 @@ import test_tabs { BrowserTab, css, wait }
 import ./page_helpers {
   Pointer, drawn, go_back_to_start, hit, kept, middle_of, open_and_play, open_for, tally,
 }
-import ./picture/layout { point }
+import ./picture/layout { Point, point }
 
 with test_tabs
 
@@ -130,4 +130,44 @@ test "Enter works at once, even after a click that was ignored" {
   for _ in 0..2 { hit(tab, :mouse, spot) }
   tab.press_in("Tear it off", "enter")
   expect tab.is_visible("Shade it")
+}
+
+// Returns the spot that was clicked.
+fn decline_to_restart(tab: BrowserTab) -> Point {
+  tab.click("Restart")
+  spot = middle_of(tab, "Keep my strokes")
+  hit(tab, :mouse, spot)
+  spot
+}
+
+fn swipe_left_slowly(tab: BrowserTab, from: Point) {
+  tab.point_at(css("main"), from.x, from.y)
+  tab.pointer_down()
+  wait(1s)
+  tab.point_at(css("main"), from.x - 80.0, from.y)
+  tab.pointer_up()
+}
+
+test "a swipe that begins as a second click is ignored, however long it takes" {
+  set_time_limit(120s)
+  tab = open_and_play("Bear Down", "lDrU ll")
+  go_back_to_start(tab)
+  spot = decline_to_restart(tab)
+  wait(200ms)
+  swipe_left_slowly(tab, spot)
+  expect tally(tab) == "8 of 8 strokes left" and kept(tab) == "Mon: lDrU ll"
+  swipe_left_slowly(tab, spot)
+  expect drawn(tab) == "Mon: l" and kept(tab) == "Mon: DrU ll"
+}
+
+test "a click somewhere else works, and ends the wait" {
+  set_time_limit(120s)
+  tab = open_and_play("Bear Down", "lDrU ll")
+  go_back_to_start(tab)
+  spot = decline_to_restart(tab)
+  wait(100ms)
+  tab.click("Hard")
+  wait(100ms)
+  hit(tab, :mouse, spot)
+  expect drawn(tab) == "Mon: D" and kept(tab) == "Tue: ll"
 }

@@ -1,7 +1,7 @@
 // What Enter and Space act on, once a mouse or a finger has been used.
 import test_tabs { BrowserTab, css, wait }
 import ./page_helpers {
-  board, box, drawn, kept, on_board, open_and_play, play_keys, prompt, top_sheet,
+  board, box, drawn, go_back_to_start, kept, on_board, open_and_play, play_keys, prompt, top_sheet,
 }
 
 with test_tabs
@@ -117,4 +117,29 @@ test "a box that's switched from the keyboard keeps the focus, and answers Enter
   expect tab.is_visible("Next pad") and tab.is_focused(box(1))
   tab.press(each("enter", "space"))
   expect drawn(tab) == "" and kept(tab) == "Mon: LDrU ll u"
+}
+
+test "Space tears and shades after a click on the pad, and P does nothing after a right click" {
+  set_time_limit(120s)
+  tab = open_and_play("First Impression", "ruld")
+  tab.click(board)
+  tab.press("space")
+  expect top_sheet(tab) == "Tuesday" and tab.is_visible("Shade it")
+  tab.right_click(box(2))
+  tab.press("p")
+  expect drawn(tab) == "Mon: rUld"
+  tab.press("space")
+  expect prompt(tab) == "The pale grooves will catch the pencil and steer it."
+}
+
+test "a click on a kept box leaves the keys to the button under the pad, or to nothing" {
+  set_time_limit(120s)
+  tab = open_and_play("Bear Down", "LDrU ll u")
+  go_back_to_start(tab)
+  tab.click(box(4))
+  tab.press("space")
+  expect top_sheet(tab) == "Tuesday" and tab.is_visible("Shade it")
+  tab.click(box(5))
+  for key in ["enter", "space", "p"] { tab.press(key) }
+  expect drawn(tab) == "Mon: LDrU l" and kept(tab) == "Tue: l u"
 }

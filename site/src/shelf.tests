@@ -1,5 +1,5 @@
 import test_tabs { css, open_tab }
-import ./page_helpers { open_pad, play_keys, prompt, settle, restart_pad, tally, top_sheet }
+import ./page_helpers { drawn, open_pad, play_keys, prompt, settle, restart_pad, tally, top_sheet }
 
 with test_tabs
 
@@ -96,6 +96,21 @@ test "saved moves that can't be read, or can't be made, are left out" {
   tab.store(:local, "progress", `{"last_pad": "Gone", ` + attempts + `}`)
   tab.reload()
   expect tally(tab) == "6 of 7 strokes left"
+}
+
+test "a damaged save starts afresh, and its text is copied aside at the next save" {
+  tab = open_tab("/")
+  play_keys(tab, "ruld d")
+  tab.store(:local, "progress", "not JSON")
+  tab.reload()
+  expect tally(tab) == "7 of 7 strokes left"
+  tab.click("Pad 1 of 12")
+  expect tab.is_visible("0 of 12 finished, 0 in the fewest strokes")
+  tab.press("escape")
+  expect tab.stored(:local, "progress.unread") is none
+  play_keys(tab, "r")
+  tab.reload()
+  expect drawn(tab) == "Mon: r" and tab.stored(:local, "progress.unread") == "not JSON"
 }
 
 test "the last pad leads back to the shelf" {

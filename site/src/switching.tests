@@ -85,6 +85,33 @@ test "a switch leaves it to the player to reach a ring that would drop strokes" 
   expect prompt(tab) == "Thursday is done." and kept(tab) == "Fri: l"
 }
 
+test "switching back redoes none of the strokes that the first switch kept" {
+  set_time_limit(120s)
+  tab = open_and_play("Palimpsest", "DLd rUlD Ud lr l")
+  for _ in 0..2 { tab.right_click(box(1)) }
+  expect drawn(tab) == "Mon: DLd rUlD U" and kept(tab) == "Wed: d lr l"
+  expect pencil(tab) == "Wednesday, column 2, row 2"
+  expect prompt(tab) == "That stroke now ends somewhere else."
+  tab.press("a")
+  expect prompt(tab) == "Finished in 12 strokes, the fewest possible."
+}
+
+test "the warning about the ring ends with a switch back, or with a reload" {
+  set_time_limit(120s)
+  tab = open_and_play("Palimpsest", "DLd rUlD Ud lr l")
+  tab.right_click(box(7))
+  if each(true, false) {
+    tab.right_click(box(7))
+    expect drawn(tab) == "Mon: DLd rUlD Ud" and pencil(tab) == "Thursday, column 5, row 4"
+    expect prompt(tab) == "The pale grooves will catch the pencil and steer it."
+  } else {
+    tab.reload()
+    expect drawn(tab) == "Mon: DLd rUld Ud" and prompt(tab) == "Wednesday is done."
+  }
+
+  expect kept(tab) == "Thu: lr l"
+}
+
 test "a switch that finishes the pad earns its score" {
   set_time_limit(120s)
   tab = open_and_play("Bear Down", "lDrU ll u")
