@@ -71,7 +71,7 @@ pub fn Attempt.draw(edit self, move: Move) -> ignorable Bool {
   // A stroke replaces the day's next kept one if it goes the same way. If it goes another, or
   // reaches the ring, it drops them all.
   claim if result {
-    if waiting.first()?.move.heading == move.heading and @game.pencil() != @game.maze().goal {
+    if waiting.first()?.move.heading == move.heading and @game.pencil() != @game.maze().ring {
       kept_on(today, @kept) == waiting[1..]
     } else {
       kept_on(today, @kept).is_empty()
@@ -177,7 +177,7 @@ spec fn is_redone(next: KeptStroke, before: Attempt, after: Attempt, snag: Snag?
     and made.pressure == next.move.pressure
     and made.path == sheet.slide(push)
     and (if made.end() == next.end { snag is none } else { snag == :ended_elsewhere })
-    and if made.end() == sheet.maze.goal {
+    and if made.end() == sheet.maze.ring {
       after.kept == before.kept.filter(it => it.page != next.page)
     } else {
       after.kept == before.kept[1..]
@@ -278,15 +278,15 @@ proof fn redo_retraces(before: Attempt, after: Attempt, snag: Snag?, earlier: At
   prove before.kept[1..] == earlier.game.strokes[at + 1..].map(keep) + earlier.kept
 
   // Reaching the ring drops nothing, since all that came after it belongs to later days.
-  prove if stroke.end() == before.game.pad.mazes[stroke.page].goal {
+  prove if stroke.end() == before.game.pad.mazes[stroke.page].ring {
     every later in earlier.game.strokes[at + 1..] { later.page > stroke.page }
   }
 
-  prove if stroke.end() == before.game.pad.mazes[stroke.page].goal {
+  prove if stroke.end() == before.game.pad.mazes[stroke.page].ring {
     every later in earlier.kept { later.page > stroke.page }
   }
 
-  prove if stroke.end() == before.game.pad.mazes[stroke.page].goal {
+  prove if stroke.end() == before.game.pad.mazes[stroke.page].ring {
     every later in before.kept[1..] { later.page > stroke.page }
   }
 
@@ -403,7 +403,7 @@ fn Attempt.redraw_at_other_pressure(edit self, index: Size) {
   prove @game.strokes[index].path == stroke.path
 
   // Reaching the ring drops nothing, since all that came after it belongs to later days.
-  prove if stroke.end() == @game.maze().goal {
+  prove if stroke.end() == @game.maze().ring {
     every later in before.game.strokes[index + 1..] { later.page > stroke.page }
   }
 
@@ -432,7 +432,7 @@ fn Attempt.would_redo_drop_strokes(self) -> Bool {
   claim result == (@game.phase() == :drawing and is_ring_early(self))
 
   [next, following, ..] = @kept else return false
-  following.page == next.page and @game.preview(next.move)?.end() == @game.maze().goal
+  following.page == next.page and @game.preview(next.move)?.end() == @game.maze().ring
 }
 
 spec fn is_ring_early(attempt: Attempt) -> Bool {
@@ -440,7 +440,7 @@ spec fn is_ring_early(attempt: Attempt) -> Bool {
   if kept.size < 2 or kept[1].page != kept[0].page { return false }
   sheet = Sheet { maze: game.pad.mazes[game.page], dents: dents_on(game.page, game.strokes) }
   path = sheet.slide(Step { from: game.pencil(), heading: kept[0].move.heading })
-  path.last() is some(last) and last.to() == sheet.maze.goal
+  path.last() is some(last) and last.to() == sheet.maze.ring
 }
 
 // The day and direction of every stroke that the player has, drawn or kept, in order.
@@ -506,7 +506,7 @@ proof fn redo_follows_switch(
   prove now.kept[1..] == earlier.game.strokes[at + 1..].map(keep) + earlier.kept
 
   // Reaching the ring drops nothing, since it isn't early.
-  prove if after.game.strokes[at].end() == now.game.maze().goal {
+  prove if after.game.strokes[at].end() == now.game.maze().ring {
     every later in now.kept[1..] { later.page > stroke.page }
   }
 

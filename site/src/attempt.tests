@@ -142,7 +142,7 @@ fn Model.draw(edit self, move: Move) -> ignorable Bool {
   if not @game.draw(move) { return false }
   edit today = @days[@game.page]
   if today.first()?.move.heading == move.heading { _ = today.remove(0) } else { today.clear() }
-  if @game.pencil() == @game.maze().goal { today.clear() }
+  if @game.pencil() == @game.maze().ring { today.clear() }
   true
 }
 

@@ -29,7 +29,7 @@ pub type Game {
   // Every page draws on the one allowance.
   claim @strokes.size <= @pad.allowance
   claim 0 <= @page < @pad.mazes.size
-  // No sheet is skipped: a stroke had reached each one's goal before any below it came to the top.
+  // No sheet is skipped: a stroke had reached each one's ring before any below it came to the top.
   claim solves_all_above(@page, @pad, @strokes)
   claim every i, stroke in @strokes {
     0 <= stroke.page < @pad.mazes.size and solves_all_above(stroke.page, @pad, @strokes[..i])
@@ -50,10 +50,10 @@ pub type Game {
   claim every i, stroke in @strokes {
     stroke.page <= @page and (every j in 0..i { @strokes[j].page <= stroke.page })
   }
-  // Nothing more is drawn on a page once its goal has been reached.
+  // Nothing more is drawn on a page once its ring has been reached.
   claim every i, stroke in @strokes {
     every j in 0..i {
-      if @strokes[j].page == stroke.page { @strokes[j].end() != @pad.mazes[stroke.page].goal }
+      if @strokes[j].page == stroke.page { @strokes[j].end() != @pad.mazes[stroke.page].ring }
     }
   }
   // A sheet is shaded before it's drawn on.
@@ -70,7 +70,7 @@ spec fn solves_all_above(page: Int, pad: Pad, strokes: [Stroke]) -> Bool {
 }
 
 pub spec fn solves(page: Int, maze: Maze, strokes: [Stroke]) -> Bool {
-  any stroke in strokes { stroke.page == page and stroke.end() == maze.goal }
+  any stroke in strokes { stroke.page == page and stroke.end() == maze.ring }
 }
 
 spec fn was_steered(stroke: Stroke, pad: Pad, before: [Stroke]) -> Bool {
@@ -111,7 +111,7 @@ pub fn Game.strokes_left(self) -> Int { @pad.allowance - @strokes.size }
 pub fn Game.is_page_solved(self) -> Bool {
   claim result == solves(@page, @pad.mazes[@page], @strokes)
 
-  @strokes.last() is some(last) and last.page == @page and last.end() == @maze().goal
+  @strokes.last() is some(last) and last.page == @page and last.end() == @maze().ring
 }
 
 // The first page whose ring hasn't been reached. On a finished pad, it's one past the last.
@@ -127,7 +127,7 @@ pub fn Game.phase(self) -> Phase {
   spec is_page_solved = solves(@page, @pad.mazes[@page], @strokes)
   spec has_strokes = @strokes.size < @pad.allowance
 
-  // Reaching every goal finishes the pad, even with the last stroke of the allowance.
+  // Reaching every ring finishes the pad, even with the last stroke of the allowance.
   claim (result == :finished) == is_pad_solved
   claim (result == :out_of_strokes) == (not is_pad_solved and not has_strokes)
 
@@ -319,7 +319,7 @@ pub proof fn top_sheet_follows_last_stroke(game: Game) {
     not game.needs_shading
   } else {
     game.page == last.page + 1
-      and last.end() == game.pad.mazes[last.page].goal
+      and last.end() == game.pad.mazes[last.page].ring
       and game.strokes.size < game.pad.allowance
   }
 

@@ -13,7 +13,7 @@ const corners = Pad {
     + + + +  + + + +  + + + +
     |     |  |     |  |     |
     + + + +  + + + +  + + + +
-    |    G|  |    G|  |    G|
+    |    O|  |    O|  |    O|
     +-+-+-+  +-+-+-+  +-+-+-+
     """),
 }

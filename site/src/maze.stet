@@ -1,7 +1,7 @@
 // The maze on one page, and how it's read from a drawing.
 import ./grid { Cell, Edge, Step }
 
-pub data Maze { size: Int, start: Cell, goal: Cell, walls: Set<Edge> = Set() }
+pub data Maze { size: Int, start: Cell, ring: Cell, walls: Set<Edge> = Set() }
 
 pub fn Maze.contains(self, cell: Cell) -> Bool {
   0 <= cell.column < @size and 0 <= cell.row < @size
@@ -11,12 +11,12 @@ pub fn Maze.allows(self, step: Step) -> Bool {
   @contains(step.to()) and not @walls.has(step.edge())
 }
 
-// Reads square mazes that are drawn side by side, two spaces apart. S is a start and G is a goal.
+// Reads square mazes that are drawn side by side, two spaces apart. S is a start and O is a ring.
 //
 //     +-+-+  +-+-+
-//     |S|G|  |S  |
+//     |S|O|  |S  |
 //     + + +  +-+ +
-//     |   |  |G  |
+//     |   |  |O  |
 //     +-+-+  +-+-+
 pub fn read_mazes(drawing: Str) -> List<Maze> {
   lines = drawing.lines()
@@ -37,7 +37,7 @@ fn read_maze(lines: [Str]) -> Maze {
     }
   }
 
-  Maze { size: lines.size / 2, start: find_mark(lines, 'S'), goal: find_mark(lines, 'G'), walls }
+  Maze { size: lines.size / 2, start: find_mark(lines, 'S'), ring: find_mark(lines, 'O'), walls }
 }
 
 fn find_mark(lines: [Str], mark: u8) -> Cell {

@@ -3,9 +3,9 @@ import ./grid { Direction }
 
 const pair = read_mazes("""
   +-+-+  +-+-+
-  |S|G|  |  S|
+  |S|O|  |  S|
   + + +  +-+ +
-  |   |  |G  |
+  |   |  |O  |
   +-+-+  +-+-+
   """)
 
@@ -13,10 +13,10 @@ fn exits(maze: Maze, column: Int, row: Int) -> List<Direction> {
   Direction.all.filter(heading => maze.allows(Step { from: Cell { column, row }, heading }))
 }
 
-test "each maze in a drawing has its own start and goal" {
+test "each maze in a drawing has its own start and ring" {
   expect pair.map(maze => maze.size) == [2, 2]
   expect pair.map(maze => maze.start) == [Cell { column: 0, row: 0 }, Cell { column: 1, row: 0 }]
-  expect pair.map(maze => maze.goal) == [Cell { column: 1, row: 0 }, Cell { column: 0, row: 1 }]
+  expect pair.map(maze => maze.ring) == [Cell { column: 1, row: 0 }, Cell { column: 0, row: 1 }]
 }
 
 test "a wall blocks both of its sides, and so does the border" {
@@ -31,7 +31,7 @@ test "any maze that's drawn is read with just its own walls" (seed: u64) {
   walls_right = List.filled_by(size * size, i => i % size == size - 1 or rng.below(3) == 0)
   walls_below = List.filled_by(size * size, i => i / size == size - 1 or rng.below(3) == 0)
   var marks =
-    List.filled_by(size * size, i => if i == 0 { "S" } else if i == 1 { "G" } else { " " })
+    List.filled_by(size * size, i => if i == 0 { "S" } else if i == 1 { "O" } else { " " })
   rng.shuffle(edit marks)
 
   var drawing = "+" + "-+".repeat(size)
@@ -47,7 +47,7 @@ test "any maze that's drawn is read with just its own walls" (seed: u64) {
 
   maze = read_mazes(drawing)[0]
   expect marks[maze.start.row * size + maze.start.column] == "S"
-  expect marks[maze.goal.row * size + maze.goal.column] == "G"
+  expect marks[maze.ring.row * size + maze.ring.column] == "O"
   for i in 0..size * size {
     ways = exits(maze, i % size, i / size)
     expect ways.has(:right) != walls_right[i] and ways.has(:down) != walls_below[i]

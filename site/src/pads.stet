@@ -13,11 +13,11 @@ pub const pads: List<Pad> = [
       +-+-+-+-+  +-+-+-+-+
       | |     |  |       |
       + + +-+ +  + + +-+ +
-      | |G  | |  | | |   |
+      | |O  | |  | | |   |
       + + + + +  + + + + +
       |   |   |  |   |S| |
       + + +-+ +  + + + + +
-      |S      |  |G  |   |
+      |S      |  |O  |   |
       +-+-+-+-+  +-+-+-+-+
       """),
   },
@@ -33,11 +33,11 @@ pub const pads: List<Pad> = [
       + + + + + +  + + +-+ + +  + +-+ + + +
       |  S  | | |  |   |     |  |   | | | |
       + + +-+ + +  + + + +-+-+  + + + + + +
-      | |       |  |G        |  | |S  |   |
+      | |       |  |O        |  | |S  |   |
       + + + +-+ +  +-+ + + + +  + +-+-+ + +
-      |       |G|  |    S| | |  |         |
+      |       |O|  |    S| | |  |         |
       + +-+-+ + +  + + +-+ + +  +-+ + +-+ +
-      |         |  |         |  |G        |
+      |         |  |         |  |O        |
       +-+-+-+-+-+  +-+-+-+-+-+  +-+-+-+-+-+
       """),
   },
@@ -48,7 +48,7 @@ pub const pads: List<Pad> = [
     fewest: 5,
     mazes: read_mazes("""
       +-+-+-+-+-+  +-+-+-+-+-+
-      |   |  G  |  |  G|     |
+      |   |  O  |  |  O|     |
       + + + +-+ +  + + + + + +
       |  S      |  |   |  S| |
       + + +-+ + +  + + +-+ + +
@@ -70,11 +70,11 @@ pub const pads: List<Pad> = [
       +-+-+-+-+-+  +-+-+-+-+-+  +-+-+-+-+-+
       |         |  |   |     |  |   |     |
       +-+ +-+-+ +  + + + + + +  + + + + + +
-      |      G  |  |     |   |  |   |   | |
+      |      O  |  |     |   |  |   |   | |
       + + + +-+-+  + + + +-+ +  + +-+ + + +
-      | |   |   |  | | |     |  |G      | |
+      | |   |   |  | | |     |  |O      | |
       + + +-+ + +  + + + +-+ +  + +-+ +-+ +
-      |        S|  |  G  |  S|  |     |S  |
+      |        S|  |  O  |  S|  |     |S  |
       + + +-+-+ +  + +-+ + + +  + +-+ + + +
       |         |  |     |   |  |     |   |
       +-+-+-+-+-+  +-+-+-+-+-+  +-+-+-+-+-+
@@ -90,11 +90,11 @@ pub const pads: List<Pad> = [
       +-+-+-+-+-+  +-+-+-+-+-+
       |     |   |  |   |     |
       + +-+ + + +  + + + + + +
-      | |   |   |  | |      G|
+      | |   |   |  | |      O|
       + + +-+ + +  + +-+-+ +-+
       |  S      |  |         |
       +-+-+ + + +  + + + +-+ +
-      |   | |G  |  | | | |S  |
+      |   | |O  |  | | | |S  |
       + + + +-+ +  + + + + + +
       |         |  |     |   |
       +-+-+-+-+-+  +-+-+-+-+-+
@@ -109,11 +109,11 @@ pub const pads: List<Pad> = [
       +-+-+-+-+-+  +-+-+-+-+-+  +-+-+-+-+-+
       |     |   |  |     |   |  |     |   |
       + +-+ + + +  + +-+ + + +  + +-+ + + +
-      |        S|  |  G      |  | |      S|
+      |        S|  |  O      |  | |      S|
       + +-+ + + +  + +-+-+ + +  + + + + +-+
-      | |  G|   |  |      S  |  |         |
+      | |  O|   |  |      S  |  |         |
       + + +-+ +-+  +-+ +-+-+ +  + +-+ +-+ +
-      |   |     |  |   |   | |  | |    G  |
+      |   |     |  |   |   | |  | |    O  |
       + +-+ + + +  + + + + + +  + + +-+-+ +
       |     |   |  |     |   |  |   |     |
       +-+-+-+-+-+  +-+-+-+-+-+  +-+-+-+-+-+
@@ -126,15 +126,15 @@ pub const pads: List<Pad> = [
     fewest: 10,
     mazes: read_mazes("""
       +-+-+-+-+-+  +-+-+-+-+-+  +-+-+-+-+-+  +-+-+-+-+-+
-      |     |   |  |     |   |  |G        |  | |    S  |
+      |     |   |  |     |   |  |O        |  | |    S  |
       + + + + + +  + + + + + +  +-+ + + + +  + + + + + +
-      | |   |   |  |  G|     |  |     | | |  |G| |     |
+      | |   |   |  |  O|     |  |     | | |  |O| |     |
       + + + +-+ +  +-+-+ +-+ +  + + + + + +  + +-+ +-+ +
       |      S  |  |         |  | |       |  |   |     |
       +-+-+ +-+-+  + +-+-+ +-+  + +-+-+-+-+  +-+ + + +-+
       |         |  |     |   |  |  S|     |  |         |
       + +-+ + + +  + + + + + +  + + + + + +  + + + + + +
-      |    G  | |  |    S|   |  |     |   |  | |   |   |
+      |    O  | |  |    S|   |  |     |   |  | |   |   |
       +-+-+-+-+-+  +-+-+-+-+-+  +-+-+-+-+-+  +-+-+-+-+-+
       """),
   },
@@ -149,13 +149,13 @@ pub const pads: List<Pad> = [
       + + + + + + +  + + + + + + +  + + + + + + +
       | |S        |  | |         |  |         | |
       + +-+-+ + + +  + + + + +-+ +  +-+ + + + + +
-      | |         |  |   | |G    |  |     |     |
+      | |         |  |   | |O    |  |     |     |
       + +-+-+ +-+ +  + +-+ + +-+ +  + +-+-+ + +-+
-      |   |     | |  | |         |  |     |    G|
+      |   |     | |  | |         |  |     |    O|
       + +-+ + + + +  + + + + + + +  +-+-+ + + + +
       |     |     |  |       |   |  |   |     | |
       +-+ +-+ + + +  +-+-+-+-+-+ +  + + + + +-+ +
-      |      G    |  |      S    |  |     |     |
+      |      O    |  |      S    |  |     |     |
       +-+-+-+-+-+-+  +-+-+-+-+-+-+  +-+-+-+-+-+-+
       """),
   },
@@ -166,7 +166,7 @@ pub const pads: List<Pad> = [
     fewest: 8,
     mazes: read_mazes("""
       +-+-+-+-+-+-+  +-+-+-+-+-+-+  +-+-+-+-+-+-+
-      |      G    |  |   |       |  |  G        |
+      |      O    |  |   |       |  |  O        |
       +-+ +-+ + + +  + + + + +-+ +  + + +-+-+ + +
       |     |   | |  |     |     |  |   |     | |
       + + +-+ +-+ +  + +-+ + + + +  +-+-+ + + + +
@@ -174,7 +174,7 @@ pub const pads: List<Pad> = [
       + + + + + + +  + +-+ + + + +  + +-+ +-+-+ +
       |       |   |  |           |  |  S| |     |
       +-+ + +-+ + +  + +-+-+ + + +  + + + + +-+ +
-      |S        | |  | |     |G  |  |           |
+      |S        | |  | |     |O  |  |           |
       + +-+ + + + +  + + + + + + +  + + + + + + +
       |   |   |   |  | |S    |   |  |       |   |
       +-+-+-+-+-+-+  +-+-+-+-+-+-+  +-+-+-+-+-+-+
@@ -187,11 +187,11 @@ pub const pads: List<Pad> = [
     fewest: 11,
     mazes: read_mazes("""
       +-+-+-+-+-+-+  +-+-+-+-+-+-+  +-+-+-+-+-+-+  +-+-+-+-+-+-+
-      |   |       |  |      G|   |  |     |     |  |   |       |
+      |   |       |  |      O|   |  |     |     |  |   |       |
       + + +-+-+ + +  + +-+-+ + + +  + + + + +-+ +  + + + +-+ + +
-      |         | |  |         | |  |    G| |   |  |  G  |   | |
+      |         | |  |         | |  |    O| |   |  |  O  |   | |
       + +-+ + + + +  + +-+ + +-+ +  + + + + + + +  + + +-+ +-+ +
-      |      G|   |  | |     |   |  |     |     |  |     |     |
+      |      O|   |  | |     |   |  |     |     |  |     |     |
       +-+-+ + + + +  +-+ + + + + +  + +-+ + +-+ +  +-+-+ + +-+ +
       |     |     |  |       |   |  |   | |    S|  |         | |
       + + + + + + +  + +-+ + +-+ +  + + + + +-+ +  + + + + + + +
@@ -214,13 +214,13 @@ pub const pads: List<Pad> = [
       + + +-+ + + + +  + +-+-+-+ + + +  + +-+ + + + +-+  + +-+ + + + + +
       |   |       | |  |   |       | |  | |   |   |   |  | |         | |
       + + + +-+ +-+ +  + + + + + + + +  + + + + + +-+ +  + + + + + + +-+
-      |   |G| |     |  |     |   |   |  | | | |       |  |     |   |  G|
+      |   |O| |     |  |     |   |   |  | | | |       |  |     |   |  O|
       + + + + +-+ + +  + +-+-+ + + + +  + + + + + +-+-+  + + + + + +-+ +
-      |       |   | |  |   |      G  |  |             |  |       |     |
+      |       |   | |  |   |      O  |  |             |  |       |     |
       + + + + + + + +  +-+ + + + + + +  +-+-+ + + + + +  + + +-+-+ + + +
       | |   |       |  | |     | |   |  |       |     |  |S    |     | |
       + + + +-+ +-+ +  + +-+ + + +-+ +  + + + + + + + +  + +-+ + +-+-+ +
-      |   |         |  |             |  | |S      |  G|  |       |     |
+      |   |         |  |             |  | |S      |  O|  |       |     |
       +-+-+-+-+-+-+-+  +-+-+-+-+-+-+-+  +-+-+-+-+-+-+-+  +-+-+-+-+-+-+-+
       """),
   },
@@ -233,15 +233,15 @@ pub const pads: List<Pad> = [
       +-+-+-+-+-+-+  +-+-+-+-+-+-+  +-+-+-+-+-+-+  +-+-+-+-+-+-+  +-+-+-+-+-+-+
       |           |  |     |     |  |           |  |           |  |   |      S|
       + + + + + + +  + + + + + + +  + +-+ +-+ + +  + + + +-+ + +  + + + +-+ + +
-      |  S        |  | |         |  |   |   | | |  |G|   |     |  |G    |   | |
+      |  S        |  | |         |  |   |   | | |  |O|   |     |  |O    |   | |
       +-+ + + + + +  + +-+ + + + +  + + + + + + +  +-+-+ + + + +  +-+ + + + + +
       | | |     | |  | |S  | |   |  |   |   |   |  |     |   | |  |   |       |
       + + + + +-+ +  + +-+-+ + +-+  + + + +-+-+ +  + +-+ +-+-+ +  + +-+ + +-+ +
-      |   |     | |  |          G|  |   |  G    |  |        S| |  |           |
+      |   |     | |  |          O|  |   |  O    |  |        S| |  |           |
       + +-+-+-+ + +  + + + + + + +  + +-+ + +-+ +  + +-+ + + + +  + +-+-+ + + +
       | | |       |  | |   |     |  |           |  | |         |  |       |   |
       + + + +-+ + +  + + + + +-+ +  + +-+ + + + +  + + +-+ + + +  + + + + +-+ +
-      |G  |       |  |   |   |   |  |S    |     |  |           |  | |   |     |
+      |O  |       |  |   |   |   |  |S    |     |  |           |  | |   |     |
       +-+-+-+-+-+-+  +-+-+-+-+-+-+  +-+-+-+-+-+-+  +-+-+-+-+-+-+  +-+-+-+-+-+-+
       """),
   },

@@ -71,18 +71,18 @@ pub fn Sheet.slide(self, push: Step) -> List<Step> {
   claim every step in result { not is_blocked(@maze, step) }
   claim result.is_empty() == is_blocked(@maze, push)
 
-  // It stops at the goal, at its own line or at a wall, and nowhere else.
+  // It stops at the ring, at its own line or at a wall, and nowhere else.
   claim every i in 1..result.size { not @halts_after(result[..i]) }
   claim if result.last() is some(last) { @halts_after(result) or @steer(last) is none }
 
   // It never stops early, while the paper could still steer it on to somewhere.
   claim if result.last() is some(last) and @steer(last) is not none {
-    last.to() == @maze.goal or (any step in result { step.from == last.to() })
+    last.to() == @maze.ring or (any step in result { step.from == last.to() })
   }
 
-  // It never overshoots the goal, and never leaves a cell twice.
+  // It never overshoots the ring, and never leaves a cell twice.
   claim every i in 1..result.size {
-    result[i].from != @maze.goal and (every j in 0..i { result[j].from != result[i].from })
+    result[i].from != @maze.ring and (every j in 0..i { result[j].from != result[i].from })
   }
 
   if not @maze.allows(push) { return [] }
@@ -104,10 +104,10 @@ spec fn is_blocked(maze: Maze, step: Step) -> Bool {
   is_outside or (any wall in maze.walls { wall == step.edge() })
 }
 
-// A ring of grooves would carry the pencil round forever, so a stroke ends where it meets itself.
+// A loop of grooves would carry the pencil round forever, so a stroke ends where it meets itself.
 fn Sheet.halts_after(self, path: [Step]) -> Bool {
   end = path[path.size - 1].to()
-  end == @maze.goal or path.any(step => step.from == end)
+  end == @maze.ring or path.any(step => step.from == end)
 }
 
 // Steps that each leave a different cell of a maze can't outnumber its cells.

@@ -1,7 +1,7 @@
 import ./dents { Pressure, Stroke, dents_on }
 import ./grid { Cell }
 
-const open_field = Maze { size: 5, start: cell(0, 2), goal: cell(4, 4) }
+const open_field = Maze { size: 5, start: cell(0, 2), ring: cell(4, 4) }
 
 fn cell(column: Int, row: Int) -> Cell { Cell { column, row } }
 
@@ -27,11 +27,11 @@ fn with_wall(from: Cell, heading: Direction) -> Maze {
   Maze { ..open_field, walls: Set.of([Step { from, heading }.edge()]) }
 }
 
-test "on flat paper the pencil slides to the border, a wall or the goal" {
+test "on flat paper the pencil slides to the border, a wall or the ring" {
   expect ride([]) == "rrrr"
   expect ride([], maze: with_wall(cell(2, 2), :right)) == "rr"
   expect ride([], maze: with_wall(cell(0, 2), :right)) == ""
-  expect ride([], maze: Maze { ..open_field, goal: cell(3, 2) }) == "rrr"
+  expect ride([], maze: Maze { ..open_field, ring: cell(3, 2) }) == "rrr"
 }
 
 test "it follows a groove round corners, and slides on when that ends" {

@@ -29,7 +29,7 @@ pub fn shortest_finish(game: Game) -> List<Move>? {
 }
 
 // Pressure makes no difference on a stroke's own page. So this finds a page's routes first, and
-// only tries the pressures of those that reach the goal.
+// only tries the pressures of those that reach the ring.
 fn finish(pad: Pad, drawn: [Stroke], page: Int, from: Cell, budget: Int) -> List<Stroke>? {
   pages_below = pad.mazes.size - page - 1
   sheet = Sheet { maze: pad.mazes[page], dents: dents_on(page, drawn) }
@@ -48,10 +48,10 @@ fn finish(pad: Pad, drawn: [Stroke], page: Int, from: Cell, budget: Int) -> List
   none
 }
 
-// Every way to the goal in `limit` strokes or fewer. Those that double back count too, since going
+// Every way to the ring in `limit` strokes or fewer. Those that double back count too, since going
 // over a line again deepens its groove.
 fn routes(sheet: Sheet, page: Int, from: Cell, limit: Int) -> List<List<Stroke>> {
-  if from == sheet.maze.goal { return [[]] }
+  if from == sheet.maze.ring { return [[]] }
   if limit <= 0 { return [] }
 
   var found = List<List<Stroke>>()

@@ -17,7 +17,7 @@ const tight = Pad {
     + + + +  +-+ + +  + + + +
     |     |  |     |  |     |
     + + + +  + + + +  + + + +
-    |    G|  |    G|  |    G|
+    |    O|  |    O|  |    O|
     +-+-+-+  +-+-+-+  +-+-+-+
     """),
 }
@@ -48,7 +48,7 @@ fn small_maze(seed: Int) -> Maze {
   var cells = List.filled_by(9, i => Cell { column: i % 3, row: i / 3 })
   rng.shuffle(edit cells)
   walls = Set.of(List.filled_by(4, _ => Edge { x: rng.below(5), y: rng.below(5) }))
-  Maze { size: 3, start: cells[0], goal: cells[1], walls }
+  Maze { size: 3, start: cells[0], ring: cells[1], walls }
 }
 
 test "the solver agrees with trying every move" {

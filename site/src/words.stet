@@ -51,7 +51,7 @@ pub fn description(game: Game) -> Text {
   maze = game.maze()
   exits = Direction.all.filter(heading => maze.allows(Step { from: game.pencil(), heading }))
   "{day(game.page)}'s maze. The pencil is at {place(game.pencil())}, and the ring is at "
-    + "{place(maze.goal)}. Open ways: {exits.map(it => it.name).join(", ")}."
+    + "{place(maze.ring)}. Open ways: {exits.map(it => it.name).join(", ")}."
 }
 
 fn place(cell: Cell) -> Text { "column {cell.column + 1}, row {cell.row + 1}" }

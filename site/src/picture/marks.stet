@@ -22,7 +22,7 @@ pub fn draw_maze(pen: Pen, maze: Maze, weight: F64 = 1.0) {
 
   pen.stroke_style = red_ink
   pen.line_width = 5.5 * weight
-  begin_circle(pen, center(maze, maze.goal), cell_width(maze) * 0.26)
+  begin_circle(pen, center(maze, maze.ring), cell_width(maze) * 0.26)
   pen.stroke()
 }
 
