@@ -37,10 +37,10 @@ claim never uses Attempt.new except [Progress.resume]
 // a hint's button, which say how far they go.
 claim before play.start_again() { dialog.confirm returned true }
 claim never uses Attempt.start_again except [play.start_again]
-claim never uses play.rewind except [play.undo, panel.SpentStroke, prompt.Prompt]
+claim never uses play.rewind except [play.undo, panel.DrawnBox, prompt.Prompt]
 
 // A switch may take strokes back too, so only a drawn stroke's box makes one.
-claim never uses play.switch_pressure except [panel.SpentStroke]
+claim never uses play.switch_pressure except [panel.DrawnBox]
 
 // Nothing else can write over the player's progress.
 claim never uses Storage.set except [play.save, play.open, sound.toggle]

@@ -32,9 +32,9 @@ test "keys make no strokes behind the rules, and work again once those are close
   tab.press("right")
   expect tab.is_visible("If they tie, it goes straight on.")
   tab.press("escape")
-  expect tab.count(css(".spent")) == 0
+  expect tab.count(css(".drawn")) == 0
   tab.press("right")
-  expect tab.count(css(".spent")) == 1
+  expect tab.count(css(".drawn")) == 1
 }
 
 test "the help explains kept strokes, and lists the keys that redo them" {
@@ -51,7 +51,7 @@ test "a key that's held down acts only once" {
   tab.key_down("z")
   tab.key_repeat("z")
   tab.key_up("z")
-  expect tab.count(css(".spent")) == 2
+  expect tab.count(css(".drawn")) == 2
 }
 
 test "the arrow keys neither tear a sheet off nor draw on one that isn't shaded" {
@@ -59,7 +59,7 @@ test "the arrow keys neither tear a sheet off nor draw on one that isn't shaded"
   play_keys(tab, "ruldd")
   tab.click("Tear it off")
   tab.press("down")
-  expect tab.is_visible("Shade it") and tab.count(css(".spent")) == 4
+  expect tab.is_visible("Shade it") and tab.count(css(".drawn")) == 4
 }
 
 test "the thickest pad fits a phone, with the pressures on the first screen" {
@@ -161,7 +161,7 @@ test "the row of buttons fits a smaller phone too" {
 }
 
 fn check_both_ways_up(tab: BrowserTab, game: Game) {
-  expect tab.count(css(".spent")) == game.strokes.size
+  expect tab.count(css(".drawn")) == game.strokes.size
   for phone in phones {
     tab.resize(phone.0, phone.1)
     check_in_view(tab, phone, game.pad.mazes.size - game.page - 1)

@@ -57,7 +57,7 @@ spec fn kept_on(page: Int, kept: [KeptStroke]) -> [KeptStroke] {
 // Returns whether a stroke was made.
 pub fn Attempt.draw(edit self, move: Move) -> ignorable Bool {
   spec today = old @game.page
-  spec waiting = kept_on(today, old @kept)
+  spec kept_today = kept_on(today, old @kept)
 
   // The game goes as it would with nothing kept, and a push into a wall drops nothing.
   claim if old @game.preview(move) is some(stroke) {
@@ -71,8 +71,8 @@ pub fn Attempt.draw(edit self, move: Move) -> ignorable Bool {
   // A stroke replaces the day's next kept one if it goes the same way. If it goes another, or
   // reaches the ring, it drops them all.
   claim if result {
-    if waiting.first()?.move.heading == move.heading and @game.pencil() != @game.maze().ring {
-      kept_on(today, @kept) == waiting[1..]
+    if kept_today.first()?.move.heading == move.heading and @game.pencil() != @game.maze().ring {
+      kept_on(today, @kept) == kept_today[1..]
     } else {
       kept_on(today, @kept).is_empty()
     }

@@ -108,7 +108,7 @@ test "a switch changes its groove's chevrons, and leaves the top sheet unshaded 
   tab = open_and_play("First Impression", "ruld")
   tab.click("Tear it off")
   tab.right_click(box(2))
-  expect boxes(tab, "spent") == "Mon: rUld" and tally(tab) == "3 of 7 strokes left"
+  expect boxes(tab, "drawn") == "Mon: rUld" and tally(tab) == "3 of 7 strokes left"
   expect top_sheet(tab) == "Tuesday" and look_at(tab, 140.0, 420.0) == :paper
   tab.click("Shade it")
   expect chevrons_of_ruld(tab) == ([2, 2, 2], [1, 1, 1, 1, 1, 1])

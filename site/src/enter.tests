@@ -77,7 +77,7 @@ test "after any press on the pad or a box, Enter does what the button under the 
     touch(tab, way)
     before = tab.screen()
     for key in ["enter", "space"] { tab.press(key) }
-    expect tab.screen() == before and tab.count(css(".spent")) == 2
+    expect tab.screen() == before and tab.count(css(".drawn")) == 2
   }
 
   for (letters, button, outcome) in [

@@ -15,7 +15,7 @@ test "pointing shows where the pencil would stop, and a click sends it there" {
   expect look_at(tab, 500.0, 565.0) == :guide and tally(tab) == "7 of 7 strokes left"
   tab.pointer_down()
   tab.pointer_up()
-  expect tab.count(css(".spent.right")) == 1
+  expect tab.count(css(".drawn.right")) == 1
 }
 
 test "a swipe goes its own way, wherever on the pad it's made" {
@@ -23,7 +23,7 @@ test "a swipe goes its own way, wherever on the pad it's made" {
   tab.finger_down(board, 500.0, 560.0)
   tab.finger_move(board, 510.0, 480.0)
   tab.finger_up()
-  expect tab.count(css(".spent.up")) == 1 and tally(tab) == "6 of 7 strokes left"
+  expect tab.count(css(".drawn.up")) == 1 and tally(tab) == "6 of 7 strokes left"
 }
 
 test "a swipe that comes back to its start is called off, and a right click does nothing" {
@@ -165,7 +165,7 @@ test "a click on the near half of a badge draws, on the largest maze" {
   point_at(tab, 200.0, 294.0)
   tab.pointer_down()
   tab.pointer_up()
-  expect tab.count(css(".spent.down")) == 1
+  expect tab.count(css(".drawn.down")) == 1
 }
 
 fn click_at(tab: BrowserTab, spot: Point) {
@@ -187,11 +187,11 @@ test "at every size of maze, a badge can be clicked from edge to edge, and the p
     badge = ray.filter(spot => look_at(tab, spot.x, spot.y) == :guide)
     for spot in [badge[0], badge[badge.size - 1]] {
       click_at(tab, spot)
-      expect tab.count(css(".spent.{heading.name}")) == 1
+      expect tab.count(css(".drawn.{heading.name}")) == 1
       tab.press("z")
     }
 
     click_at(tab, tip + unit(heading) * 8.0)
-    expect tab.count(css(".spent")) == 0
+    expect tab.count(css(".drawn")) == 0
   }
 }

@@ -32,10 +32,10 @@ pub fn tally(tab: BrowserTab) -> Text { tab.texts(css(".tally h2")).join("") }
 // A box of the tally, drawn or kept, counting from 1.
 pub fn box(number: Int) -> Text { css(".tally li:nth-child({number}) button") }
 
-// The tally's "spent" or "kept" boxes, as in "Tue: rU d". A space is a new day.
+// The tally's "drawn" or "kept" boxes, as in "Tue: rU d". A space is a new day.
 pub fn boxes(tab: BrowserTab, kind: Str) -> Text {
   var letters = "", day = ""
-  first = if kind == "kept" { tab.count(css(".spent")) + 1 } else { 1 }
+  first = if kind == "kept" { tab.count(css(".drawn")) + 1 } else { 1 }
   for i, shown_day in tab.texts(css(".{kind}")) {
     if i > 0 and shown_day != day { letters += " " }
     day = shown_day
@@ -91,7 +91,7 @@ pub fn look_at(tab: BrowserTab, x: F64, y: F64) -> Look {
   if red > 210 { :paper } else if red > 105 { :shading } else { :lead }
 }
 
-pub fn go_back_to_start(tab: BrowserTab) { tab.click(css(".tally li:first-child .spent")) }
+pub fn go_back_to_start(tab: BrowserTab) { tab.click(css(".tally li:first-child .drawn")) }
 
 pub fn restart_pad(tab: BrowserTab) {
   tab.click("Restart")
@@ -166,7 +166,7 @@ pub fn press_times(tab: BrowserTab, key: Str, times: Int) {
   for _ in 0..times { tab.press(key) }
 }
 
-pub fn drawn(tab: BrowserTab) -> Text { boxes(tab, "spent") }
+pub fn drawn(tab: BrowserTab) -> Text { boxes(tab, "drawn") }
 
 pub fn kept(tab: BrowserTab) -> Text { boxes(tab, "kept") }
 

@@ -36,7 +36,7 @@
 
 .tally li { margin: 0 }
 
-.unspent {
+.blank {
   border: 1px dashed rgb(248 241 222 / 0.4);
   border-radius: 4px;
 }
@@ -58,7 +58,7 @@
   color: inherit;
 }
 
-.spent {
+.drawn {
   border-radius: 4px;
   color: #26252a;
   background: var(--cream);
@@ -68,7 +68,7 @@
   user-select: none;
 }
 
-.spent.hard {
+.drawn.hard {
   color: var(--cream);
   background: #121114;
   box-shadow: inset 0 0 0 1px var(--cream);

@@ -51,7 +51,7 @@ pub view Panel() {
   </div>
 }
 
-// A box for each stroke of the allowance. Kept strokes wait in those that aren't spent.
+// A box for each stroke of the allowance: the drawn strokes, then the kept ones, then blanks.
 view Tally() {
   live left = play.game.strokes_left()
   live kept = play.attempt.kept
@@ -63,13 +63,13 @@ view Tally() {
     </h2>
     <ol>
       for i, stroke in play.game.strokes key i {
-        <li><SpentStroke index={i} stroke={stroke}/></li>
+        <li><DrawnBox index={i} stroke={stroke}/></li>
       }
       for i in 0..@left key i {
         if @kept.get(i) is some(stroke) {
-          <li><WaitingStroke index={i} stroke={stroke}/></li>
+          <li><KeptBox index={i} stroke={stroke}/></li>
         } else {
-          <li class="unspent" aria-hidden="true"></li>
+          <li class="blank" aria-hidden="true"></li>
         }
       }
     </ol>
@@ -85,7 +85,7 @@ const boxes_in_a_row = 7
 // What a drawn stroke's box was last pressed with. A finger becomes a hold once it has stayed.
 type Press = finger | hold | other
 
-view SpentStroke(index: Int, stroke: Stroke) {
+view DrawnBox(index: Int, stroke: Stroke) {
   var button: HTMLElement? = none
   var last_press = Press.other
   live other = stroke.pressure.other().name
@@ -134,7 +134,7 @@ view SpentStroke(index: Int, stroke: Stroke) {
   }
 
   <StrokeBox
-    class="spent"
+    class="drawn"
     effect="Take back from stroke {index + 1}"
     more_tip=". To switch it to {@other}, right-click it, hold a finger on it, or focus it and press P."
     // It's tall enough to hide the other row.
@@ -154,7 +154,7 @@ view SpentStroke(index: Int, stroke: Stroke) {
 }
 
 // `index` counts only the kept strokes.
-view WaitingStroke(index: Int, stroke: KeptStroke) {
+view KeptBox(index: Int, stroke: KeptStroke) {
   <StrokeBox
     class="kept"
     effect="Redo as far as stroke {play.game.strokes.size + index + 1}"

@@ -13,9 +13,9 @@ test "the tally counts the strokes of every page, but not a push into a wall" {
   play_keys(tab, "ld")
   expect tally(tab) == "7 of 7 strokes left" and tab.is_disabled("Undo")
   play_keys(tab, "rUld u")
-  expect tally(tab) == "2 of 7 strokes left" and tab.count(css(".unspent")) == 2
-  expect tab.texts(css(".spent")) == ["Mon", "Mon", "Mon", "Mon", "Tue"]
-  expect tab.attribute(css(".spent.hard.up"), "aria-label")
+  expect tally(tab) == "2 of 7 strokes left" and tab.count(css(".blank")) == 2
+  expect tab.texts(css(".drawn")) == ["Mon", "Mon", "Mon", "Mon", "Tue"]
+  expect tab.attribute(css(".drawn.hard.up"), "aria-label")
     == "Take back from stroke 2: hard up on Monday"
 }
 
@@ -52,7 +52,7 @@ test "the pressure that's chosen lasts until another is" {
   expect tab.attribute("Hard", "aria-pressed") == "true"
   tab.click("Light")
   tab.press("left")
-  expect tab.count(css(".spent.hard")) == 2 and tab.count(css(".spent.light.left")) == 1
+  expect tab.count(css(".drawn.hard")) == 2 and tab.count(css(".drawn.light.left")) == 1
 }
 
 test "once the strokes are spent the pencil stays put, until one is undone" {

@@ -73,7 +73,7 @@ test "a reload returns to a pad that was opened and not yet drawn on" {
   play_keys(tab, "r")
   open_pad(tab, "Crossroads")
   tab.reload()
-  expect tab.is_visible("Pad 5 of 12") and tab.count(css(".spent")) == 0
+  expect tab.is_visible("Pad 5 of 12") and tab.count(css(".drawn")) == 0
 }
 
 test "a pad can be played when the browser has no room to save it" {
@@ -142,7 +142,7 @@ test "a key replaces another tab's strokes only if it changes this tab's" {
     tab.press(command.keys.replace("mod", "ctrl"))
     wait(50ms)
     is_unchanged = tally(tab) == "7 of 7 strokes left"
-    expect (stored_progress(tab).attempts == elsewhere.attempts) == is_unchanged
+    expect (stored_progress(tab).drawn == elsewhere.drawn) == is_unchanged
   }
 }
 
@@ -153,8 +153,8 @@ test "tearing, shading and opening a pad all leave another tab's strokes" {
   elsewhere = save_elsewhere(tab, each(true, false))
   play_keys(tab, " ")
   open_pad(tab, each("First Impression", "Bear Down"))
-  expect stored_progress(tab).attempts == elsewhere.attempts
-  expect tab.count(css(".spent")) == 1
+  expect stored_progress(tab).drawn == elsewhere.drawn
+  expect tab.count(css(".drawn")) == 1
 }
 
 // A game in each phase that a save can hold. The first two are finished, and the last is untouched.
@@ -186,9 +186,7 @@ fn check_untouched(tab: BrowserTab, before: Progress, index: Int) {
   expect prompt(tab) == words.prompt(left)
   expect tab.count(css(".stamp")) == if index < 2 { 1 } else { 0 }
   after = stored_progress(tab)
-  expect after.attempts == before.attempts
-    and after.kept == before.kept
-    and after.best == before.best
+  expect after.drawn == before.drawn and after.kept == before.kept and after.best == before.best
 }
 
 test "opening a pad, in any phase and by either way, changes no strokes and no score" {
@@ -253,11 +251,11 @@ test "no key takes back more than one stroke, on screen or saved" {
   tab = open_tab("/")
   play_keys(tab, "rlr")
   for command in commands() {
-    before = tab.count(css(".spent"))
+    before = tab.count(css(".drawn"))
     tab.press(command.keys.replace("mod", "ctrl"))
     wait(50ms)
     tab.press("escape")
-    after = tab.count(css(".spent"))
+    after = tab.count(css(".drawn"))
     expect before >= 2 and after >= before - 1
     expect stored_progress(tab).resume(pads[0]).game.strokes.size == after
   }
@@ -277,7 +275,7 @@ test "while the question is open no key does anything, and declining saves nothi
     wait(600ms)
     tab.click("Keep my strokes")
     expect tab.screen() == before
-    expect stored_progress(tab).attempts == elsewhere.attempts
+    expect stored_progress(tab).drawn == elsewhere.drawn
   }
 }
 

@@ -7,7 +7,7 @@ import ./game { Game, Move, Pad, move_of }
 // those. A saved score is taken on trust.
 pub type Progress {
   pub readonly last_pad: Text = "",
-  pub readonly attempts: Map<Text, List<Move>> = Map(),
+  pub readonly drawn: Map<Text, List<Move>> = Map(),
   pub readonly kept: Map<Text, List<KeptStroke>> = Map(),
   pub readonly best: Map<Text, Int> = Map(),
 }
@@ -16,7 +16,8 @@ pub type Progress {
     every pad, before in old @best { @best.get(pad) is some(now) and now <= before }
   }
 
-pub Progress is Json
+// Saves have always had the drawn strokes under "attempts".
+pub Progress is Json { drawn as "attempts" }
 
 pub fn Progress.new() -> Progress { Progress {} }
 
@@ -43,19 +44,19 @@ pub fn Progress.record(edit self, attempt: Attempt) {
 
   // Its moves and kept strokes replace those that were saved for its pad, and no other pad is
   // touched.
-  claim @last_pad == game.pad.title and @attempts.get(game.pad.title) == game.strokes.map(move_of)
+  claim @last_pad == game.pad.title and @drawn.get(game.pad.title) == game.strokes.map(move_of)
   claim @kept.get(game.pad.title) == attempt.kept
   claim every other: Text {
     if other != game.pad.title {
       @best.get(other) == (old @best).get(other)
-        and @attempts.get(other) == (old @attempts).get(other)
+        and @drawn.get(other) == (old @drawn).get(other)
         and @kept.get(other) == (old @kept).get(other)
     }
   }
 
   (title, strokes) = (attempt.game.pad.title, attempt.game.strokes)
   @last_pad = title
-  @attempts[title] = strokes.map(move_of)
+  @drawn[title] = strokes.map(move_of)
   @kept[title] = attempt.kept
   if attempt.game.phase() == :finished {
     @best[title] = min(strokes.size, @best.get(title) else strokes.size)
@@ -64,12 +65,12 @@ pub fn Progress.record(edit self, attempt: Attempt) {
 
 pub fn Progress.resume(self, pad: Pad) -> Attempt {
   claim identical(result.game.pad, pad)
-  claim if not @attempts.has(pad.title) { result.game.strokes.is_empty() }
+  claim if not @drawn.has(pad.title) { result.game.strokes.is_empty() }
   claim if not @kept.has(pad.title) { result.kept.is_empty() }
 
   // The game that was recorded comes back stroke for stroke, and so with the same dents.
   claim every played: Game {
-    if identical(played.pad, pad) and @attempts.get(pad.title) == played.strokes.map(move_of) {
+    if identical(played.pad, pad) and @drawn.get(pad.title) == played.strokes.map(move_of) {
       result.game.strokes == played.strokes
     }
   }
@@ -77,14 +78,14 @@ pub fn Progress.resume(self, pad: Pad) -> Attempt {
   // So do its kept strokes.
   claim every played: Attempt {
     if identical(played.game.pad, pad)
-        and @attempts.get(pad.title) == played.game.strokes.map(move_of)
+        and @drawn.get(pad.title) == played.game.strokes.map(move_of)
         and @kept.get(pad.title) == played.kept {
       result.kept == played.kept
     }
   }
 
   var game = Game(pad)
-  if @attempts.get(pad.title) is some(moves) { game.replay(moves) }
+  if @drawn.get(pad.title) is some(moves) { game.replay(moves) }
   Attempt(game, saved: @kept.get(pad.title) else [])
 }
 

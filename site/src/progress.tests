@@ -47,11 +47,22 @@ test "a save from before strokes were kept has its strokes and its score, and no
   expect progress.resume(pads[0]) == Attempt(played(pads[0], "R")) and progress.has_star(pads[0])
 }
 
+test "a save is written and read under the names that it has always had" {
+  text = `{"last_pad":"First Impression",`
+    + `"attempts":{"First Impression":[{"heading":"right","pressure":"hard"}]},`
+    + `"kept":{"First Impression":[{"page":0,"move":{"heading":"up","pressure":"light"},`
+    + `"end":{"column":3,"row":0}}]},"best":{}}`
+  var attempt = Attempt(played(pads[0], "Ru")), progress = Progress {}
+  attempt.rewind(1)
+  progress.record(attempt)
+  expect json.encode(progress) == text and json.decode<Progress>(text).resume(pads[0]) == attempt
+}
+
 // A save in which Bear Down's Monday is done, with any kept strokes at all.
 fn forged(kept: List<KeptStroke>) -> Attempt {
   title = pads[1].title
   var progress = Progress {}
-  progress.attempts[title] = moves("LDrU")
+  progress.drawn[title] = moves("LDrU")
   progress.kept[title] = kept
   progress.resume(pads[1])
 }

@@ -27,9 +27,9 @@ pub view Prompt(on.browse) {
         {words.prompt(play.game)}
       }
     </p>
-    if advice.hint is some(:go_back(kept)) {
-      <Next on.click={play.rewind(kept)}>
-        "Take back {(play.game.strokes.size - kept).with_noun("stroke", "strokes")}"
+    if advice.hint is some(:go_back(staying)) {
+      <Next on.click={play.rewind(staying)}>
+        "Take back {(play.game.strokes.size - staying).with_noun("stroke", "strokes")}"
       </Next>
     } else {
       <NextStep on.browse={on.browse()}/>

@@ -12,7 +12,7 @@ test "a pad that's taken back is kept, and redone by key, by box and all at once
   tab = open_and_play("Palimpsest", "DLd rUlD Ud lr")
   go_back_to_start(tab)
   expect tally(tab) == "13 of 13 strokes left" and kept(tab) == "Mon: DLd rUlD Ud lr"
-  expect tab.count(css(".unspent")) == 2 and tab.count(css(".more")) == 0
+  expect tab.count(css(".blank")) == 2 and tab.count(css(".more")) == 0
   open_pad(tab, "Bear Down")
   expect kept(tab) == ""
   tab.reload()
@@ -22,7 +22,7 @@ test "a pad that's taken back is kept, and redone by key, by box and all at once
   tab.click("Hard")
   press_times(tab, "y", 3)
   expect prompt(tab) == "Monday is done." and tally(tab) == "10 of 13 strokes left"
-  expect boxes(tab, "spent") == "Mon: DLd" and tab.attribute("Hard", "aria-pressed") == "true"
+  expect boxes(tab, "drawn") == "Mon: DLd" and tab.attribute("Hard", "aria-pressed") == "true"
   tab.press("y")
   expect pencil(tab) == "Tuesday, column 3, row 3" and tally(tab) == "9 of 13 strokes left"
   expect prompt(tab) == "The pale grooves will catch the pencil and steer it."
@@ -36,7 +36,7 @@ test "a pad that's taken back is kept, and redone by key, by box and all at once
   expect prompt(tab) == "Thursday is done." and tally(tab) == "2 of 13 strokes left"
   expect tab.is_disabled("Redo") and tab.is_disabled("Redo all")
   tab.reload()
-  expect boxes(tab, "spent") == "Mon: DLd rUlD Ud lr" and kept(tab) == ""
+  expect boxes(tab, "drawn") == "Mon: DLd rUlD Ud lr" and kept(tab) == ""
 }
 
 test "Redo all stops where a change first matters, and a wall then blocks Redo" {
@@ -46,7 +46,7 @@ test "Redo all stops where a change first matters, and a wall then blocks Redo" 
   play_keys(tab, "d")
   if each(false, true) { tab.reload() }
   tab.press("a")
-  expect boxes(tab, "spent") == "Mon: dLd rUlD U" and pencil(tab) == "Wednesday, column 2, row 4"
+  expect boxes(tab, "drawn") == "Mon: dLd rUlD U" and pencil(tab) == "Wednesday, column 2, row 4"
   expect prompt(tab) == "That stroke now ends somewhere else."
   expect tally(tab) == "5 of 13 strokes left" and kept(tab) == "Wed: d lr l"
   tab.press("y")
@@ -130,8 +130,8 @@ test "of two tabs on one pad, the later one's kept strokes are found with its dr
   second.press("z")
   expect kept(first) == "Mon: ul"
   open_pad(first, "First Impression")
-  expect boxes(first, "spent") == "Mon: Ud" and kept(first) == "Mon: R"
+  expect boxes(first, "drawn") == "Mon: Ud" and kept(first) == "Mon: R"
   first.press("y")
   second.reload()
-  expect boxes(second, "spent") == "Mon: UdR" and kept(second) == ""
+  expect boxes(second, "drawn") == "Mon: UdR" and kept(second) == ""
 }

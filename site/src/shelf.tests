@@ -52,7 +52,7 @@ test "a pad is found as it was left, after a reload or a look at another" {
   open_pad(tab, "Bear Down")
   play_keys(tab, "LDrU l")
   tab.reload()
-  expect tally(tab) == "3 of 8 strokes left" and tab.count(css(".spent.hard")) == 3
+  expect tally(tab) == "3 of 8 strokes left" and tab.count(css(".drawn.hard")) == 3
   open_pad(tab, "First Impression")
   expect tally(tab) == "7 of 7 strokes left"
   open_pad(tab, "Bear Down")
@@ -68,7 +68,7 @@ test "a finished pad is found finished, and its last stroke can still be undone"
   open_pad(tab, "First Impression")
   expect prompt(tab) == "Finished in 7 strokes. It can be done in 5."
   expect top_sheet(tab) == "Tuesday" and tab.texts(css(".stamp")) == ["Finished"]
-  expect tab.count(css(".spent")) == 7
+  expect tab.count(css(".drawn")) == 7
   tab.click("Undo")
   expect tally(tab) == "1 of 7 strokes left" and top_sheet(tab) == "Tuesday"
   expect prompt(tab) == "The pale grooves will catch the pencil and steer it."

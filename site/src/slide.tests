@@ -82,7 +82,7 @@ test "a push takes the pencil out of the groove that it rests in" {
   expect ride([groove(cell(0, 0), "dddd", pressure: :hard)]) == "rrrr"
 }
 
-test "a ring of grooves is followed once" {
+test "a loop of grooves is followed once" {
   expect ride([groove(cell(1, 2), "rruulldd")]) == "rrruulldd"
 }
 

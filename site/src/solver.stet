@@ -4,7 +4,7 @@ import ./game { Game, Move, Pad, move_of }
 import ./grid { Cell, Direction, Step }
 import ./slide { Sheet }
 
-// `go_back` holds how many strokes can stay.
+// `go_back` holds how many strokes can stay drawn.
 pub type Hint = play(Move) | go_back(Size)
 
 // It's none once the pad is finished.

@@ -305,6 +305,6 @@ test "a drawn box's tooltip covers no other box" {
     tab.hover(box(number))
     wait(1s)
     tip = tab.bounding_box(role(:tooltip))
-    expect not tab.bounding_boxes(css(".spent")).any(it => it.overlaps(tip))
+    expect not tab.bounding_boxes(css(".drawn")).any(it => it.overlaps(tip))
   }
 }

@@ -22,7 +22,7 @@ pub fn draw_exits(pen: Pen, maze: Maze, from: Cell) {
   }
 }
 
-// A dotted line along a stroke that hasn't been made yet, and a ring where it would stop.
+// A dotted line along a stroke that hasn't been made yet, and a circle where it would stop.
 pub fn draw_preview(pen: Pen, maze: Maze, stroke: Stroke, weight: F64 = 1.0) {
   pen.save()
   pen.stroke_style = guide_color
