@@ -3,7 +3,7 @@
 import json { Json }
 import ./dents { Stroke, dents_on }
 import ./game {
-  Game, Move, end_alike, goes_on_to_same_page, move_of, next_stroke_is_on_page_to_solve, solves,
+  Game, Move, end_alike, move_of, next_stroke_is_on_page_to_solve, solves,
   top_sheet_follows_last_stroke,
 }
 import ./grid { Cell, Direction, Step }

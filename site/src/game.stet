@@ -281,16 +281,6 @@ proof fn retraces(game: Game, played: Game) {
   claim is_about_to_make(game, played.strokes[game.strokes.size])
 }
 
-pub proof fn next_stroke_is_on_page_to_solve(game: Game, played: Game) {
-  require identical(game.pad, played.pad) and game.strokes.size < played.strokes.size
-  require game.strokes == played.strokes[..game.strokes.size]
-
-  spec next = played.strokes[game.strokes.size]
-  claim next.page == game.page_to_solve()
-
-  prove solves_all_above(next.page, game.pad, game.strokes)
-}
-
 // Whether the first `count` strokes of each game end in the same cells of the same pages.
 pub spec fn end_alike(a: Game, b: Game, count: Int) -> Bool {
   every i in 0..count {
@@ -299,12 +289,11 @@ pub spec fn end_alike(a: Game, b: Game, count: Int) -> Bool {
 }
 
 // Which page comes next depends on where the strokes ended, and not on how they got there.
-pub proof fn goes_on_to_same_page(game: Game, played: Game) {
-  require identical(game.pad, played.pad) and 0 < game.strokes.size < played.strokes.size
+pub proof fn next_stroke_is_on_page_to_solve(game: Game, played: Game) {
+  require identical(game.pad, played.pad) and game.strokes.size < played.strokes.size
   require end_alike(game, played, game.strokes.size)
 
-  spec at = game.strokes.size
-  spec next = played.strokes[at]
+  spec next = played.strokes[game.strokes.size]
   claim next.page == game.page_to_solve()
 
   prove solves_all_above(next.page, game.pad, game.strokes)

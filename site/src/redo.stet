@@ -95,7 +95,7 @@ pub fn Attempt.redo_first(edit self, count: Size) -> Snag? {
     spec before = self
     snag = @redo()
     prove every earlier: Attempt {
-      if is_short_of(before, earlier) {
+      if has_strokes_to_retrace(before, earlier) {
         snag is none
           and was_taken_back(self, earlier)
           and @game.strokes.size == before.game.strokes.size + 1

@@ -42,17 +42,10 @@ pub fn Attempt.switch_pressure(edit self, index: Size) -> Snag? {
     invariant @game.page == @game.strokes[@game.strokes.size - 1].page
 
     @turn_to_page_to_solve()
-    proof goes_on_to_same_page(@game, before)
-    prove @kept[0] == keep(before.strokes[@game.strokes.size])
-    prove @kept[0].page == @game.page
+    proof switch_goes_on_with_next(self, old self, index)
     if @would_redo_drop_strokes() { return :short_of_ring }
     spec ready = self
     snag = @redo()
-    prove ready.next_to_redo() == ready.kept[0]
-    prove is_redone(ready.kept[0], ready, self, snag)
-    spec next = keep((old self).game.strokes[ready.game.strokes.size])
-    prove identical(ready.kept[0], next)
-    prove is_redone(next, ready, self, snag)
     proof redo_follows_switch(ready, self, snag, old self, index)
     if snag is not none { return snag }
   }
@@ -89,18 +82,16 @@ fn Attempt.redraw_at_other_pressure(edit self, index: Size) {
   @rewind(index)
   prove @game.page == stroke.page and not @game.needs_shading
   prove @kept[0] == keep(stroke)
-  prove @kept[1..] == before.game.strokes[index + 1..].map(keep) + before.kept
   spec rewound = self
   @draw(Move { heading, pressure: pressure.other() })
   prove @game.strokes.size == index + 1
   prove @game.strokes[index].path == stroke.path
 
-  // Reaching the ring drops nothing, since all that came after it belongs to later days.
+  proof ring_drops_nothing(stroke.page, rewound, before)
   prove if stroke.end() == @game.maze().ring {
-    every later in before.game.strokes[index + 1..] { later.page > stroke.page }
+    @kept == rewound.kept.filter(it => it.page != stroke.page)
   }
 
-  proof only_first_is_on(stroke.page, rewound.kept)
   prove @kept == rewound.kept[1..]
 }
 
