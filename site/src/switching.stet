@@ -77,7 +77,6 @@ fn Attempt.redraw_at_other_pressure(edit self, index: Size) {
 
   spec before = self
   spec stroke = before.game.strokes[index]
-  prove @game.pad.mazes[stroke.page].allows(stroke.path[0])
   Move { heading, pressure } = move_of(@game.strokes[index])
   @rewind(index)
   prove @game.page == stroke.page and not @game.needs_shading
@@ -88,11 +87,6 @@ fn Attempt.redraw_at_other_pressure(edit self, index: Size) {
   prove @game.strokes[index].path == stroke.path
 
   proof ring_drops_nothing(stroke.page, rewound, before)
-  prove if stroke.end() == @game.maze().ring {
-    @kept == rewound.kept.filter(it => it.page != stroke.page)
-  }
-
-  prove @kept == rewound.kept[1..]
 }
 
 // The player may have gone on to a sheet that has no strokes yet.

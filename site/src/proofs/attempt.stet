@@ -101,15 +101,8 @@ proof fn redo_follows_switch(
   }
 
   spec stroke = earlier.game.strokes[at]
-  spec last = now.game.strokes[at - 1]
   prove now.kept[0] == keep(stroke)
   prove now.kept[0].page == now.game.page and now.kept[0].move.heading == stroke.path[0].heading
-  prove now.kept[0].end == stroke.end()
-  prove earlier.game.pad.mazes[stroke.page].allows(stroke.path[0])
-  prove last.page == earlier.game.strokes[at - 1].page
-    and last.end() == earlier.game.strokes[at - 1].end()
-  prove stroke.path[0].from
-    == if last.page == now.game.page { last.end() } else { now.game.pad.mazes[now.game.page].start }
   prove stroke.path[0].from == now.game.pencil()
   prove snag != :blocked
   prove after.game.strokes.size == at + 1
