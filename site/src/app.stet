@@ -17,6 +17,7 @@ import ./prompt { Prompt, Stamp }
 import ./sheets { Sheets }
 import ./shelf { Shelf }
 import ./solver
+import ./drawn_box
 
 // These functions of `play` save what they do, so no handler may draw or undo in any other way.
 // `resume` only loads a game, and `hint` searches a copy.
@@ -37,10 +38,10 @@ claim never uses Attempt.new except [Progress.resume]
 // a hint's button, which say how far they go.
 claim before play.start_again() { dialog.confirm returned true }
 claim never uses Attempt.start_again except [play.start_again]
-claim never uses play.rewind except [play.undo, panel.DrawnBox, prompt.Prompt]
+claim never uses play.rewind except [play.undo, drawn_box.DrawnBox, prompt.Prompt]
 
 // A switch may take strokes back too, so only a drawn stroke's box makes one.
-claim never uses play.switch_pressure except [panel.DrawnBox]
+claim never uses play.switch_pressure except [drawn_box.DrawnBox]
 
 // Nothing else can write over the player's progress.
 claim never uses Storage.set except [play.save, play.open, sound.toggle]

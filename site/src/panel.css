@@ -9,100 +9,6 @@
   font: 1.1rem/1.35 var(--font-heading);
 }
 
-.tally { position: relative }
-
-.tally h2 {
-  margin-bottom: 0.5rem;
-  font-size: 1.1rem;
-  font-weight: 400;
-  color: var(--faded);
-}
-
-.tally strong {
-  font-size: 2rem;
-  line-height: 1;
-  color: var(--cream);
-}
-
-.tally ol {
-  display: grid;
-  grid-template-columns: repeat(7, 1fr);
-  grid-auto-rows: 2.6rem;
-  gap: 0.25rem;
-  margin-bottom: 0;
-  padding: 0;
-  list-style: none;
-}
-
-.tally li { margin: 0 }
-
-.blank {
-  border: 1px dashed rgb(248 241 222 / 0.4);
-  border-radius: 4px;
-}
-
-.box {
-  display: grid;
-  gap: 0;
-  place-content: center;
-  place-items: center;
-  width: 100%;
-  height: 100%;
-}
-
-.box:enabled:hover { outline: 2px solid var(--yellow) }
-
-.box small {
-  font-size: 0.65rem;
-  line-height: 1.2;
-  color: inherit;
-}
-
-.drawn {
-  border-radius: 4px;
-  color: #26252a;
-  background: var(--cream);
-
-  /* A finger that's held here selects no text. */
-  -webkit-user-select: none;
-  user-select: none;
-}
-
-.drawn.hard {
-  color: var(--cream);
-  background: #121114;
-  box-shadow: inset 0 0 0 1px var(--cream);
-}
-
-/* A drawn stroke is a solid square, and a kept one is a hollow, dashed oval. */
-.kept {
-  border: 1px dashed;
-  border-radius: 1.1rem;
-  font-style: italic;
-  color: var(--yellow);
-}
-
-.kept.hard { border-width: 2px }
-
-/* It has to be read even while it can't be redone. */
-.kept:disabled { opacity: 0.75 }
-
-/* It hangs in the gap under the boxes, so that nothing moves when it comes or goes. */
-.more {
-  position: absolute;
-  inset: 100% 0 auto;
-  font-size: 0.85rem;
-  font-style: italic;
-  line-height: 1.25rem;
-  text-align: end;
-  color: var(--yellow);
-}
-
-.box.hard :global(svg) { stroke-width: 4 }
-.box.right :global(svg) { rotate: 90deg }
-.box.down :global(svg) { rotate: 180deg }
-.box.left :global(svg) { rotate: 270deg }
-
 .pressures, .tools {
   display: flex;
   gap: 0.4rem;
@@ -174,8 +80,6 @@
   .panel { display: contents }
 
   .note { grid-area: note }
-
-  .tally { grid-area: tally }
 
   .pressures { grid-area: pressures }
 
