@@ -13,33 +13,32 @@ const hold_length = 500ms
 // tally.css lays them out.
 const boxes_in_a_row = 7
 
-// What a drawn stroke's box was last pressed with. A finger becomes a hold once it has stayed.
-type Press = finger | hold | other
+// What a box was last worked with. A finger becomes a hold once it has stayed, and a pen counts as a
+// mouse.
+type Input = finger | hold | mouse_or_key
 
 pub view DrawnBox(index: Int, stroke: Stroke) {
   var button: HTMLElement? = none
-  var last_press = Press.other
-  live other = stroke.pressure.other().name
+  var last_input = Input.mouse_or_key
+  live other_pressure = stroke.pressure.other().name
 
   fn put_down(pointer: PointerEvent) {
-    @last_press = if pointer.touch { :finger } else { :other }
+    @last_input = if pointer.touch { :finger } else { :mouse_or_key }
     if pointer.touch { wait_for_hold() }
   }
 
   action wait_for_hold() {
     restart if running
 
-    before = copy play.game
+    began_in = copy play.game
     await sleep(hold_length)
-    @last_press = :hold
+    @last_input = :hold
     prompt.take_focus()
-
-    // As on the pad, a press is dropped if the game changes under it or a question covers it.
-    if play.game == before and not play.restart.running { play.switch_pressure(index) }
+    if play.press_still_counts(began_in) { play.switch_pressure(index) }
   }
 
   fn right_click(pointer: PointerEvent) {
-    if @last_press == :other and not pointer.touch {
+    if @last_input == :mouse_or_key and not pointer.touch {
       switch_pressure()
     } else {
       // Some phones focus the box and ask for the menu during a hold, which has its own switch.
@@ -47,8 +46,8 @@ pub view DrawnBox(index: Int, stroke: Stroke) {
     }
   }
 
-  fn press(key: KeyEvent) {
-    @last_press = :other
+  fn press_key(key: KeyEvent) {
+    @last_input = :mouse_or_key
     if keys.asks_to_switch(key) { switch_pressure() }
   }
 
@@ -67,7 +66,7 @@ pub view DrawnBox(index: Int, stroke: Stroke) {
   <StrokeBox
     class="drawn"
     effect="Take back from stroke {index + 1}"
-    more_tip=". To switch it to {@other}, right-click it, hold a finger on it, or focus it and press P."
+    more_tip=". To switch it to {@other_pressure}, right-click it, hold a finger on it, or focus it and press P."
     // It's tall enough to hide the other row.
     data-tip-side={if index < boxes_in_a_row { "top" } else { "bottom" }}
     page={stroke.page}
@@ -75,11 +74,11 @@ pub view DrawnBox(index: Int, stroke: Stroke) {
     on.mount={@button = element}
     on.click={play.rewind(index)}
     on.contextmenu.prevent={right_click(event)}
-    on.keydown={press(event)}
+    on.keydown={press_key(event)}
     on.pointerdown={put_down(event)}
     on.pointerup={wait_for_hold.stop()}
     on.pointercancel={wait_for_hold.stop()}
     // A hold ends in no click.
-    on.touchend={if @last_press == :hold { event.prevent_default() }}
+    on.touchend={if @last_input == :hold { event.prevent_default() }}
   />
 }

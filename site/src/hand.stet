@@ -20,9 +20,7 @@ data Press {
 pub var pointer: Point? = none
 var last_press: Press? = none
 
-// A press is dropped if the game changes under it, or a question covers it, so that letting go does
-// nothing unforeseen.
-live press: Press? = if @last_press?.game == play.game and not play.restart.running {
+live press: Press? = if @last_press is some(held) and play.press_still_counts(held.game) {
   @last_press
 } else {
   none

@@ -54,6 +54,10 @@ pub fn open(pad: Pad) {
   @attempt = opened
 }
 
+// A press on the pad or a box is dropped if the game changes under it, or the question covers it,
+// so that it does nothing unforeseen.
+pub fn press_still_counts(began_in: Game) -> Bool { @game == began_in and not restart.running }
+
 pub fn choose_pressure(chosen: Pressure) { @pressure = chosen }
 
 pub fn push(heading: Direction) {
