@@ -1,7 +1,7 @@
 import test_tabs { BrowserTab, css, open_tab, wait }
 import ./grid { Direction }
 import ./page_helpers {
-  box, drawn, open_and_play, look_at, open_pad, play_keys, point_at, prompt, restart_pad, tally,
+  box, drawn, look_at, open_game, open_pad, play_keys, point_at, prompt, restart_pad, tally,
 }
 
 with test_tabs
@@ -13,8 +13,7 @@ fn ask_hint(tab: BrowserTab) -> Text {
 }
 
 test "a hint names a stroke, shows it and picks its pressure, until the next move" {
-  tab = open_tab("/")
-  open_pad(tab, "Bear Down")
+  tab = open_game("Bear Down", "", is_animated: true)
   expect look_at(tab, 128.0, 289.0) == :paper
   expect ask_hint(tab) == "Try a hard stroke left."
   expect look_at(tab, 128.0, 289.0) == :guide and tab.attribute("Hard", "aria-pressed") == "true"
@@ -32,7 +31,7 @@ test "a hint says when the pad is lost, and offers to go back just far enough" {
 
 test "a hint doesn't try switches, so it gives up on a pad that one would finish" {
   set_time_limit(120s)
-  tab = open_and_play("Light Touch", "lur uld r")
+  tab = open_game("Light Touch", "lur uld r")
   expect ask_hint(tab) == "The pad can't be finished from here."
   expect tab.texts(css(".prompt button")) == ["Take back 7 strokes"]
   tab.right_click(box(1))
@@ -72,9 +71,7 @@ test "a hint isn't carried over to another position with as many strokes, or to 
 }
 
 test "a hint on a dented page is for where the pencil is when it comes" {
-  tab = open_tab("/")
-  open_pad(tab, "Crossroads")
-  play_keys(tab, "rulD ")
+  tab = open_game("Crossroads", "rulD ", is_animated: true)
   tab.press("?")
   expect prompt(tab) == "Thinking…"
   play_keys(tab, "r")
@@ -135,8 +132,7 @@ test "in every phase, a hint changes the pressure only to one that it names" {
 
 test "wherever the mouse rests, the dotted line is the hint's" {
   set_time_limit(120s)
-  tab = open_tab("/")
-  open_pad(tab, "Bear Down")
+  tab = open_game("Bear Down", "", is_animated: true)
   for way in Direction.all {
     point_at(tab, 224.0 + 80.0 * F64(way.across), 300.0 + 80.0 * F64(way.downward))
     tab.press("?")

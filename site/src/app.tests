@@ -1,8 +1,6 @@
 import test_tabs { BoundingBox, BrowserTab, css, open_tab, wait }
 import ./helpers { played }
-import ./page_helpers {
-  board, open_on_touch_screen, open_pad, phones, play_keys, point_at, prompt, tally,
-}
+import ./page_helpers { board, open_game, phones, play_keys, point_at, prompt, tally }
 
 with test_tabs
 
@@ -63,9 +61,7 @@ test "the arrow keys neither tear a sheet off nor draw on one that isn't shaded"
 }
 
 test "the thickest pad fits a phone, with the pressures on the first screen" {
-  tab = open_tab("/")
-  tab.resize(360, 740)
-  open_pad(tab, "Palimpsest")
+  tab = open_game("Palimpsest", "", window: (360, 740), is_animated: true)
   expect not tab.overflows_horizontally(css("html"))
   for control in ["Hard", "How to play"] {
     box = tab.bounding_box(control)
@@ -116,10 +112,8 @@ fn check_in_view(tab: BrowserTab, window: (Int, Int), sheets_below: Int) {
 test "Palimpsest can be played on a phone without scrolling" {
   set_time_limit(120s)
   phone = phones[each(0..phones.size)]
-  tab = open_tab("/")
+  tab = open_game("Palimpsest", "", window: phone, is_animated: true)
   tab.set_frame_rate(4)
-  tab.resize(phone.0, phone.1)
-  open_pad(tab, "Palimpsest")
   check_in_view(tab, phone, 4)
   play_keys(tab, "DLd")
   check_in_view(tab, phone, 4)
@@ -140,10 +134,8 @@ test "Palimpsest can be played on a phone without scrolling" {
 test "Redo can be clicked on a phone without scrolling" {
   set_time_limit(120s)
   phone = phones[each(0..phones.size)]
-  tab = open_tab("/")
+  tab = open_game("Palimpsest", "", window: phone, is_animated: true)
   tab.set_frame_rate(4)
-  tab.resize(phone.0, phone.1)
-  open_pad(tab, "Palimpsest")
   play_keys(tab, "DLd rUlD U")
   tab.press("z")
   check_in_view(tab, phone, 2)
@@ -171,7 +163,7 @@ fn check_both_ways_up(tab: BrowserTab, game: Game) {
 test "every page of every pad is in view on a phone, from its shading to its ring" {
   set_time_limit(120s)
   var game = Game(pads[each(0..pads.size)])
-  tab = open_on_touch_screen(game.pad.title)
+  tab = open_game(game.pad.title, "", pointer: :finger)
   check_both_ways_up(tab, game)
   for move in solver.shortest_finish(game) else panic("the pad can't be finished") {
     if game.tear() {
@@ -200,8 +192,7 @@ test "a phone has room for each hint, and for running out of strokes" {
     ("lrlrlrlrlrlrl", "The pad can't be finished from here."),
   )
   game = played(pads[11], letters)
-  tab = open_on_touch_screen(game.pad.title)
-  play_keys(tab, letters)
+  tab = open_game(game.pad.title, letters, pointer: :finger)
   check_both_ways_up(tab, game)
   tab.press("?")
   wait(50ms)
@@ -210,8 +201,7 @@ test "a phone has room for each hint, and for running out of strokes" {
 }
 
 test "a wide window has the controls, the pad and the small pages side by side" {
-  tab = open_tab("/")
-  open_pad(tab, "Palimpsest")
+  tab = open_game("Palimpsest", "", is_animated: true)
   boxes = [".panel", "#board", ".prompt", ".sheets"].map(part => tab.bounding_box(css(part)))
   expect boxes.map(box => box.x.round()) == [26.0, 311.0, 311.0, 960.0]
   expect boxes.map(box => box.width.round()) == [269.0, 633.0, 633.0, 294.0]

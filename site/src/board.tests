@@ -6,8 +6,7 @@ import ./maze { Maze }
 import ./picture/layout { Point, center, unit }
 import ./pads { pads }
 import ./page_helpers {
-  board, box, boxes, look_at, on_board, open_and_play, open_pad, play_keys, point_at, settle, tally,
-  top_sheet,
+  board, box, boxes, look_at, on_board, open_game, play_keys, point_at, settle, tally, top_sheet,
 }
 
 with test_tabs
@@ -105,7 +104,7 @@ fn chevrons_of_ruld(tab: BrowserTab) -> (List<Int>, List<Int>) {
 
 test "a switch changes its groove's chevrons, and leaves the top sheet unshaded or shaded" {
   set_time_limit(120s)
-  tab = open_and_play("First Impression", "ruld")
+  tab = open_game("First Impression", "ruld")
   tab.click("Tear it off")
   tab.right_click(box(2))
   expect boxes(tab, "drawn") == "Mon: rUld" and tally(tab) == "3 of 7 strokes left"
@@ -173,9 +172,7 @@ test "chevrons point the way that their groove was last drawn" {
 
 test "a groove's chevrons can be read under a hard line" {
   set_time_limit(120s)
-  tab = open_tab("/")
-  open_pad(tab, "Palimpsest")
-  play_keys(tab, "DLd rUlD U")
+  tab = open_game("Palimpsest", "DLd rUlD U", is_animated: true)
   settle(tab)
 
   // The cells are 80 wide, and the line runs right along row 4, and then up column 2.
@@ -225,10 +222,7 @@ test "no line, light or hard, touches the chevrons of a groove that it runs alon
   grooves = Map.of(followed, it => ((it.depth, it.drawn.heading), it)).values()
   expect grooves.size >= 2
 
-  tab = open_tab("/")
-  tab.set_reduced_motion(true)
-  open_pad(tab, pads[index].title)
-  play_keys(tab, above)
+  tab = open_game(pads[index].title, above)
   bare = grooves.map(groove => chevron_pixels(tab, sheet.maze, groove))
   play_keys(tab, letters)
   for i, groove in grooves {
@@ -326,9 +320,7 @@ test "before it's shaded a sheet shows its grooves faintly, and without their ch
 }
 
 test "the third page shows the second's dents, and the first's hard ones more shallowly" {
-  tab = open_tab("/")
-  open_pad(tab, "Bear Down")
-  play_keys(tab, "LDrU ")
+  tab = open_game("Bear Down", "LDrU ", is_animated: true)
   settle(tab)
   expect marks_along(tab, 176.0, 300.0) == 2 and look_at(tab, 440.0, 396.0) == :shading
   play_keys(tab, "ll ")
@@ -339,9 +331,7 @@ test "the third page shows the second's dents, and the first's hard ones more sh
 
 test "a later page of the largest pad has a wall drawn just where the pencil can't go" {
   set_time_limit(120s)
-  tab = open_tab("/")
-  open_pad(tab, "Palimpsest")
-  play_keys(tab, "DLd")
+  tab = open_game("Palimpsest", "DLd", is_animated: true)
   tab.click("Tear it off")
 
   // The pencil follows the pointer off the maze, whose cells are 80 wide.
@@ -380,8 +370,7 @@ fn is_as_long_as(tab: BrowserTab, ink: [Int], day: Str) -> Bool {
 
 test "the heading changes from Monday to Tuesday with a tear, and back with Undo" {
   set_time_limit(120s)
-  tab = open_tab("/")
-  tab.set_reduced_motion(true)
+  tab = open_game("First Impression", "")
   monday = heading_ink(tab)
   play_keys(tab, "ruld ")
   tuesday = heading_ink(tab)
@@ -393,9 +382,7 @@ test "the heading changes from Monday to Tuesday with a tear, and back with Undo
 
 test "each sheet of the thickest pad is headed with its own day" {
   set_time_limit(120s)
-  tab = open_tab("/")
-  tab.set_reduced_motion(true)
-  open_pad(tab, "Palimpsest")
+  tab = open_game("Palimpsest", "")
   days = ["Monday", "Tuesday", "Wednesday", "Thursday", "Friday"]
   var headings = List<List<Int>>()
   for page, letters in ["", "DLd ", "rUlD ", "Ud ", "lr "] {

@@ -1,7 +1,5 @@
 import test_tabs { BrowserTab, css, wait }
-import ./page_helpers {
-  Pointer, drawn, go_back_to_start, hit, kept, middle_of, open_and_play, open_for, tally,
-}
+import ./page_helpers { Pointer, drawn, go_back_to_start, hit, kept, middle_of, open_game, tally }
 import ./picture/layout { Point, point }
 
 with test_tabs
@@ -21,7 +19,7 @@ fn hit_twice(tab: BrowserTab, pointer: Pointer, target: Str) {
 test "a double click on Keep my strokes, or on a cover, draws nothing and drops nothing" {
   set_time_limit(120s)
   pointer = each(Pointer.mouse, Pointer.finger)
-  tab = open_for(pointer, "Bear Down", "lDrU ll")
+  tab = open_game("Bear Down", "lDrU ll", pointer: pointer)
   go_back_to_start(tab)
   for (opener, closer) in [("Restart", "Keep my strokes"), (shelf_button, cover("Bear Down"))] {
     tab.click(opener)
@@ -34,7 +32,7 @@ test "a double click on Keep my strokes, or on a cover, draws nothing and drops 
 
 test "a double click on Start again draws nothing, but a key at once or a later click does" {
   set_time_limit(120s)
-  tab = open_and_play("Bear Down", "lDrU ll")
+  tab = open_game("Bear Down", "lDrU ll")
   tab.click("Restart")
   hit_twice(tab, :mouse, "Start again")
   expect tally(tab) == "8 of 8 strokes left" and drawn(tab) == "" and kept(tab) == ""
@@ -63,7 +61,7 @@ test "wherever a click closes a dialog, a second and a third there change nothin
   set_time_limit(120s)
   pointer = each(Pointer.mouse, Pointer.finger)
   opener = each(shelf_button, "How to play", "Restart")
-  tab = open_for(pointer, "Bear Down", "lDrU ll")
+  tab = open_game("Bear Down", "lDrU ll", pointer: pointer)
   tab.press("z")
   tab.click(opener)
 
@@ -92,7 +90,7 @@ test "wherever a click closes a dialog, a second and a third there change nothin
 test "only a click within half a second and 30 pixels of the closing one is ignored" {
   set_time_limit(120s)
   pointer = each(Pointer.mouse, Pointer.finger)
-  tab = open_for(pointer, "Bear Down", "l")
+  tab = open_game("Bear Down", "l", pointer: pointer)
   for (delay, offset, is_ignored) in [
     (0ms, point(0.0, 0.0), true),
     (480ms, point(-20.0, 20.0), true),
@@ -112,7 +110,7 @@ test "only a click within half a second and 30 pixels of the closing one is igno
 
 test "a click works at once if it was a key that closed the dialog" {
   set_time_limit(120s)
-  tab = open_and_play("Bear Down", "")
+  tab = open_game("Bear Down", "")
   tab.click("How to play")
   spot = middle_of(tab, css("dialog li:last-child"))
   hit(tab, :mouse, spot)
@@ -124,7 +122,7 @@ test "a click works at once if it was a key that closed the dialog" {
 
 test "Enter works at once, even after a click that was ignored" {
   set_time_limit(120s)
-  tab = open_and_play("First Impression", "ruld")
+  tab = open_game("First Impression", "ruld")
   tab.click("Restart")
   spot = middle_of(tab, "Keep my strokes")
   for _ in 0..2 { hit(tab, :mouse, spot) }
@@ -150,7 +148,7 @@ fn swipe_left_slowly(tab: BrowserTab, from: Point) {
 
 test "a swipe that begins as a second click is ignored, however long it takes" {
   set_time_limit(120s)
-  tab = open_and_play("Bear Down", "lDrU ll")
+  tab = open_game("Bear Down", "lDrU ll")
   go_back_to_start(tab)
   spot = decline_to_restart(tab)
   wait(200ms)
@@ -162,7 +160,7 @@ test "a swipe that begins as a second click is ignored, however long it takes" {
 
 test "a click somewhere else works, and ends the wait" {
   set_time_limit(120s)
-  tab = open_and_play("Bear Down", "lDrU ll")
+  tab = open_game("Bear Down", "lDrU ll")
   go_back_to_start(tab)
   spot = decline_to_restart(tab)
   wait(100ms)

@@ -13,8 +13,8 @@ const hold_length = 500ms
 // tally.css lays them out.
 const boxes_in_a_row = 7
 
-// What a box was last worked with. A finger becomes a hold once it has stayed, and a pen counts as a
-// mouse.
+// What a box was last worked with. A finger becomes a hold once it has stayed, and a pen counts as
+// a mouse.
 type Input = finger | hold | mouse_or_key
 
 pub view DrawnBox(index: Int, stroke: Stroke) {

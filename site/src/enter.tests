@@ -1,14 +1,14 @@
 // What Enter and Space act on, once a mouse or a finger has been used.
 import test_tabs { BrowserTab, css, wait }
 import ./page_helpers {
-  board, box, drawn, go_back_to_start, kept, on_board, open_and_play, play_keys, prompt, top_sheet,
+  board, box, drawn, go_back_to_start, kept, on_board, open_game, play_keys, prompt, top_sheet,
 }
 
 with test_tabs
 
 test "after a right click Enter tears and shades, and after P it goes back to that box" {
   set_time_limit(120s)
-  tab = open_and_play("Bear Down", "lDrU ll")
+  tab = open_game("Bear Down", "lDrU ll")
   if each(true, false) {
     tab.right_click(box(1))
     for key in ["enter", "enter", "up"] { tab.press(key) }
@@ -23,7 +23,7 @@ test "after a right click Enter tears and shades, and after P it goes back to th
 
 test "Enter tears and shades after a click on the pad, and leaves a right-clicked box alone" {
   set_time_limit(120s)
-  tab = open_and_play("First Impression", "ruld")
+  tab = open_game("First Impression", "ruld")
   tab.click(board)
   tab.press("enter")
   expect top_sheet(tab) == "Tuesday" and tab.is_visible("Shade it")
@@ -71,7 +71,7 @@ fn touch(tab: BrowserTab, way: Touch) {
 test "after any press on the pad or a box, Enter does what the button under the pad says, or nothing" {
   set_time_limit(120s)
   way = each(Touch.click_pad, :tap_pad, :right_click_box, :hold_box, :slip_off_box)
-  tab = open_and_play("First Impression", "ru")
+  tab = open_game("First Impression", "ru")
   for focused in [box(1), box(2), "Undo"] {
     tab.focus(focused)
     touch(tab, way)
@@ -107,7 +107,7 @@ fn press_enter(tab: BrowserTab) {
 
 test "a box that's switched from the keyboard keeps the focus, and answers Enter and Space" {
   set_time_limit(120s)
-  tab = open_and_play("Bear Down", "lDrU ll u")
+  tab = open_game("Bear Down", "lDrU ll u")
   tab.right_click(box(1))
   tab.right_click(box(1))
   tab.focus(box(1))
@@ -121,7 +121,7 @@ test "a box that's switched from the keyboard keeps the focus, and answers Enter
 
 test "Space tears and shades after a click on the pad, and P does nothing after a right click" {
   set_time_limit(120s)
-  tab = open_and_play("First Impression", "ruld")
+  tab = open_game("First Impression", "ruld")
   tab.click(board)
   tab.press("space")
   expect top_sheet(tab) == "Tuesday" and tab.is_visible("Shade it")
@@ -134,7 +134,7 @@ test "Space tears and shades after a click on the pad, and P does nothing after 
 
 test "a click on a kept box leaves the keys to the button under the pad, or to nothing" {
   set_time_limit(120s)
-  tab = open_and_play("Bear Down", "LDrU ll u")
+  tab = open_game("Bear Down", "LDrU ll u")
   go_back_to_start(tab)
   tab.click(box(4))
   tab.press("space")

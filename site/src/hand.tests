@@ -2,7 +2,7 @@ import test_tabs { BrowserTab, css, open_tab, wait }
 import ./grid { Step }
 import ./pads { pads }
 import ./picture/layout { unit }
-import ./page_helpers { board, look_at, open_pad, play_keys, point_at, prompt, settle, tally }
+import ./page_helpers { board, look_at, open_game, play_keys, point_at, prompt, settle, tally }
 
 with test_tabs
 
@@ -159,8 +159,7 @@ test "no gesture draws just after rubbing has shaded a sheet, and each does a se
 }
 
 test "a click on the near half of a badge draws, on the largest maze" {
-  tab = open_tab("/")
-  open_pad(tab, "Palimpsest")
+  tab = open_game("Palimpsest", "", is_animated: true)
   expect look_at(tab, 200.0, 294.0) == :guide
   point_at(tab, 200.0, 294.0)
   tab.pointer_down()
@@ -180,8 +179,7 @@ test "at every size of maze, a badge can be clicked from edge to edge, and the p
   pad = samples[each(0..samples.size)]
   maze = pad.mazes[0]
   tip = center(maze, maze.start)
-  tab = open_tab("/")
-  open_pad(tab, pad.title)
+  tab = open_game(pad.title, "", is_animated: true)
   for heading in Direction.all.filter(heading => maze.allows(Step { from: maze.start, heading })) {
     ray = List.filled_by(25, i => tip + unit(heading) * F64(2 * i))
     badge = ray.filter(spot => look_at(tab, spot.x, spot.y) == :guide)

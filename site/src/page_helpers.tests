@@ -1,8 +1,10 @@
 // Steps and questions that the page tests share.
-import test_tabs { BrowserTab, TestColor, css, open_blank_tab, open_tab, wait }
+import json
+import test_tabs { BrowserTab, TestColor, css, open_blank_tab, wait }
 import ./grid { Direction }
 import ./helpers { moves }
 import ./picture/layout { Point, point }
+import ./progress { Progress }
 
 // Plays moves such as "rD l" by keyboard. At a space, it tears off the sheet and shades the next.
 pub fn play_keys(tab: BrowserTab, letters: Str) {
@@ -106,35 +108,36 @@ pub fn open_pad(tab: BrowserTab, title: Str) {
   wait(600ms)
 }
 
-pub fn open_and_play(title: Str, letters: Str) -> BrowserTab {
-  tab = open_tab("/")
-  tab.set_reduced_motion(true)
-  open_pad(tab, title)
-  play_keys(tab, letters)
-  tab
-}
-
 // The sizes that README.md names: two phones that are upright, and one on its side.
 pub const phones = [(390, 700), (390, 844), (800, 380)]
-
-// A touch screen has taller buttons than a window of the same size.
-pub fn open_on_touch_screen(title: Str) -> BrowserTab {
-  tab = open_blank_tab()
-  tab.add_touch_screen()
-  tab.set_reduced_motion(true)
-  tab.visit("/")
-  tab.resize(390, 700)
-  open_pad(tab, title)
-  tab
-}
+pub const wide_window = (1280, 800)
 
 pub type Pointer = mouse | finger
 
-// A mouse plays in a wide window, and a finger on a phone.
-pub fn open_for(pointer: Pointer, title: Str, letters: Str) -> BrowserTab {
-  if pointer == :mouse { return open_and_play(title, letters) }
-  tab = open_on_touch_screen(title)
+// Opens a pad from the shelf, and plays it by keyboard. Unless a window is given, a mouse has the
+// wide one and a finger has the first phone. A finger's screen also has taller buttons.
+pub fn open_game(
+  title: Str,
+  letters: Str,
+  pointer: Pointer = :mouse,
+  window: (Int, Int)? = none,
+  is_animated: Bool = false,
+) -> BrowserTab {
+  tab = open_blank_tab()
+  if pointer == :finger { tab.add_touch_screen() }
+  tab.set_reduced_motion(not is_animated)
+  tab.visit("/")
+  (width, height) = window else if pointer == :finger { phones[0] } else { wide_window }
+  tab.resize(width, height)
+  open_pad(tab, title)
   play_keys(tab, letters)
+  tab
+}
+
+pub fn open_with_save(saved: Progress) -> BrowserTab {
+  tab = open_blank_tab()
+  tab.store(:local, "progress", json.encode(saved))
+  tab.visit("/")
   tab
 }
 

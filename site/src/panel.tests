@@ -2,8 +2,7 @@ import test_tabs { BrowserTab, css, open_tab, role, wait }
 import ./grid { Direction }
 import ./picture/layout { point, unit }
 import ./page_helpers {
-  box, drawn, go_back_to_start, hit, middle_of, open_and_play, play_keys, prompt, restart_pad,
-  tally,
+  box, drawn, go_back_to_start, hit, middle_of, open_game, play_keys, prompt, restart_pad, tally,
 }
 
 with test_tabs
@@ -37,9 +36,7 @@ fn arrow_heads(tab: BrowserTab, number: Int) -> List<Direction> {
 
 test "the tally's arrows point the way that each stroke was pushed, drawn or kept" {
   set_time_limit(120s)
-  tab = open_tab("/")
-  tab.set_reduced_motion(true)
-  play_keys(tab, each("ruld", "RULD"))
+  tab = open_game("First Impression", each("ruld", "RULD"))
   if each(false, true) { go_back_to_start(tab) }
   expect [1, 2, 3, 4].map(number => arrow_heads(tab, number)) == [[:right], [:up], [:left], [:down]]
 }
@@ -84,7 +81,7 @@ test "a box in the tally takes back its stroke and the later ones, and Restart t
 
 test "a click reaches Hard through the tooltip of the box above it" {
   set_time_limit(120s)
-  tab = open_and_play("Palimpsest", "DLd rUlD Ud l")
+  tab = open_game("Palimpsest", "DLd rUlD Ud l")
   tab.hover(box(9))
   wait(1s)
   expect tab.bounding_box(role(:tooltip)).overlaps(tab.bounding_box("Hard"))
@@ -98,7 +95,7 @@ test "the pointer reaches whatever lies under any tooltip" {
 
   // A scroll hides a tooltip, so the window with a phone's layout is tall enough to need none.
   (width, height) = each((1280, 800), (800, 600))
-  tab = open_and_play("Palimpsest", "DLd rUlD Ud lr l")
+  tab = open_game("Palimpsest", "DLd rUlD Ud lr l")
   tab.press("z")
   tab.resize(width, height)
   var covered = 0

@@ -1,7 +1,7 @@
 // Two fingers on the pad.
 import test_tabs { BrowserTab, wait }
 import ./page_helpers {
-  board, drawn, go_back_to_start, hit, kept, middle_of, open_for, play_keys, prompt, tally,
+  board, drawn, go_back_to_start, hit, kept, middle_of, open_game, play_keys, prompt, tally,
   top_sheet,
 }
 
@@ -27,7 +27,7 @@ fn swipe_left(tab: BrowserTab) {
 test "a pinch neither draws nor tears, and one finger still does" {
   set_time_limit(120s)
   first_up = each(1, 2)
-  tab = open_for(:finger, "Bear Down", "lDrU ll")
+  tab = open_game("Bear Down", "lDrU ll", pointer: :finger)
   go_back_to_start(tab)
   pinch(tab, first_up)
   expect tally(tab) == "8 of 8 strokes left" and kept(tab) == "Mon: lDrU ll"
@@ -49,7 +49,7 @@ fn land(tab: BrowserTab, finger: Int, swipes: Bool) {
 
 test "two fingers change nothing, whichever of them swipes, lifts first or comes back" {
   set_time_limit(120s)
-  tab = open_for(:finger, "Bear Down", each("", "lDrU"))
+  tab = open_game("Bear Down", each("", "lDrU"), pointer: :finger)
   before = tab.screen()
   for swiping in 0..4 {
     for returning in [none, some(1), some(2)] {
@@ -73,7 +73,7 @@ test "two fingers change nothing, whichever of them swipes, lifts first or comes
 
 test "a finger counts even if its own press was dropped, or ignored as a double tap" {
   set_time_limit(120s)
-  tab = open_for(:finger, "Bear Down", "l")
+  tab = open_game("Bear Down", "l", pointer: :finger)
   if each(true, false) {
     land(tab, 1, false)
     tab.press("z")
@@ -94,7 +94,7 @@ test "a finger counts even if its own press was dropped, or ignored as a double 
 
 test "a second finger doesn't stop the first from rubbing" {
   set_time_limit(120s)
-  tab = open_for(:finger, "Bear Down", "lDrU")
+  tab = open_game("Bear Down", "lDrU", pointer: :finger)
   tab.click("Tear it off")
   land(tab, 1, false)
   land(tab, 2, false)

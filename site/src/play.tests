@@ -1,10 +1,10 @@
 import json
-import test_tabs { BrowserTab, css, open_blank_tab, open_tab, wait }
+import test_tabs { BrowserTab, css, open_tab, wait }
 import ./helpers { moves, played, spelled }
 import ./keys { commands }
 import ./page_helpers {
-  board, boxes, go_back_to_start, look_at, open_pad, pencil, play_keys, prompt, settle, restart_pad,
-  tally, top_sheet,
+  board, boxes, go_back_to_start, look_at, open_game, open_pad, open_with_save, pencil, play_keys,
+  prompt, restart_pad, settle, tally, top_sheet,
 }
 import ./words
 
@@ -172,10 +172,7 @@ expect List.filled_by(saved_games.size, i => saved_attempt(i).kept.size) == [0, 
 fn open_with_saved_games() -> (BrowserTab, Progress) {
   var before = Progress()
   for i in 0..saved_games.size { before.record(saved_attempt(i)) }
-  tab = open_blank_tab()
-  tab.store(:local, "progress", json.encode(before))
-  tab.visit("/")
-  (tab, before)
+  (open_with_save(before), before)
 }
 
 // The page shows this pad's saved game, and every pad has the strokes and the score that it had.
@@ -213,9 +210,7 @@ const question = "Restart this pad?"
 
 test "R asks first, and Enter or Escape keeps the strokes" {
   set_time_limit(120s)
-  tab = open_tab("/")
-  open_pad(tab, "Palimpsest")
-  play_keys(tab, "DLd rUlD Ud lr")
+  tab = open_game("Palimpsest", "DLd rUlD Ud lr", is_animated: true)
   for answer in ["enter", "escape"] {
     tab.press("r")
     expect tab.is_visible(question) and tab.is_focused("Keep my strokes")
@@ -293,9 +288,7 @@ test "kept strokes alone are enough for Restart to ask, and Start again drops th
 
 test "one stroke is changed, and Redo all finishes the pad and earns its star" {
   set_time_limit(120s)
-  tab = open_tab("/")
-  open_pad(tab, "Bear Down")
-  play_keys(tab, "lDrU ll u")
+  tab = open_game("Bear Down", "lDrU ll u", is_animated: true)
   expect pencil(tab) == "Wednesday, column 2, row 2"
   go_back_to_start(tab)
   play_keys(tab, "L")
@@ -329,9 +322,7 @@ test "a Redo that's blocked or disabled doesn't erase another tab's strokes" {
   _ = left.redo_first(8)
   var before = Progress()
   before.record(left)
-  tab = open_blank_tab()
-  tab.store(:local, "progress", json.encode(before))
-  tab.visit("/")
+  tab = open_with_save(before)
   elsewhere = save_elsewhere(tab, false)
   for key in ["y", "a"] { tab.press(key) }
   expect prompt(tab).starts_with("A wall") == is_blocked and tab.is_enabled("Redo") == is_blocked

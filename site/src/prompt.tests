@@ -1,5 +1,5 @@
-import test_tabs { BrowserTab, open_tab, wait }
-import ./page_helpers { go_back_to_start, open_pad, play_keys, prompt, tally }
+import test_tabs { BrowserTab, wait }
+import ./page_helpers { go_back_to_start, open_game, open_pad, play_keys, prompt, tally }
 
 with test_tabs
 
@@ -9,10 +9,7 @@ const usual = "The pale grooves will catch the pencil and steer it."
 
 // Lightens Palimpsest's first stroke, which first matters on Wednesday.
 fn open_with_snag() -> BrowserTab {
-  tab = open_tab("/")
-  tab.set_reduced_motion(true)
-  open_pad(tab, "Palimpsest")
-  play_keys(tab, "DLd rUlD Ud")
+  tab = open_game("Palimpsest", "DLd rUlD Ud")
   go_back_to_start(tab)
   play_keys(tab, "d")
   tab.press("a")

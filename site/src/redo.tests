@@ -1,7 +1,7 @@
 // Whole sittings with kept strokes, as the owner described them.
 import test_tabs { css, open_tab, wait }
 import ./page_helpers {
-  boxes, go_back_to_start, kept, open_and_play, open_pad, pencil, play_keys, press_times, prompt,
+  boxes, go_back_to_start, kept, open_game, open_pad, pencil, play_keys, press_times, prompt,
   restart_pad, tally,
 }
 
@@ -9,7 +9,7 @@ with test_tabs
 
 test "a pad that's taken back is kept, and redone by key, by box and all at once" {
   set_time_limit(120s)
-  tab = open_and_play("Palimpsest", "DLd rUlD Ud lr")
+  tab = open_game("Palimpsest", "DLd rUlD Ud lr")
   go_back_to_start(tab)
   expect tally(tab) == "13 of 13 strokes left" and kept(tab) == "Mon: DLd rUlD Ud lr"
   expect tab.count(css(".blank")) == 2 and tab.count(css(".more")) == 0
@@ -41,7 +41,7 @@ test "a pad that's taken back is kept, and redone by key, by box and all at once
 
 test "Redo all stops where a change first matters, and a wall then blocks Redo" {
   set_time_limit(120s)
-  tab = open_and_play("Palimpsest", "DLd rUlD Ud lr l")
+  tab = open_game("Palimpsest", "DLd rUlD Ud lr l")
   go_back_to_start(tab)
   play_keys(tab, "d")
   if each(false, true) { tab.reload() }
@@ -56,7 +56,7 @@ test "Redo all stops where a change first matters, and a wall then blocks Redo" 
 
 test "a kept stroke that now reaches the ring drops the rest of its day's" {
   set_time_limit(120s)
-  tab = open_and_play("Palimpsest", "DLd rUlD Ud lr l")
+  tab = open_game("Palimpsest", "DLd rUlD Ud lr l")
   press_times(tab, "z", 6)
   play_keys(tab, "d")
   tab.press("a")
@@ -69,7 +69,7 @@ test "a kept stroke that now reaches the ring drops the rest of its day's" {
 
 test "strokes by hand replace or drop their own day's kept strokes, and spare the next day's" {
   set_time_limit(120s)
-  tab = open_and_play("First Impression", "rlruld d")
+  tab = open_game("First Impression", "rlruld d")
   go_back_to_start(tab)
   play_keys(tab, "l")
   expect kept(tab) == "Mon: rlruld d"
@@ -84,7 +84,7 @@ test "strokes by hand replace or drop their own day's kept strokes, and spare th
 
 test "kept strokes that don't fit the allowance are counted, and aren't lost" {
   set_time_limit(120s)
-  tab = open_and_play("First Impression", "ruld ur")
+  tab = open_game("First Impression", "ruld ur")
   go_back_to_start(tab)
   play_keys(tab, "udruld")
   expect tally(tab) == "1 of 7 strokes left" and kept(tab) == "Tue: u"
@@ -104,7 +104,7 @@ test "kept strokes that don't fit the allowance are counted, and aren't lost" {
 
 test "hints ignore kept strokes, and Restart asks before it drops them" {
   set_time_limit(120s)
-  tab = open_and_play("First Impression", "ud")
+  tab = open_game("First Impression", "ud")
   press_times(tab, "z", 2)
   tab.click("Hint")
   wait(50ms)

@@ -1,5 +1,5 @@
 import test_tabs { BrowserTab, TestColor, css, open_tab }
-import ./page_helpers { color_on, dented, flat, go_back_to_start, open_pad, play_keys, point_at }
+import ./page_helpers { color_on, dented, flat, go_back_to_start, open_game, play_keys, point_at }
 
 with test_tabs
 
@@ -24,9 +24,7 @@ test "each sheet says where it stands" {
 }
 
 test "a light stroke dents one of the sheets below, and a hard one two, as their captions say" {
-  tab = open_tab("/")
-  open_pad(tab, "Carbon Copy")
-  play_keys(tab, "l")
+  tab = open_game("Carbon Copy", "l", is_animated: true)
   expect [1, 2, 3].map(page => color_on(tab, page, 246.0, 396.0)) == [dented, flat, flat]
   expect tab.texts(css(".sheets small"))[1..] == ["gets dented", "out of reach", "out of reach"]
 
@@ -40,8 +38,7 @@ test "a light stroke dents one of the sheets below, and a hard one two, as their
 }
 
 test "an aimed stroke is previewed on just the sheets that it would dent" {
-  tab = open_tab("/")
-  open_pad(tab, "Carbon Copy")
+  tab = open_game("Carbon Copy", "", is_animated: true)
   point_at(tab, 200.0, 396.0)
   expect [0, 1, 2, 3].filter(page => color_on(tab, page, 256.0, 396.0) != flat) == [1]
   tab.press("h")
@@ -77,9 +74,7 @@ fn colors_of(tab: BrowserTab, page: Int) -> List<TestColor> {
 
 test "kept strokes dent no small page, and redoing them brings back the same dents" {
   set_time_limit(120s)
-  tab = open_tab("/")
-  tab.set_reduced_motion(true)
-  open_pad(tab, "Palimpsest")
+  tab = open_game("Palimpsest", "")
   pages = [1, 2, 3, 4]
   untouched = pages.map(page => colors_of(tab, page))
   play_keys(tab, "DLd rUlD Ud lr")

@@ -1,5 +1,7 @@
 import test_tabs { css, open_tab }
-import ./page_helpers { drawn, open_pad, play_keys, prompt, settle, restart_pad, tally, top_sheet }
+import ./page_helpers {
+  drawn, open_game, open_pad, play_keys, prompt, restart_pad, settle, tally, top_sheet,
+}
 
 with test_tabs
 
@@ -48,9 +50,7 @@ test "the fewest strokes earn a star, which a worse try doesn't take away" {
 }
 
 test "a pad is found as it was left, after a reload or a look at another" {
-  tab = open_tab("/")
-  open_pad(tab, "Bear Down")
-  play_keys(tab, "LDrU l")
+  tab = open_game("Bear Down", "LDrU l", is_animated: true)
   tab.reload()
   expect tally(tab) == "3 of 8 strokes left" and tab.count(css(".drawn.hard")) == 3
   open_pad(tab, "First Impression")
@@ -114,9 +114,7 @@ test "a damaged save starts afresh, and its text is copied aside at the next sav
 }
 
 test "the last pad leads back to the shelf" {
-  tab = open_tab("/")
-  open_pad(tab, "Palimpsest")
-  play_keys(tab, "DLd rUlD Ud lr l")
+  tab = open_game("Palimpsest", "DLd rUlD Ud lr l", is_animated: true)
   tab.click("See all pads")
   expect tab.texts(css(".score")) == ["★ Perfect in 12"]
 }

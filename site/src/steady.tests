@@ -1,6 +1,8 @@
 // Playing moves nothing that a finger may be about to land on.
 import test_tabs { BoundingBox, BrowserTab, css, wait }
-import ./page_helpers { box, go_back_to_start, hit, kept, middle_of, open_for, phones, prompt }
+import ./page_helpers {
+  Pointer, box, go_back_to_start, hit, kept, middle_of, open_game, phones, prompt, wide_window,
+}
 
 with test_tabs
 
@@ -19,8 +21,7 @@ fn tap_first_box(tab: BrowserTab) {
 test "on a phone that's scrolled, Redo stays under the finger to the end of the pad" {
   set_time_limit(120s)
   (width, height) = phones[each(0..phones.size)]
-  tab = open_for(:finger, "Dead Heat", "lurD u lur")
-  tab.resize(width, height)
+  tab = open_game("Dead Heat", "lurD u lur", pointer: :finger, window: (width, height))
   go_back_to_start(tab)
   scroll(tab, 2000.0)
   if width > height {
@@ -42,7 +43,7 @@ test "on a phone that's scrolled, Redo stays under the finger to the end of the 
 
 test "going back from Palimpsest's last sheet leaves the tally where it is" {
   set_time_limit(120s)
-  tab = open_for(:finger, "Palimpsest", "DLd rUlD Ud lr ")
+  tab = open_game("Palimpsest", "DLd rUlD Ud lr ", pointer: :finger)
   scroll(tab, 2000.0)
   tap_first_box(tab)
   expect kept(tab) == "Mon: DLd rUlD Ud lr"
@@ -63,19 +64,15 @@ fn press_steadily(tab: BrowserTab, keys: Str) {
   }
 }
 
-const windows = phones[..] + [(1280, 800)]
-
-fn open_in(window: (Int, Int), title: Str, letters: Str) -> BrowserTab {
-  tab = open_for(if window.0 < 1000 { :finger } else { :mouse }, title, letters)
-  tab.resize(window.0, window.1)
-  tab
-}
+const windows = phones[..] + [wide_window]
 
 // At the bottom, a part that changes height moves either those above it or those below. Palimpsest
 // has every number of small pages, and keeps the most strokes.
 test "nothing moves on any sheet, under any prompt, or as kept strokes overflow the tally" {
   set_time_limit(120s)
-  tab = open_in(windows[each(0..windows.size)], "Palimpsest", "")
+  window = windows[each(0..windows.size)]
+  pointer = if window == wide_window { Pointer.mouse } else { :finger }
+  tab = open_game("Palimpsest", "", pointer: pointer, window: window)
   scroll(tab, 2000.0)
   press_steadily(tab, "h down left l down ? enter enter right h up l left h down enter enter")
   press_steadily(tab, "up l down enter enter left right enter enter left")
@@ -91,7 +88,8 @@ test "nothing moves on any sheet, under any prompt, or as kept strokes overflow 
 
 test "nothing moves when a switch brings up a button, takes one away or changes the sheet" {
   set_time_limit(120s)
-  tab = open_in(phones[each(0..phones.size)], "Bear Down", "lDrU ll u")
+  phone = phones[each(0..phones.size)]
+  tab = open_game("Bear Down", "lDrU ll u", pointer: :finger, window: phone)
   for down in [-2000.0, 2000.0] {
     for number in [1, 2] {
       tab.focus(box(number))

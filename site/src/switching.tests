@@ -1,8 +1,8 @@
 // Whole sittings in which a stroke's pressure is switched from the tally.
 import test_tabs { BrowserTab, css, role, wait }
 import ./page_helpers {
-  box, color_on, dented, drawn, flat, kept, open_and_play, open_for, open_pad, pencil, play_keys,
-  press_times, prompt, tally,
+  box, color_on, dented, drawn, flat, kept, open_game, open_pad, pencil, play_keys, press_times,
+  prompt, tally,
 }
 
 with test_tabs
@@ -23,7 +23,7 @@ fn shelf_says(tab: BrowserTab, score: Str) -> Bool {
 
 test "a right click switches an earlier day's stroke, and the player carries on" {
   set_time_limit(120s)
-  tab = open_and_play("Bear Down", "lDrU ll")
+  tab = open_game("Bear Down", "lDrU ll")
   expect not has_dent_on_wednesday(tab)
   tab.right_click(box(1))
   expect drawn(tab) == "Mon: LDrU ll" and tally(tab) == "2 of 8 strokes left"
@@ -35,7 +35,7 @@ test "a right click switches an earlier day's stroke, and the player carries on"
 
 test "a switch draws no kept stroke, and a kept stroke can't be switched" {
   set_time_limit(120s)
-  tab = open_and_play("Palimpsest", "DLd rUlD Ud lr l")
+  tab = open_game("Palimpsest", "DLd rUlD Ud lr l")
   press_times(tab, "z", 5)
   for number in [7, 8] {
     tab.right_click(box(number))
@@ -50,7 +50,7 @@ test "a switch draws no kept stroke, and a kept stroke can't be switched" {
 
 test "a finished pad's strokes can be switched, and Undo keeps one at its new pressure" {
   set_time_limit(120s)
-  tab = open_and_play("The Long Way Round", "drul u")
+  tab = open_game("The Long Way Round", "drul u")
   tab.right_click(box(1))
   tab.right_click(box(5))
   expect drawn(tab) == "Mon: Drul U" and tab.attribute("Light", "aria-pressed") == "true"
@@ -62,7 +62,7 @@ test "a finished pad's strokes can be switched, and Undo keeps one at its new pr
 
 test "a switch stops where Redo all would, and costs neither a stroke nor the star" {
   set_time_limit(120s)
-  tab = open_and_play("Palimpsest", "DLd rUlD Ud lr l")
+  tab = open_game("Palimpsest", "DLd rUlD Ud lr l")
   tab.right_click(box(1))
   expect prompt(tab) == "That stroke now ends somewhere else."
   tab.reload()
@@ -76,7 +76,7 @@ test "a switch stops where Redo all would, and costs neither a stroke nor the st
 
 test "a switch leaves it to the player to reach a ring that would drop strokes" {
   set_time_limit(120s)
-  tab = open_and_play("Palimpsest", "DLd rUlD Ud lr l")
+  tab = open_game("Palimpsest", "DLd rUlD Ud lr l")
   tab.right_click(box(7))
   expect prompt(tab) == "Redo would now reach the ring, and drop the day's other strokes."
   if each(false, true) { tab.reload() }
@@ -87,7 +87,7 @@ test "a switch leaves it to the player to reach a ring that would drop strokes" 
 
 test "switching back redoes none of the strokes that the first switch kept" {
   set_time_limit(120s)
-  tab = open_and_play("Palimpsest", "DLd rUlD Ud lr l")
+  tab = open_game("Palimpsest", "DLd rUlD Ud lr l")
   for _ in 0..2 { tab.right_click(box(1)) }
   expect drawn(tab) == "Mon: DLd rUlD U" and kept(tab) == "Wed: d lr l"
   expect pencil(tab) == "Wednesday, column 2, row 2"
@@ -98,7 +98,7 @@ test "switching back redoes none of the strokes that the first switch kept" {
 
 test "the warning about the ring ends with a switch back, or with a reload" {
   set_time_limit(120s)
-  tab = open_and_play("Palimpsest", "DLd rUlD Ud lr l")
+  tab = open_game("Palimpsest", "DLd rUlD Ud lr l")
   tab.right_click(box(7))
   if each(true, false) {
     tab.right_click(box(7))
@@ -114,7 +114,7 @@ test "the warning about the ring ends with a switch back, or with a reload" {
 
 test "a switch that finishes the pad earns its score" {
   set_time_limit(120s)
-  tab = open_and_play("Bear Down", "lDrU ll u")
+  tab = open_game("Bear Down", "lDrU ll u")
   expect not shelf_says(tab, "★ Perfect in 7")
   tab.right_click(box(1))
   expect prompt(tab) == "Finished in 7 strokes, the fewest possible."
@@ -123,8 +123,8 @@ test "a switch that finishes the pad earns its score" {
 
 test "of two tabs on one pad, the later one's switch wins, and the other's score stays" {
   set_time_limit(120s)
-  first = open_and_play("First Impression", "ru")
-  second = open_and_play("First Impression", "ld d")
+  first = open_game("First Impression", "ru")
+  second = open_game("First Impression", "ld d")
   first.right_click(box(2))
   open_pad(second, "First Impression")
   expect drawn(second) == "Mon: rU" and shelf_says(second, "★ Perfect in 5")
@@ -132,7 +132,7 @@ test "of two tabs on one pad, the later one's switch wins, and the other's score
 
 test "P switches the drawn box that has the focus, even with no strokes left" {
   set_time_limit(120s)
-  tab = open_and_play("First Impression", "udududu")
+  tab = open_game("First Impression", "udududu")
   tab.press_in(box(3), "p")
   expect drawn(tab) == "Mon: udUdudu" and tally(tab) == "0 of 7 strokes left"
   expect kept(tab) == "" and tab.count(css(".more")) == 0
@@ -147,7 +147,7 @@ test "P switches the drawn box that has the focus, even with no strokes left" {
 
 test "P acts once if it's held down, and not with Ctrl, on a kept box or under the pointer" {
   set_time_limit(120s)
-  tab = open_and_play("First Impression", "rul")
+  tab = open_game("First Impression", "rul")
   tab.press("z")
   tab.hover(box(1))
   tab.press("p")
@@ -166,7 +166,7 @@ test "P acts once if it's held down, and not with Ctrl, on a kept box or under t
 
 test "the box keeps the focus when P brings up a button under the pad" {
   set_time_limit(120s)
-  tab = open_and_play("Bear Down", "lDrU ll u")
+  tab = open_game("Bear Down", "lDrU ll u")
   tab.press_in(box(1), "p")
   expect tab.is_visible("Next pad") and tab.is_focused(box(1))
   tab.press("p")
@@ -175,7 +175,7 @@ test "the box keeps the focus when P brings up a button under the pad" {
 
 test "a switch puts away a hint that was for the old dents" {
   set_time_limit(120s)
-  tab = open_and_play("First Impression", "udududu")
+  tab = open_game("First Impression", "udududu")
   tab.press("?")
   wait(50ms)
   expect prompt(tab) == "The pad can't be finished from here."
@@ -187,7 +187,7 @@ fn touch(tab: BrowserTab, number: Int) { tab.finger_down(box(number), 20.0, 20.0
 
 test "a finger that's held on a box switches it once, and a tap still goes back" {
   set_time_limit(120s)
-  tab = open_for(:finger, "Bear Down", "LD")
+  tab = open_game("Bear Down", "LD", pointer: :finger)
   expect has_dent_on_wednesday(tab)
   touch(tab, 1)
   wait(2s)
@@ -201,7 +201,7 @@ test "a finger that's held on a box switches it once, and a tap still goes back"
 
 test "a hold takes half a second, and a phone's own long press doesn't switch it again" {
   set_time_limit(120s)
-  tab = open_for(:finger, "Bear Down", "LD")
+  tab = open_game("Bear Down", "LD", pointer: :finger)
   touch(tab, 1)
   wait(450ms)
   tab.fire_event(box(1), "contextmenu")
@@ -226,7 +226,7 @@ test "a hold takes half a second, and a phone's own long press doesn't switch it
 
 test "a finger that scrolls, or is called away, or rests on a kept box, switches nothing" {
   set_time_limit(120s)
-  tab = open_for(:finger, "Bear Down", "LDr")
+  tab = open_game("Bear Down", "LDr", pointer: :finger)
   tab.press("z")
   touch(tab, 3)
   wait(1s)
@@ -245,7 +245,7 @@ test "a finger that scrolls, or is called away, or rests on a kept box, switches
 test "a hold is dropped if the game changes under it, or a question covers it" {
   set_time_limit(120s)
   (key, number, left) = each(("z", 1, "Mon: L"), ("z", 2, "Mon: L"), ("r", 1, "Mon: LD"))
-  tab = open_for(:finger, "Bear Down", "LD")
+  tab = open_game("Bear Down", "LD", pointer: :finger)
   touch(tab, number)
   tab.press(key)
   wait(1s)
@@ -254,7 +254,7 @@ test "a hold is dropped if the game changes under it, or a question covers it" {
 
 test "a hold whose switch changes the top sheet leaves its box under the finger, and ends quietly" {
   set_time_limit(120s)
-  tab = open_for(:finger, "Palimpsest", "DLd rUlD Ud lr l")
+  tab = open_game("Palimpsest", "DLd rUlD Ud lr l", pointer: :finger)
   touch(tab, 1)
   before = tab.bounding_box(box(1))
   wait(1s)
@@ -264,7 +264,7 @@ test "a hold whose switch changes the top sheet leaves its box under the finger,
 }
 
 test "a mouse that's held on a box only clicks it" {
-  tab = open_and_play("First Impression", "ru")
+  tab = open_game("First Impression", "ru")
   tab.hover(box(2))
   tab.pointer_down()
   wait(1s)
@@ -274,7 +274,7 @@ test "a mouse that's held on a box only clicks it" {
 
 test "a drawn box's tooltip and the help say how to switch, and a kept box's tooltip doesn't" {
   set_time_limit(120s)
-  tab = open_and_play("First Impression", "rUl")
+  tab = open_game("First Impression", "rUl")
   tab.press("z")
   tips = [1, 2, 3].flat_map(number => {
     tab.hover(box(number))
@@ -300,7 +300,7 @@ test "a drawn box's tooltip and the help say how to switch, and a kept box's too
 
 test "a drawn box's tooltip covers no other box" {
   set_time_limit(120s)
-  tab = open_and_play("Palimpsest", "lrlrlrlrlrlrl")
+  tab = open_game("Palimpsest", "lrlrlrlrlrlrl")
   for number in [1, 7, 8, 13] {
     tab.hover(box(number))
     wait(1s)
