@@ -1,6 +1,8 @@
-import test_tabs { BoundingBox, BrowserTab, css, open_tab, wait }
+import test_tabs { BoundingBox, BrowserTab, css, open_tab }
 import ./helpers { played }
-import ./page_helpers { board, open_game, phones, play_keys, point_at, prompt, tally }
+import ./page_helpers {
+  ask_hint, board, click_at, open_game, phones, play_keys, prompt, spot_on_pad, tally,
+}
 
 with test_tabs
 
@@ -124,9 +126,7 @@ test "Palimpsest can be played on a phone without scrolling" {
   check_in_view(tab, phone, 2)
 
   // The pencil is at (200, 276).
-  point_at(tab, 200.0, 380.0)
-  tab.pointer_down()
-  tab.pointer_up()
+  click_at(tab, spot_on_pad(tab, 200.0, 380.0))
   expect tab.attribute(css(".tally li:nth-child(9) button"), "aria-label")
     == "Take back from stroke 9: hard down on Wednesday"
 }
@@ -194,9 +194,7 @@ test "a phone has room for each hint, and for running out of strokes" {
   game = played(pads[11], letters)
   tab = open_game(game.pad.title, letters, pointer: :finger)
   check_both_ways_up(tab, game)
-  tab.press("?")
-  wait(50ms)
-  expect prompt(tab) == hint
+  expect ask_hint(tab) == hint
   check_both_ways_up(tab, game)
 }
 

@@ -6,7 +6,8 @@ import ./maze { Maze }
 import ./picture/layout { Point, center, unit }
 import ./pads { pads }
 import ./page_helpers {
-  board, box, boxes, look_at, on_board, open_game, play_keys, point_at, settle, tally, top_sheet,
+  board, box, boxes, click_at, look_at, on_board, open_game, play_keys, point_at, settle,
+  spot_on_pad, tally, top_sheet,
 }
 
 with test_tabs
@@ -40,6 +41,8 @@ test "an undo in the middle of a slide or a tear leaves nothing moving" {
   play_keys(tab, "R")
   wait(180ms)
   tab.press("z")
+
+  // A slide that was still going would paint again in these few frames.
   wait(50ms)
   expect look_at(tab, 220.0, 576.0) == :paper
 
@@ -291,9 +294,7 @@ test "a sheet comes to the top clean, whatever was rubbed before" {
   tab = open_tab("/")
   play_keys(tab, "ruld")
   tab.click("Tear it off")
-  point_at(tab, 140.0, 400.0)
-  tab.pointer_down()
-  tab.pointer_up()
+  click_at(tab, spot_on_pad(tab, 140.0, 400.0))
   expect look_at(tab, 130.0, 410.0) == :shading
   tab.press("z")
   play_keys(tab, "d")

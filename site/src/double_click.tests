@@ -1,5 +1,7 @@
 import test_tabs { BrowserTab, css, wait }
-import ./page_helpers { Pointer, drawn, go_back_to_start, hit, kept, middle_of, open_game, tally }
+import ./page_helpers {
+  Pointer, click_at, drawn, go_back_to_start, kept, middle_of, open_game, tally,
+}
 import ./picture/layout { Point, point }
 
 with test_tabs
@@ -8,11 +10,11 @@ const shelf_button = css("nav button:first-child")
 
 fn cover(title: Str) -> Text { css(".cover", showing: title) }
 
-fn hit_twice(tab: BrowserTab, pointer: Pointer, target: Str) {
+fn click_twice(tab: BrowserTab, pointer: Pointer, target: Str) {
   spot = middle_of(tab, target)
-  hit(tab, pointer, spot)
+  click_at(tab, spot, pointer: pointer)
   wait(250ms)
-  hit(tab, pointer, spot)
+  click_at(tab, spot, pointer: pointer)
   wait(1s)
 }
 
@@ -23,7 +25,7 @@ test "a double click on Keep my strokes, or on a cover, draws nothing and drops 
   go_back_to_start(tab)
   for (opener, closer) in [("Restart", "Keep my strokes"), (shelf_button, cover("Bear Down"))] {
     tab.click(opener)
-    hit_twice(tab, pointer, closer)
+    click_twice(tab, pointer, closer)
     expect tally(tab) == "8 of 8 strokes left" and kept(tab) == "Mon: lDrU ll"
     tab.reload()
     expect tally(tab) == "8 of 8 strokes left" and kept(tab) == "Mon: lDrU ll"
@@ -34,7 +36,7 @@ test "a double click on Start again draws nothing, but a key at once or a later 
   set_time_limit(120s)
   tab = open_game("Bear Down", "lDrU ll")
   tab.click("Restart")
-  hit_twice(tab, :mouse, "Start again")
+  click_twice(tab, :mouse, "Start again")
   expect tally(tab) == "8 of 8 strokes left" and drawn(tab) == "" and kept(tab) == ""
 
   tab.click(shelf_button)
@@ -44,9 +46,9 @@ test "a double click on Start again draws nothing, but a key at once or a later 
 
   tab.click(shelf_button)
   spot = middle_of(tab, cover("Bear Down"))
-  hit(tab, :mouse, spot)
+  click_at(tab, spot)
   wait(1s)
-  hit(tab, :mouse, spot)
+  click_at(tab, spot)
   expect drawn(tab) == "Mon: u"
 }
 
@@ -71,13 +73,13 @@ test "wherever a click closes a dialog, a second and a third there change nothin
   var closings = 0
   for spot in spots.filter(it => it.y < 700.0) {
     if not has_dialog(tab) { tab.click(opener) }
-    hit(tab, pointer, spot)
+    click_at(tab, spot, pointer: pointer)
     if has_dialog(tab) { continue }
     closings += 1
     after_one = state_of(tab)
     for _ in 0..2 {
       wait(150ms)
-      hit(tab, pointer, spot)
+      click_at(tab, spot, pointer: pointer)
     }
 
     wait(1s)
@@ -100,9 +102,9 @@ test "only a click within half a second and 30 pixels of the closing one is igno
     tab.press("z")
     tab.click("Restart")
     spot = middle_of(tab, "Keep my strokes")
-    hit(tab, pointer, spot)
+    click_at(tab, spot, pointer: pointer)
     wait(delay)
-    hit(tab, pointer, spot + offset)
+    click_at(tab, spot + offset, pointer: pointer)
     expect (drawn(tab) == "") == is_ignored
     if is_ignored { tab.press("left") }
   }
@@ -113,10 +115,10 @@ test "a click works at once if it was a key that closed the dialog" {
   tab = open_game("Bear Down", "")
   tab.click("How to play")
   spot = middle_of(tab, css("dialog li:last-child"))
-  hit(tab, :mouse, spot)
+  click_at(tab, spot)
   expect has_dialog(tab)
   tab.press("escape")
-  hit(tab, :mouse, spot)
+  click_at(tab, spot)
   expect drawn(tab) == "Mon: d"
 }
 
@@ -125,7 +127,7 @@ test "Enter works at once, even after a click that was ignored" {
   tab = open_game("First Impression", "ruld")
   tab.click("Restart")
   spot = middle_of(tab, "Keep my strokes")
-  for _ in 0..2 { hit(tab, :mouse, spot) }
+  for _ in 0..2 { click_at(tab, spot) }
   tab.press_in("Tear it off", "enter")
   expect tab.is_visible("Shade it")
 }
@@ -134,7 +136,7 @@ test "Enter works at once, even after a click that was ignored" {
 fn decline_to_restart(tab: BrowserTab) -> Point {
   tab.click("Restart")
   spot = middle_of(tab, "Keep my strokes")
-  hit(tab, :mouse, spot)
+  click_at(tab, spot)
   spot
 }
 
@@ -166,6 +168,6 @@ test "a click somewhere else works, and ends the wait" {
   wait(100ms)
   tab.click("Hard")
   wait(100ms)
-  hit(tab, :mouse, spot)
+  click_at(tab, spot)
   expect drawn(tab) == "Mon: D" and kept(tab) == "Tue: ll"
 }

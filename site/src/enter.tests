@@ -1,7 +1,8 @@
 // What Enter and Space act on, once a mouse or a finger has been used.
 import test_tabs { BrowserTab, css, wait }
 import ./page_helpers {
-  board, box, drawn, go_back_to_start, kept, on_board, open_game, play_keys, prompt, top_sheet,
+  board, box, click_at, drawn, go_back_to_start, kept, open_game, play_keys, prompt, put_finger_on,
+  spot_on_pad, top_sheet, wait_for_hint,
 }
 
 with test_tabs
@@ -38,24 +39,17 @@ test "Enter tears and shades after a click on the pad, and leaves a right-clicke
 }
 
 // None of these takes a stroke back.
-type Touch = click_pad | tap_pad | right_click_box | hold_box | slip_off_box
+type Press = click_pad | tap_pad | right_click_box | hold_box | slip_off_box
 
-fn touch(tab: BrowserTab, way: Touch) {
+fn make_press(tab: BrowserTab, press: Press) {
   // On the first pad, this is beyond the wall that stops "ru".
-  (x, y) = on_board(tab, 610.0, 216.0)
-  match way {
-    :click_pad => {
-      tab.point_at(board, x, y)
-      tab.pointer_down()
-      tab.pointer_up()
-    }
-    :tap_pad => {
-      tab.finger_down(board, x, y)
-      tab.finger_up()
-    }
+  spot = spot_on_pad(tab, 610.0, 216.0)
+  match press {
+    :click_pad => click_at(tab, spot)
+    :tap_pad => click_at(tab, spot, pointer: :finger)
     :right_click_box => tab.right_click(box(2))
     :hold_box => {
-      tab.finger_down(box(2), 20.0, 20.0)
+      put_finger_on(tab, 2)
       wait(600ms)
       tab.finger_up()
     }
@@ -70,11 +64,11 @@ fn touch(tab: BrowserTab, way: Touch) {
 
 test "after any press on the pad or a box, Enter does what the button under the pad says, or nothing" {
   set_time_limit(120s)
-  way = each(Touch.click_pad, :tap_pad, :right_click_box, :hold_box, :slip_off_box)
+  press = each(Press.click_pad, :tap_pad, :right_click_box, :hold_box, :slip_off_box)
   tab = open_game("First Impression", "ru")
   for focused in [box(1), box(2), "Undo"] {
     tab.focus(focused)
-    touch(tab, way)
+    make_press(tab, press)
     before = tab.screen()
     for key in ["enter", "space"] { tab.press(key) }
     expect tab.screen() == before and tab.count(css(".drawn")) == 2
@@ -89,7 +83,7 @@ test "after any press on the pad or a box, Enter does what the button under the 
   ] {
     play_keys(tab, letters)
     tab.focus(box(2))
-    touch(tab, way)
+    make_press(tab, press)
 
     // A switch puts a hint away.
     if button.starts_with("Take") and tab.is_visible("How far back?") { press_enter(tab) }
@@ -99,10 +93,10 @@ test "after any press on the pad or a box, Enter does what the button under the 
   }
 }
 
-// A hint takes a moment.
+// The button may ask for a hint.
 fn press_enter(tab: BrowserTab) {
   tab.press("enter")
-  wait(50ms)
+  wait_for_hint()
 }
 
 test "a box that's switched from the keyboard keeps the focus, and answers Enter and Space" {

@@ -2,7 +2,9 @@ import test_tabs { BrowserTab, css, open_tab, wait }
 import ./grid { Step }
 import ./pads { pads }
 import ./picture/layout { unit }
-import ./page_helpers { board, look_at, open_game, play_keys, point_at, prompt, settle, tally }
+import ./page_helpers {
+  board, click_at, look_at, open_game, play_keys, point_at, prompt, settle, spot_on_pad, tally,
+}
 
 with test_tabs
 
@@ -13,8 +15,7 @@ test "pointing shows where the pencil would stop, and a click sends it there" {
   expect look_at(tab, 500.0, 565.0) == :paper
   point_at(tab, 300.0, 540.0)
   expect look_at(tab, 500.0, 565.0) == :guide and tally(tab) == "7 of 7 strokes left"
-  tab.pointer_down()
-  tab.pointer_up()
+  click_at(tab, spot_on_pad(tab, 300.0, 540.0))
   expect tab.count(css(".drawn.right")) == 1
 }
 
@@ -73,9 +74,7 @@ test "on a phone, a click to each side of the pencil sends it that way" {
   tab.resize(360, 740, pixel_ratio: 2.0)
   expect look_at(tab, 182.0, 533.0) == :pencil
   for (x, y) in [(220.0, 576.0), (500.0, 500.0), (420.0, 216.0), (260.0, 290.0)] {
-    point_at(tab, x, y)
-    tab.pointer_down()
-    tab.pointer_up()
+    click_at(tab, spot_on_pad(tab, x, y))
   }
 
   expect prompt(tab) == "Monday is done." and tally(tab) == "3 of 7 strokes left"
@@ -161,16 +160,8 @@ test "no gesture draws just after rubbing has shaded a sheet, and each does a se
 test "a click on the near half of a badge draws, on the largest maze" {
   tab = open_game("Palimpsest", "", is_animated: true)
   expect look_at(tab, 200.0, 294.0) == :guide
-  point_at(tab, 200.0, 294.0)
-  tab.pointer_down()
-  tab.pointer_up()
+  click_at(tab, spot_on_pad(tab, 200.0, 294.0))
   expect tab.count(css(".drawn.down")) == 1
-}
-
-fn click_at(tab: BrowserTab, spot: Point) {
-  point_at(tab, spot.x, spot.y)
-  tab.pointer_down()
-  tab.pointer_up()
 }
 
 test "at every size of maze, a badge can be clicked from edge to edge, and the pencil's tip can't" {
@@ -184,12 +175,13 @@ test "at every size of maze, a badge can be clicked from edge to edge, and the p
     ray = List.filled_by(25, i => tip + unit(heading) * F64(2 * i))
     badge = ray.filter(spot => look_at(tab, spot.x, spot.y) == :guide)
     for spot in [badge[0], badge[badge.size - 1]] {
-      click_at(tab, spot)
+      click_at(tab, spot_on_pad(tab, spot.x, spot.y))
       expect tab.count(css(".drawn.{heading.name}")) == 1
       tab.press("z")
     }
 
-    click_at(tab, tip + unit(heading) * 8.0)
+    near_tip = tip + unit(heading) * 8.0
+    click_at(tab, spot_on_pad(tab, near_tip.x, near_tip.y))
     expect tab.count(css(".drawn")) == 0
   }
 }

@@ -147,8 +147,15 @@ pub fn middle_of(tab: BrowserTab, target: Str) -> Point {
   point(area.x + area.width / 2.0, area.y + area.height / 2.0)
 }
 
+// Where a point of the picture is in the window.
+pub fn spot_on_pad(tab: BrowserTab, x: F64, y: F64) -> Point {
+  area = tab.bounding_box(board)
+  (left, top) = on_board(tab, x, y)
+  point(area.x + left, area.y + top)
+}
+
 // Clicks or taps a spot in the window, whatever is there, and scrolls nothing into view.
-pub fn hit(tab: BrowserTab, pointer: Pointer, spot: Point) {
+pub fn click_at(tab: BrowserTab, spot: Point, pointer: Pointer = :mouse) {
   layer = css(if tab.count(css("dialog")) > 0 { "dialog" } else { "main" })
   area = tab.bounding_box(layer)
   at = spot - point(area.x, area.y)
@@ -163,6 +170,19 @@ pub fn hit(tab: BrowserTab, pointer: Pointer, spot: Point) {
       tab.finger_up()
     }
   }
+}
+
+// It stays there until the test lifts it.
+pub fn put_finger_on(tab: BrowserTab, number: Int) { tab.finger_down(box(number), 20.0, 20.0) }
+
+// The page says that it's thinking for a moment, before it gives a hint.
+pub fn wait_for_hint() { wait(50ms) }
+
+// Asks by the key, or else by a button, and returns what the page then says.
+pub fn ask_hint(tab: BrowserTab, button: Str? = none) -> ignorable Text {
+  if button is some(label) { tab.click(label) } else { tab.press("?") }
+  wait_for_hint()
+  prompt(tab)
 }
 
 pub fn press_times(tab: BrowserTab, key: Str, times: Int) {

@@ -2,7 +2,8 @@ import test_tabs { BrowserTab, css, open_tab, role, wait }
 import ./grid { Direction }
 import ./picture/layout { point, unit }
 import ./page_helpers {
-  box, drawn, go_back_to_start, hit, middle_of, open_game, play_keys, prompt, restart_pad, tally,
+  box, click_at, drawn, go_back_to_start, middle_of, open_game, play_keys, prompt, restart_pad,
+  tally,
 }
 
 with test_tabs
@@ -85,7 +86,7 @@ test "a click reaches Hard through the tooltip of the box above it" {
   tab.hover(box(9))
   wait(1s)
   expect tab.bounding_box(role(:tooltip)).overlaps(tab.bounding_box("Hard"))
-  hit(tab, :mouse, middle_of(tab, "Hard"))
+  click_at(tab, middle_of(tab, "Hard"))
   tab.press("right")
   expect drawn(tab) == "Mon: DLd rUlD Ud lR" and prompt(tab) == "Thursday is done."
 }

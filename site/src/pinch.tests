@@ -1,7 +1,7 @@
 // Two fingers on the pad.
 import test_tabs { BrowserTab, wait }
 import ./page_helpers {
-  board, drawn, go_back_to_start, hit, kept, middle_of, open_game, play_keys, prompt, tally,
+  board, click_at, drawn, go_back_to_start, kept, middle_of, open_game, play_keys, prompt, tally,
   top_sheet,
 }
 
@@ -81,7 +81,7 @@ test "a finger counts even if its own press was dropped, or ignored as a double 
     tab.press("z")
     tab.click("Restart")
     spot = middle_of(tab, "Keep my strokes")
-    hit(tab, :finger, spot)
+    click_at(tab, spot, pointer: :finger)
     pad = tab.bounding_box(board)
     tab.finger_down(board, spot.x - pad.x, spot.y - pad.y)
   }

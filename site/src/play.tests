@@ -3,8 +3,8 @@ import test_tabs { BrowserTab, css, open_tab, wait }
 import ./helpers { moves, played, spelled }
 import ./keys { commands }
 import ./page_helpers {
-  board, boxes, go_back_to_start, look_at, open_game, open_pad, open_with_save, pencil, play_keys,
-  prompt, restart_pad, settle, tally, top_sheet,
+  ask_hint, board, boxes, go_back_to_start, look_at, open_game, open_pad, open_with_save, pencil,
+  play_keys, prompt, restart_pad, settle, tally, top_sheet, wait_for_hint,
 }
 import ./words
 
@@ -32,8 +32,7 @@ test "strokes that were taken back stay undrawn after a reload, and kept unless 
     :undo_button => tab.click("Undo")
     :tally_box => tab.click("Take back from stroke 2: light left on Monday")
     :hint => {
-      tab.press("?")
-      wait(50ms)
+      ask_hint(tab)
       tab.click("Take back 2 strokes")
     }
     :restart_key => {
@@ -140,7 +139,7 @@ test "a key replaces another tab's strokes only if it changes this tab's" {
     if tab.is_enabled("Restart") { restart_pad(tab) }
     elsewhere = save_elsewhere(tab, is_heard)
     tab.press(command.keys.replace("mod", "ctrl"))
-    wait(50ms)
+    wait_for_hint()
     is_unchanged = tally(tab) == "7 of 7 strokes left"
     expect (stored_progress(tab).drawn == elsewhere.drawn) == is_unchanged
   }
@@ -248,7 +247,7 @@ test "no key takes back more than one stroke, on screen or saved" {
   for command in commands() {
     before = tab.count(css(".drawn"))
     tab.press(command.keys.replace("mod", "ctrl"))
-    wait(50ms)
+    wait_for_hint()
     tab.press("escape")
     after = tab.count(css(".drawn"))
     expect before >= 2 and after >= before - 1

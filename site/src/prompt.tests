@@ -1,5 +1,5 @@
 import test_tabs { BrowserTab, wait }
-import ./page_helpers { go_back_to_start, open_game, open_pad, play_keys, prompt, tally }
+import ./page_helpers { ask_hint, go_back_to_start, open_game, open_pad, play_keys, prompt, tally }
 
 with test_tabs
 
@@ -54,9 +54,7 @@ test "of a hint and news of a Redo, the later one shows" {
   set_time_limit(120s)
   tab = open_with_snag()
   for _ in 0..2 {
-    tab.press("?")
-    wait(50ms)
-    expect prompt(tab) == "Try a hard stroke up."
+    expect ask_hint(tab) == "Try a hard stroke up."
     tab.press("y")
     expect prompt(tab) == blocked
   }

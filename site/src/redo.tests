@@ -1,8 +1,8 @@
 // Whole sittings with kept strokes, as the owner described them.
-import test_tabs { css, open_tab, wait }
+import test_tabs { css, open_tab }
 import ./page_helpers {
-  boxes, go_back_to_start, kept, open_game, open_pad, pencil, play_keys, press_times, prompt,
-  restart_pad, tally,
+  ask_hint, boxes, go_back_to_start, kept, open_game, open_pad, pencil, play_keys, press_times,
+  prompt, restart_pad, tally,
 }
 
 with test_tabs
@@ -106,9 +106,7 @@ test "hints ignore kept strokes, and Restart asks before it drops them" {
   set_time_limit(120s)
   tab = open_game("First Impression", "ud")
   press_times(tab, "z", 2)
-  tab.click("Hint")
-  wait(50ms)
-  expect prompt(tab) == "Try a light stroke right."
+  expect ask_hint(tab, button: "Hint") == "Try a light stroke right."
   tab.press("r")
   expect tab.is_visible("Restart this pad?")
   for key in ["y", "a", "escape"] { tab.press(key) }

@@ -1,5 +1,5 @@
 import test_tabs { BrowserTab, open_tab }
-import ./page_helpers { go_back_to_start, play_keys, point_at, prompt }
+import ./page_helpers { click_at, go_back_to_start, play_keys, prompt, spot_on_pad }
 
 type SilentSounds {}
 
@@ -20,9 +20,7 @@ fn sounds_of_a_game(tab: BrowserTab) -> List<Int> {
 
   tab.click("Tear it off")
   counts.push(Sounds.play.calls.size)
-  point_at(tab, 140.0, 400.0)
-  tab.pointer_down()
-  tab.pointer_up()
+  click_at(tab, spot_on_pad(tab, 140.0, 400.0))
   counts.push(Sounds.play.calls.size)
   tab.click("Shade it")
   counts.push(Sounds.play.calls.size)

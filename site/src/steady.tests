@@ -1,7 +1,8 @@
 // Playing moves nothing that a finger may be about to land on.
 import test_tabs { BoundingBox, BrowserTab, css, wait }
 import ./page_helpers {
-  Pointer, box, go_back_to_start, hit, kept, middle_of, open_game, phones, prompt, wide_window,
+  Pointer, box, click_at, go_back_to_start, kept, middle_of, open_game, phones, prompt,
+  wait_for_hint, wide_window,
 }
 
 with test_tabs
@@ -14,7 +15,7 @@ fn scroll(tab: BrowserTab, down: F64) {
 // Taps a box without scrolling to it, and expects it to stay put.
 fn tap_first_box(tab: BrowserTab) {
   spot = middle_of(tab, box(1))
-  hit(tab, :finger, spot)
+  click_at(tab, spot, pointer: :finger)
   expect middle_of(tab, box(1)) == spot
 }
 
@@ -31,7 +32,7 @@ test "on a phone that's scrolled, Redo stays under the finger to the end of the 
 
   spot = middle_of(tab, "Redo")
   for _ in 0..8 {
-    hit(tab, :finger, spot)
+    click_at(tab, spot, pointer: :finger)
     wait(700ms)
     expect middle_of(tab, "Redo") == spot
   }
@@ -59,7 +60,7 @@ fn press_steadily(tab: BrowserTab, keys: Str) {
   before = places(tab)
   for key in keys.words() {
     tab.press(key)
-    if key == "?" { wait(50ms) }
+    if key == "?" { wait_for_hint() }
     expect places(tab) == before
   }
 }

@@ -1,8 +1,8 @@
 // Whole sittings in which a stroke's pressure is switched from the tally.
 import test_tabs { BrowserTab, css, role, wait }
 import ./page_helpers {
-  box, color_on, dented, drawn, flat, kept, open_game, open_pad, pencil, play_keys, press_times,
-  prompt, tally,
+  ask_hint, box, color_on, dented, drawn, flat, kept, open_game, open_pad, pencil, play_keys,
+  press_times, prompt, put_finger_on, tally,
 }
 
 with test_tabs
@@ -176,20 +176,16 @@ test "the box keeps the focus when P brings up a button under the pad" {
 test "a switch puts away a hint that was for the old dents" {
   set_time_limit(120s)
   tab = open_game("First Impression", "udududu")
-  tab.press("?")
-  wait(50ms)
-  expect prompt(tab) == "The pad can't be finished from here."
+  expect ask_hint(tab) == "The pad can't be finished from here."
   tab.press_in(box(1), "p")
   expect prompt(tab).starts_with("You're out of strokes.") and tab.is_focused(box(1))
 }
-
-fn touch(tab: BrowserTab, number: Int) { tab.finger_down(box(number), 20.0, 20.0) }
 
 test "a finger that's held on a box switches it once, and a tap still goes back" {
   set_time_limit(120s)
   tab = open_game("Bear Down", "LD", pointer: :finger)
   expect has_dent_on_wednesday(tab)
-  touch(tab, 1)
+  put_finger_on(tab, 1)
   wait(2s)
   tab.finger_up()
   expect drawn(tab) == "Mon: lD" and tally(tab) == "6 of 8 strokes left" and kept(tab) == ""
@@ -202,7 +198,7 @@ test "a finger that's held on a box switches it once, and a tap still goes back"
 test "a hold takes half a second, and a phone's own long press doesn't switch it again" {
   set_time_limit(120s)
   tab = open_game("Bear Down", "LD", pointer: :finger)
-  touch(tab, 1)
+  put_finger_on(tab, 1)
   wait(450ms)
   tab.fire_event(box(1), "contextmenu")
   expect drawn(tab) == "Mon: LD"
@@ -228,12 +224,12 @@ test "a finger that scrolls, or is called away, or rests on a kept box, switches
   set_time_limit(120s)
   tab = open_game("Bear Down", "LDr", pointer: :finger)
   tab.press("z")
-  touch(tab, 3)
+  put_finger_on(tab, 3)
   wait(1s)
   tab.cancel_touch()
-  touch(tab, 2)
+  put_finger_on(tab, 2)
   tab.cancel_touch()
-  touch(tab, 1)
+  put_finger_on(tab, 1)
   top = tab.bounding_box(css("main")).y
   tab.finger_move(box(1), 20.0, -60.0)
   wait(1s)
@@ -246,7 +242,7 @@ test "a hold is dropped if the game changes under it, or a question covers it" {
   set_time_limit(120s)
   (key, number, left) = each(("z", 1, "Mon: L"), ("z", 2, "Mon: L"), ("r", 1, "Mon: LD"))
   tab = open_game("Bear Down", "LD", pointer: :finger)
-  touch(tab, number)
+  put_finger_on(tab, number)
   tab.press(key)
   wait(1s)
   expect drawn(tab) == left
@@ -255,7 +251,7 @@ test "a hold is dropped if the game changes under it, or a question covers it" {
 test "a hold whose switch changes the top sheet leaves its box under the finger, and ends quietly" {
   set_time_limit(120s)
   tab = open_game("Palimpsest", "DLd rUlD Ud lr l", pointer: :finger)
-  touch(tab, 1)
+  put_finger_on(tab, 1)
   before = tab.bounding_box(box(1))
   wait(1s)
   expect tab.bounding_box(box(1)) == before
