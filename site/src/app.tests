@@ -1,7 +1,8 @@
 import test_tabs { BoundingBox, BrowserTab, css, open_tab }
 import ./helpers { played }
 import ./page_helpers {
-  ask_hint, board, click_at, open_game, phones, play_keys, prompt, spot_on_pad, tally,
+  ask_hint, board, box, click_at, drawn, drawn_boxes, open_game, phones, play_keys, prompt,
+  spot_on_pad, tally,
 }
 
 with test_tabs
@@ -12,7 +13,7 @@ test "the first pad is played from start to finish" {
   expect tab.is_visible("Monday is done.")
   tab.click("Tear it off")
   tab.click("Shade it")
-  expect tab.attribute(css("#board"), "aria-label")
+  expect tab.attribute(board, "aria-label")
     == "Tuesday's maze. The pencil is at column 3, row 3, and the ring is at column 1, row 4. Open ways: up, down."
   tab.press("down")
   expect tab.is_visible("Finished in 5 strokes, the fewest possible.")
@@ -32,9 +33,9 @@ test "keys make no strokes behind the rules, and work again once those are close
   tab.press("right")
   expect tab.is_visible("If they tie, it goes straight on.")
   tab.press("escape")
-  expect tab.count(css(".drawn")) == 0
+  expect drawn(tab) == ""
   tab.press("right")
-  expect tab.count(css(".drawn")) == 1
+  expect drawn(tab) == "Mon: r"
 }
 
 test "the help explains kept strokes, and lists the keys that redo them" {
@@ -51,7 +52,7 @@ test "a key that's held down acts only once" {
   tab.key_down("z")
   tab.key_repeat("z")
   tab.key_up("z")
-  expect tab.count(css(".drawn")) == 2
+  expect drawn(tab) == "Mon: ru"
 }
 
 test "the arrow keys neither tear a sheet off nor draw on one that isn't shaded" {
@@ -59,7 +60,7 @@ test "the arrow keys neither tear a sheet off nor draw on one that isn't shaded"
   play_keys(tab, "ruldd")
   tab.click("Tear it off")
   tab.press("down")
-  expect tab.is_visible("Shade it") and tab.count(css(".drawn")) == 4
+  expect tab.is_visible("Shade it") and drawn(tab) == "Mon: ruld"
 }
 
 test "the thickest pad fits a phone, with the pressures on the first screen" {
@@ -127,8 +128,7 @@ test "Palimpsest can be played on a phone without scrolling" {
 
   // The pencil is at (200, 276).
   click_at(tab, spot_on_pad(tab, 200.0, 380.0))
-  expect tab.attribute(css(".tally li:nth-child(9) button"), "aria-label")
-    == "Take back from stroke 9: hard down on Wednesday"
+  expect tab.attribute(box(9), "aria-label") == "Take back from stroke 9: hard down on Wednesday"
 }
 
 test "Redo can be clicked on a phone without scrolling" {
@@ -153,7 +153,7 @@ test "the row of buttons fits a smaller phone too" {
 }
 
 fn check_both_ways_up(tab: BrowserTab, game: Game) {
-  expect tab.count(css(".drawn")) == game.strokes.size
+  expect tab.count(drawn_boxes) == game.strokes.size
   for phone in phones {
     tab.resize(phone.0, phone.1)
     check_in_view(tab, phone, game.pad.mazes.size - game.page - 1)

@@ -6,7 +6,7 @@ import ./maze { Maze }
 import ./picture/layout { Point, center, unit }
 import ./pads { pads }
 import ./page_helpers {
-  board, box, boxes, click_at, look_at, on_board, open_game, play_keys, point_at, settle,
+  board, box, click_at, drawn, look_at, on_board, open_game, play_keys, point_at, settle,
   spot_on_pad, tally, top_sheet,
 }
 
@@ -76,32 +76,27 @@ test "shading leaves the grooves pale, and a deeper one wider" {
 // A chevron has less red than this, and a ruled line has more.
 const chevron_red = 180
 
-// How many dark marks there are from left to right along a groove, within 15 units of a point.
-fn marks_along(tab: BrowserTab, x: F64, y: F64) -> Int {
-  (left, top) = on_board(tab, x - 15.0, y)
-  is_dark = List.filled_by(30, i => tab.color_at(board, left + F64(i), top).r < chevron_red)
-  List.filled_by(29, i => is_dark[i + 1] and not is_dark[i]).count(it => it)
+// How many dark marks there are along a groove that runs this way, within 14 pixels of a point. Any
+// further, it would meet the line that skips over them.
+fn count_marks(tab: BrowserTab, x: F64, y: F64, way: Direction) -> Int {
+  dark = dark_pixels(tab, x, y, way, reach: 14)
+  dark.count(along => not dark.has(along - 1))
 }
 
 test "a groove has a chevron for each unit of its depth" {
   tab = open_tab("/")
   play_keys(tab, "RlrUld ")
   settle(tab)
-  expect marks_along(tab, 440.0, 576.0) == 4 and marks_along(tab, 440.0, 216.0) == 1
-}
-
-// How many dark marks there are from top to bottom along a groove, within 15 units of a point.
-fn marks_down(tab: BrowserTab, x: F64, y: F64) -> Int {
-  dark = dark_pixels(tab, x, y, :down, reach: 15)
-  dark.count(along => not dark.has(along - 1))
+  expect count_marks(tab, 440.0, 576.0, :right) == 4 and count_marks(tab, 440.0, 216.0, :right) == 1
 }
 
 // The chevrons at each step of "ruld": up column 4, and then everywhere else.
 fn chevrons_of_ruld(tab: BrowserTab) -> (List<Int>, List<Int>) {
   across = [(200.0, 576.0), (320.0, 576.0), (440.0, 576.0), (440.0, 216.0), (320.0, 216.0)]
   (
-    [276.0, 396.0, 516.0].map(y => marks_down(tab, 500.0, y)),
-    across.map(((x, y)) => marks_along(tab, x, y)) + [marks_down(tab, 260.0, 276.0)],
+    [276.0, 396.0, 516.0].map(y => count_marks(tab, 500.0, y, :down)),
+    across.map(((x, y)) => count_marks(tab, x, y, :right))
+      + [count_marks(tab, 260.0, 276.0, :down)],
   )
 }
 
@@ -110,7 +105,7 @@ test "a switch changes its groove's chevrons, and leaves the top sheet unshaded 
   tab = open_game("First Impression", "ruld")
   tab.click("Tear it off")
   tab.right_click(box(2))
-  expect boxes(tab, "drawn") == "Mon: rUld" and tally(tab) == "3 of 7 strokes left"
+  expect drawn(tab) == "Mon: rUld" and tally(tab) == "3 of 7 strokes left"
   expect top_sheet(tab) == "Tuesday" and look_at(tab, 140.0, 420.0) == :paper
   tab.click("Shade it")
   expect chevrons_of_ruld(tab) == ([2, 2, 2], [1, 1, 1, 1, 1, 1])
@@ -180,7 +175,7 @@ test "a groove's chevrons can be read under a hard line" {
 
   // The cells are 80 wide, and the line runs right along row 4, and then up column 2.
   expect look_at(tab, 132.0, 436.0) == :lead and look_at(tab, 200.0, 376.0) == :lead
-  expect marks_along(tab, 160.0, 436.0) == 3 and chevrons_point(tab, 160.0, 436.0, :right)
+  expect count_marks(tab, 160.0, 436.0, :right) == 3 and chevrons_point(tab, 160.0, 436.0, :right)
 
   // A shorter reach leaves out the line, and would still meet a second chevron.
   tip = dark_pixels(tab, 200.0, 396.0, :down, reach: 6)
@@ -314,19 +309,20 @@ test "before it's shaded a sheet shows its grooves faintly, and without their ch
   faint = TestColor { r: 0xf2, g: 0xea, b: 0xd5, a: 255 }
   expect color_at(tab, 405.0, 576.0) == faint and color_at(tab, 405.0, 216.0) == faint
   expect color_at(tab, 140.0, 420.0) != faint
-  expect dark_pixels(tab, 440.0, 576.0, :right).is_empty() and marks_along(tab, 440.0, 576.0) == 0
+  expect dark_pixels(tab, 440.0, 576.0, :right).is_empty()
+    and count_marks(tab, 440.0, 576.0, :right) == 0
   tab.click("Shade it")
   settle(tab)
-  expect marks_along(tab, 440.0, 576.0) == 2
+  expect count_marks(tab, 440.0, 576.0, :right) == 2
 }
 
 test "the third page shows the second's dents, and the first's hard ones more shallowly" {
   tab = open_game("Bear Down", "LDrU ", is_animated: true)
   settle(tab)
-  expect marks_along(tab, 176.0, 300.0) == 2 and look_at(tab, 440.0, 396.0) == :shading
+  expect count_marks(tab, 176.0, 300.0, :right) == 2 and look_at(tab, 440.0, 396.0) == :shading
   play_keys(tab, "ll ")
   settle(tab)
-  expect marks_along(tab, 176.0, 300.0) == 1 and look_at(tab, 440.0, 396.0) == :paper
+  expect count_marks(tab, 176.0, 300.0, :right) == 1 and look_at(tab, 440.0, 396.0) == :paper
   expect chevrons_point(tab, 176.0, 300.0, :left)
 }
 

@@ -1,14 +1,11 @@
 import test_tabs { BrowserTab, css, wait }
 import ./page_helpers {
-  Pointer, click_at, drawn, go_back_to_start, kept, middle_of, open_game, tally,
+  Pointer, click_at, cover, drawn, go_back_to_start, kept, middle_of, open_game, shelf_button,
+  tally,
 }
 import ./picture/layout { Point, point }
 
 with test_tabs
-
-const shelf_button = css("nav button:first-child")
-
-fn cover(title: Str) -> Text { css(".cover", showing: title) }
 
 fn click_twice(tab: BrowserTab, pointer: Pointer, target: Str) {
   spot = middle_of(tab, target)

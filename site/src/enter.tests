@@ -1,8 +1,8 @@
 // What Enter and Space act on, once a mouse or a finger has been used.
 import test_tabs { BrowserTab, css, wait }
 import ./page_helpers {
-  board, box, click_at, drawn, go_back_to_start, kept, open_game, play_keys, prompt, put_finger_on,
-  spot_on_pad, top_sheet, wait_for_hint,
+  board, box, click_at, drawn, drawn_boxes, go_back_to_start, kept, open_game, play_keys, prompt,
+  put_finger_on, spot_on_pad, top_sheet, wait_for_hint,
 }
 
 with test_tabs
@@ -71,7 +71,7 @@ test "after any press on the pad or a box, Enter does what the button under the 
     make_press(tab, press)
     before = tab.screen()
     for key in ["enter", "space"] { tab.press(key) }
-    expect tab.screen() == before and tab.count(css(".drawn")) == 2
+    expect tab.screen() == before and tab.count(drawn_boxes) == 2
   }
 
   for (letters, button, outcome) in [

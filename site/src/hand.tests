@@ -1,9 +1,10 @@
-import test_tabs { BrowserTab, css, open_tab, wait }
+import test_tabs { BrowserTab, open_tab, wait }
 import ./grid { Step }
 import ./pads { pads }
 import ./picture/layout { unit }
 import ./page_helpers {
-  board, click_at, look_at, open_game, play_keys, point_at, prompt, settle, spot_on_pad, tally,
+  board, click_at, drawn, look_at, open_game, play_keys, point_at, prompt, settle, spot_on_pad,
+  tally,
 }
 
 with test_tabs
@@ -16,7 +17,7 @@ test "pointing shows where the pencil would stop, and a click sends it there" {
   point_at(tab, 300.0, 540.0)
   expect look_at(tab, 500.0, 565.0) == :guide and tally(tab) == "7 of 7 strokes left"
   click_at(tab, spot_on_pad(tab, 300.0, 540.0))
-  expect tab.count(css(".drawn.right")) == 1
+  expect drawn(tab) == "Mon: r"
 }
 
 test "a swipe goes its own way, wherever on the pad it's made" {
@@ -24,7 +25,7 @@ test "a swipe goes its own way, wherever on the pad it's made" {
   tab.finger_down(board, 500.0, 560.0)
   tab.finger_move(board, 510.0, 480.0)
   tab.finger_up()
-  expect tab.count(css(".drawn.up")) == 1 and tally(tab) == "6 of 7 strokes left"
+  expect drawn(tab) == "Mon: u" and tally(tab) == "6 of 7 strokes left"
 }
 
 test "a swipe that comes back to its start is called off, and a right click does nothing" {
@@ -161,7 +162,7 @@ test "a click on the near half of a badge draws, on the largest maze" {
   tab = open_game("Palimpsest", "", is_animated: true)
   expect look_at(tab, 200.0, 294.0) == :guide
   click_at(tab, spot_on_pad(tab, 200.0, 294.0))
-  expect tab.count(css(".drawn.down")) == 1
+  expect drawn(tab) == "Mon: d"
 }
 
 test "at every size of maze, a badge can be clicked from edge to edge, and the pencil's tip can't" {
@@ -176,12 +177,12 @@ test "at every size of maze, a badge can be clicked from edge to edge, and the p
     badge = ray.filter(spot => look_at(tab, spot.x, spot.y) == :guide)
     for spot in [badge[0], badge[badge.size - 1]] {
       click_at(tab, spot_on_pad(tab, spot.x, spot.y))
-      expect tab.count(css(".drawn.{heading.name}")) == 1
+      expect drawn(tab) == "Mon: {heading.name[..1]}"
       tab.press("z")
     }
 
     near_tip = tip + unit(heading) * 8.0
     click_at(tab, spot_on_pad(tab, near_tip.x, near_tip.y))
-    expect tab.count(css(".drawn")) == 0
+    expect drawn(tab) == ""
   }
 }

@@ -31,26 +31,36 @@ pub fn prompt(tab: BrowserTab) -> Text { tab.texts(css(".prompt p")).join("") }
 
 pub fn tally(tab: BrowserTab) -> Text { tab.texts(css(".tally h2")).join("") }
 
-// A box of the tally, drawn or kept, counting from 1.
-pub fn box(number: Int) -> Text { css(".tally li:nth-child({number}) button") }
+// A box of the tally, drawn or kept, counting from 1. `part` selects something inside it.
+pub fn box(number: Int, part: Str = "") -> Text {
+  css(".tally li:nth-child({number}) button {part}")
+}
 
-// The tally's "drawn" or "kept" boxes, as in "Tue: rU d". A space is a new day.
-pub fn boxes(tab: BrowserTab, kind: Str) -> Text {
+pub const drawn_boxes = css(".drawn")
+
+// The tally's drawn strokes, or its kept ones, as in "Tue: rU d". A space is a new day.
+pub fn drawn(tab: BrowserTab) -> Text { read_boxes(tab, "drawn", 1) }
+
+pub fn kept(tab: BrowserTab) -> Text { read_boxes(tab, "kept", tab.count(drawn_boxes) + 1) }
+
+fn read_boxes(tab: BrowserTab, kind: Str, first: Int) -> Text {
   var letters = "", day = ""
-  first = if kind == "kept" { tab.count(css(".drawn")) + 1 } else { 1 }
   for i, shown_day in tab.texts(css(".{kind}")) {
     if i > 0 and shown_day != day { letters += " " }
     day = shown_day
     if i == 0 { letters += "{day}: " }
-    class =
-      tab.attribute(css(".tally li:nth-child({first + i}) .{kind}"), "class") else panic("no class")
+    class = tab.attribute(box(first + i), "class") else panic("no class")
     classes = class.words().list()
+    expect classes.has(kind)
     way = Direction.all.first_where(it => classes.has(it.name)) else panic("the box has no arrow")
     letters += if classes.has("hard") { way.name[..1].upper_ascii() } else { way.name[..1] }
   }
 
   letters
 }
+
+// The count of kept strokes that have no box, as in "+2 more".
+pub fn overflow(tab: BrowserTab) -> Text { tab.texts(css(".more")).join("") }
 
 // The day of the sheet that's on top.
 pub fn top_sheet(tab: BrowserTab) -> Text {
@@ -93,16 +103,28 @@ pub fn look_at(tab: BrowserTab, x: F64, y: F64) -> Look {
   if red > 210 { :paper } else if red > 105 { :shading } else { :lead }
 }
 
-pub fn go_back_to_start(tab: BrowserTab) { tab.click(css(".tally li:first-child .drawn")) }
+pub fn go_back_to_start(tab: BrowserTab) { tab.click(box(1)) }
 
 pub fn restart_pad(tab: BrowserTab) {
   tab.click("Restart")
   tab.click("Start again")
 }
 
+pub const shelf_button = css("nav button:first-child")
+
+pub fn cover(title: Str) -> Text { css(".cover", showing: title) }
+
+// The scores on the shelf's covers. It closes the shelf again.
+pub fn scores(tab: BrowserTab) -> List<Text> {
+  tab.click(shelf_button)
+  shown = tab.texts(css(".score"))
+  tab.press("escape")
+  shown
+}
+
 pub fn open_pad(tab: BrowserTab, title: Str) {
-  tab.click(css("nav button:first-child"))
-  tab.click(css(".cover strong", text: title))
+  tab.click(shelf_button)
+  tab.click(cover(title))
 
   // The test's next click may be where the cover was, and isn't meant as a double click.
   wait(600ms)
@@ -188,10 +210,6 @@ pub fn ask_hint(tab: BrowserTab, button: Str? = none) -> ignorable Text {
 pub fn press_times(tab: BrowserTab, key: Str, times: Int) {
   for _ in 0..times { tab.press(key) }
 }
-
-pub fn drawn(tab: BrowserTab) -> Text { boxes(tab, "drawn") }
-
-pub fn kept(tab: BrowserTab) -> Text { boxes(tab, "kept") }
 
 pub const flat = TestColor { r: 0xf8, g: 0xf1, b: 0xde, a: 255 }
 pub const dented = TestColor { r: 0xd3, g: 0xc6, b: 0xa2, a: 255 }

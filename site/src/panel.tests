@@ -2,8 +2,8 @@ import test_tabs { BrowserTab, css, open_tab, role, wait }
 import ./grid { Direction }
 import ./picture/layout { point, unit }
 import ./page_helpers {
-  box, click_at, drawn, go_back_to_start, middle_of, open_game, play_keys, prompt, restart_pad,
-  tally,
+  box, click_at, drawn, drawn_boxes, go_back_to_start, middle_of, open_game, play_keys, prompt,
+  restart_pad, tally,
 }
 
 with test_tabs
@@ -14,23 +14,22 @@ test "the tally counts the strokes of every page, but not a push into a wall" {
   expect tally(tab) == "7 of 7 strokes left" and tab.is_disabled("Undo")
   play_keys(tab, "rUld u")
   expect tally(tab) == "2 of 7 strokes left" and tab.count(css(".blank")) == 2
-  expect tab.texts(css(".drawn")) == ["Mon", "Mon", "Mon", "Mon", "Tue"]
-  expect tab.attribute(css(".drawn.hard.up"), "aria-label")
-    == "Take back from stroke 2: hard up on Monday"
+  expect tab.texts(drawn_boxes) == ["Mon", "Mon", "Mon", "Mon", "Tue"]
+    and drawn(tab) == "Mon: rUld u"
+  expect tab.attribute(box(2), "aria-label") == "Take back from stroke 2: hard up on Monday"
 }
 
 // The ways in which a box's arrow has a barb on each side. A test can't read the page's pixels, so
 // this feels for them with the pointer, which hovers over a path only where that's drawn.
 fn arrow_heads(tab: BrowserTab, number: Int) -> List<Direction> {
-  button = ".tally li:nth-child({number}) button"
-  (frame, icon) = (tab.bounding_box(css(button)), tab.bounding_box(css("{button} svg")))
+  (frame, icon) = (tab.bounding_box(box(number)), tab.bounding_box(box(number, part: "svg")))
   middle = point(icon.x - frame.x + icon.width / 2.0, icon.y - frame.y + icon.height / 2.0)
   Direction.all.filter(way => {
     [way.clockwise(), way.counterclockwise()].all(side => {
       // An icon is 24 units wide, and the middle of a barb is 3.5 ahead and 3.5 aside.
       barb = middle + (unit(way) + unit(side)) * (icon.width * 3.5 / 24.0)
-      tab.point_at(css(button), barb.x, barb.y)
-      tab.count(css("{button} path:hover")) == 1
+      tab.point_at(box(number), barb.x, barb.y)
+      tab.count(box(number, part: "path:hover")) == 1
     })
   })
 }
@@ -50,7 +49,7 @@ test "the pressure that's chosen lasts until another is" {
   expect tab.attribute("Hard", "aria-pressed") == "true"
   tab.click("Light")
   tab.press("left")
-  expect tab.count(css(".drawn.hard")) == 2 and tab.count(css(".drawn.light.left")) == 1
+  expect drawn(tab) == "Mon: RUl"
 }
 
 test "once the strokes are spent the pencil stays put, until one is undone" {

@@ -3,8 +3,9 @@ import test_tabs { BrowserTab, css, open_tab, wait }
 import ./helpers { moves, played, spelled }
 import ./keys { commands }
 import ./page_helpers {
-  ask_hint, board, boxes, go_back_to_start, look_at, open_game, open_pad, open_with_save, pencil,
-  play_keys, prompt, restart_pad, settle, tally, top_sheet, wait_for_hint,
+  ask_hint, board, drawn, drawn_boxes, go_back_to_start, kept, look_at, open_game, open_pad,
+  open_with_save, pencil, play_keys, prompt, restart_pad, scores, settle, shelf_button, tally,
+  top_sheet, wait_for_hint,
 }
 import ./words
 
@@ -42,9 +43,9 @@ test "strokes that were taken back stay undrawn after a reload, and kept unless 
     :restart_button => restart_pad(tab)
   }
 
-  expect tally(tab) == "{way.strokes_left} of 7 strokes left" and boxes(tab, "kept") == way.kept
+  expect tally(tab) == "{way.strokes_left} of 7 strokes left" and kept(tab) == way.kept
   tab.reload()
-  expect tally(tab) == "{way.strokes_left} of 7 strokes left" and boxes(tab, "kept") == way.kept
+  expect tally(tab) == "{way.strokes_left} of 7 strokes left" and kept(tab) == way.kept
 }
 
 test "a reload brings back the dents of the strokes that stayed drawn, and no others" {
@@ -72,7 +73,7 @@ test "a reload returns to a pad that was opened and not yet drawn on" {
   play_keys(tab, "r")
   open_pad(tab, "Crossroads")
   tab.reload()
-  expect tab.is_visible("Pad 5 of 12") and tab.count(css(".drawn")) == 0
+  expect tab.is_visible("Pad 5 of 12") and drawn(tab) == ""
 }
 
 test "a pad can be played when the browser has no room to save it" {
@@ -104,8 +105,7 @@ test "of two tabs on one pad, the later one's strokes are kept, and the better o
   expect tally(first) == "2 of 7 strokes left"
   first.reload()
   expect tally(first) == "0 of 7 strokes left"
-  first.click("Pad 1 of 12")
-  expect first.texts(css(".score")) == ["★ Perfect in 5"]
+  expect scores(first) == ["★ Perfect in 5"]
 }
 
 test "Undo in a tab that has no strokes doesn't erase another tab's" {
@@ -153,7 +153,7 @@ test "tearing, shading and opening a pad all leave another tab's strokes" {
   play_keys(tab, " ")
   open_pad(tab, each("First Impression", "Bear Down"))
   expect stored_progress(tab).drawn == elsewhere.drawn
-  expect tab.count(css(".drawn")) == 1
+  expect tab.count(drawn_boxes) == 1
 }
 
 // A game in each phase that a save can hold. The first two are finished, and the last is untouched.
@@ -236,8 +236,7 @@ test "Start again takes back every stroke and keeps the score, and with none R a
   expect tally(tab) == "7 of 7 strokes left" and top_sheet(tab) == "Monday"
   tab.reload()
   expect tally(tab) == "7 of 7 strokes left" and top_sheet(tab) == "Monday"
-  tab.click("Pad 1 of 12")
-  expect tab.texts(css(".score")) == ["★ Perfect in 5"]
+  expect scores(tab) == ["★ Perfect in 5"]
 }
 
 test "no key takes back more than one stroke, on screen or saved" {
@@ -245,11 +244,11 @@ test "no key takes back more than one stroke, on screen or saved" {
   tab = open_tab("/")
   play_keys(tab, "rlr")
   for command in commands() {
-    before = tab.count(css(".drawn"))
+    before = tab.count(drawn_boxes)
     tab.press(command.keys.replace("mod", "ctrl"))
     wait_for_hint()
     tab.press("escape")
-    after = tab.count(css(".drawn"))
+    after = tab.count(drawn_boxes)
     expect before >= 2 and after >= before - 1
     expect stored_progress(tab).resume(pads[0]).game.strokes.size == after
   }
@@ -291,13 +290,12 @@ test "one stroke is changed, and Redo all finishes the pad and earns its star" {
   expect pencil(tab) == "Wednesday, column 2, row 2"
   go_back_to_start(tab)
   play_keys(tab, "L")
-  expect boxes(tab, "kept") == "Mon: DrU ll u"
+  expect kept(tab) == "Mon: DrU ll u"
   tab.click("Redo all")
   expect prompt(tab) == "Finished in 7 strokes, the fewest possible."
   expect tab.is_disabled("Redo") and tab.is_disabled("Redo all")
   tab.reload()
-  tab.click("Pad 2 of 12")
-  expect tab.texts(css(".score")) == ["★ Perfect in 7"]
+  expect tab.texts(shelf_button) == ["Pad 2 of 12"] and scores(tab) == ["★ Perfect in 7"]
 }
 
 test "Redo shades a sheet that was torn off by hand, and the keys outlive its button" {

@@ -1,8 +1,8 @@
 // Whole sittings with kept strokes, as the owner described them.
 import test_tabs { css, open_tab }
 import ./page_helpers {
-  ask_hint, boxes, go_back_to_start, kept, open_game, open_pad, pencil, play_keys, press_times,
-  prompt, restart_pad, tally,
+  ask_hint, box, drawn, go_back_to_start, kept, open_game, open_pad, overflow, pencil, play_keys,
+  press_times, prompt, restart_pad, tally,
 }
 
 with test_tabs
@@ -12,7 +12,7 @@ test "a pad that's taken back is kept, and redone by key, by box and all at once
   tab = open_game("Palimpsest", "DLd rUlD Ud lr")
   go_back_to_start(tab)
   expect tally(tab) == "13 of 13 strokes left" and kept(tab) == "Mon: DLd rUlD Ud lr"
-  expect tab.count(css(".blank")) == 2 and tab.count(css(".more")) == 0
+  expect tab.count(css(".blank")) == 2 and overflow(tab) == ""
   open_pad(tab, "Bear Down")
   expect kept(tab) == ""
   tab.reload()
@@ -22,21 +22,20 @@ test "a pad that's taken back is kept, and redone by key, by box and all at once
   tab.click("Hard")
   press_times(tab, "y", 3)
   expect prompt(tab) == "Monday is done." and tally(tab) == "10 of 13 strokes left"
-  expect boxes(tab, "drawn") == "Mon: DLd" and tab.attribute("Hard", "aria-pressed") == "true"
+  expect drawn(tab) == "Mon: DLd" and tab.attribute("Hard", "aria-pressed") == "true"
   tab.press("y")
   expect pencil(tab) == "Tuesday, column 3, row 3" and tally(tab) == "9 of 13 strokes left"
   expect prompt(tab) == "The pale grooves will catch the pencil and steer it."
 
-  expect tab.attribute(css(".tally li:nth-child(9) button"), "aria-label")
-    == "Redo as far as stroke 9: light down on Wednesday"
-  tab.click(css(".tally li:nth-child(9) button"))
+  expect tab.attribute(box(9), "aria-label") == "Redo as far as stroke 9: light down on Wednesday"
+  tab.click(box(9))
   expect prompt(tab) == "Wednesday is done." and tally(tab) == "4 of 13 strokes left"
   expect kept(tab) == "Thu: lr"
   tab.press("a")
   expect prompt(tab) == "Thursday is done." and tally(tab) == "2 of 13 strokes left"
   expect tab.is_disabled("Redo") and tab.is_disabled("Redo all")
   tab.reload()
-  expect boxes(tab, "drawn") == "Mon: DLd rUlD Ud lr" and kept(tab) == ""
+  expect drawn(tab) == "Mon: DLd rUlD Ud lr" and kept(tab) == ""
 }
 
 test "Redo all stops where a change first matters, and a wall then blocks Redo" {
@@ -46,7 +45,7 @@ test "Redo all stops where a change first matters, and a wall then blocks Redo" 
   play_keys(tab, "d")
   if each(false, true) { tab.reload() }
   tab.press("a")
-  expect boxes(tab, "drawn") == "Mon: dLd rUlD U" and pencil(tab) == "Wednesday, column 2, row 4"
+  expect drawn(tab) == "Mon: dLd rUlD U" and pencil(tab) == "Wednesday, column 2, row 4"
   expect prompt(tab) == "That stroke now ends somewhere else."
   expect tally(tab) == "5 of 13 strokes left" and kept(tab) == "Wed: d lr l"
   tab.press("y")
@@ -76,7 +75,7 @@ test "strokes by hand replace or drop their own day's kept strokes, and spare th
   play_keys(tab, "r")
   expect kept(tab) == "Mon: lruld d"
   play_keys(tab, "u")
-  expect kept(tab) == "Tue: d" and tab.is_disabled("Redo") and tab.is_disabled(css(".kept"))
+  expect kept(tab) == "Tue: d" and tab.is_disabled("Redo") and tab.is_disabled(box(3))
   play_keys(tab, "ld")
   tab.press("y")
   expect prompt(tab) == "Finished in 5 strokes, the fewest possible."
@@ -88,18 +87,18 @@ test "kept strokes that don't fit the allowance are counted, and aren't lost" {
   go_back_to_start(tab)
   play_keys(tab, "udruld")
   expect tally(tab) == "1 of 7 strokes left" and kept(tab) == "Tue: u"
-  expect tab.texts(css(".more")) == ["+1 more"]
+  expect overflow(tab) == "+1 more"
   tab.press("a")
   expect pencil(tab) == "Tuesday, column 3, row 2"
   expect prompt(tab) == "You're out of strokes. Go back, and leave better dents."
-  expect tab.is_disabled("Redo") and tab.texts(css(".more")) == ["+1 more"]
+  expect tab.is_disabled("Redo") and overflow(tab) == "+1 more"
   tab.press("z")
-  expect kept(tab) == "Tue: u" and tab.texts(css(".more")) == ["+1 more"]
+  expect kept(tab) == "Tue: u" and overflow(tab) == "+1 more"
 
   // With room for both, they show.
   go_back_to_start(tab)
   play_keys(tab, "r")
-  expect kept(tab) == "Tue: ur" and tab.count(css(".more")) == 0
+  expect kept(tab) == "Tue: ur" and overflow(tab) == ""
 }
 
 test "hints ignore kept strokes, and Restart asks before it drops them" {
@@ -128,8 +127,8 @@ test "of two tabs on one pad, the later one's kept strokes are found with its dr
   second.press("z")
   expect kept(first) == "Mon: ul"
   open_pad(first, "First Impression")
-  expect boxes(first, "drawn") == "Mon: Ud" and kept(first) == "Mon: R"
+  expect drawn(first) == "Mon: Ud" and kept(first) == "Mon: R"
   first.press("y")
   second.reload()
-  expect boxes(second, "drawn") == "Mon: UdR" and kept(second) == ""
+  expect drawn(second) == "Mon: UdR" and kept(second) == ""
 }

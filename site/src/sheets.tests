@@ -60,16 +60,7 @@ test "a pencil line shows on its own page's miniature, and stays when that's tor
 
 // Samples a small page between each cell and the next, on a maze of six by six.
 fn colors_of(tab: BrowserTab, page: Int) -> List<TestColor> {
-  canvas = css(".sheets li:nth-child({page + 1}) canvas")
-  scale = tab.bounding_box(canvas).width / 540.0
-  List.filled_by(
-    30,
-    i => tab.color_at(
-      canvas,
-      (70.0 + 80.0 * F64(i % 6)) * scale,
-      (110.0 + 80.0 * F64(i / 6)) * scale,
-    ),
-  )
+  List.filled_by(30, i => color_on(tab, page, F64(120 + 80 * (i % 6)), F64(236 + 80 * (i / 6))))
 }
 
 test "kept strokes dent no small page, and redoing them brings back the same dents" {

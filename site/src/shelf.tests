@@ -1,6 +1,7 @@
 import test_tabs { css, open_tab }
 import ./page_helpers {
-  drawn, open_game, open_pad, play_keys, prompt, restart_pad, settle, tally, top_sheet,
+  drawn, open_game, open_pad, play_keys, prompt, restart_pad, scores, settle, shelf_button, tally,
+  top_sheet,
 }
 
 with test_tabs
@@ -12,8 +13,8 @@ test "a finished pad is stamped, and the shelf keeps its best score" {
   expect prompt(tab) == "Finished in 7 strokes. It can be done in 5."
   expect tab.texts(css(".stamp")) == ["Finished"]
   tab.click("Next pad")
-  tab.click("Pad 2 of 12")
-  expect tab.texts(css(".score")) == ["Finished in 7"]
+  expect tab.texts(shelf_button) == ["Pad 2 of 12"] and scores(tab) == ["Finished in 7"]
+  tab.click(shelf_button)
   expect tab.is_visible("1 of 12 finished, 0 in the fewest strokes")
 }
 
@@ -22,7 +23,7 @@ test "a pad that's only partly done has no stamp and no score" {
   play_keys(tab, each("ruld", "rlruld u"))
   settle(tab)
   expect tab.count(css(".stamp")) == 0
-  tab.click("Pad 1 of 12")
+  tab.click(shelf_button)
   expect tab.is_visible("0 of 12 finished, 0 in the fewest strokes")
   expect tab.texts(css(".cover small"))[..2] == ["2 pages, 7 strokes", "3 pages, 8 strokes"]
 }
@@ -33,8 +34,7 @@ test "a second try in the fewest strokes earns the star that the first one misse
   restart_pad(tab)
   play_keys(tab, "ruld d")
   tab.reload()
-  tab.click("Pad 1 of 12")
-  expect tab.texts(css(".score")) == ["★ Perfect in 5"]
+  expect scores(tab) == ["★ Perfect in 5"]
 }
 
 test "the fewest strokes earn a star, which a worse try doesn't take away" {
@@ -44,15 +44,15 @@ test "the fewest strokes earn a star, which a worse try doesn't take away" {
   expect tab.texts(css(".stamp")) == ["★ Perfect ★"]
   restart_pad(tab)
   play_keys(tab, "rlruld d")
-  tab.click("Pad 1 of 12")
-  expect tab.texts(css(".score")) == ["★ Perfect in 5"]
+  expect tab.texts(shelf_button) == ["Pad 1 of 12"] and scores(tab) == ["★ Perfect in 5"]
+  tab.click(shelf_button)
   expect tab.is_visible("1 of 12 finished, 1 in the fewest strokes")
 }
 
 test "a pad is found as it was left, after a reload or a look at another" {
   tab = open_game("Bear Down", "LDrU l", is_animated: true)
   tab.reload()
-  expect tally(tab) == "3 of 8 strokes left" and tab.count(css(".drawn.hard")) == 3
+  expect tally(tab) == "3 of 8 strokes left" and drawn(tab) == "Mon: LDrU l"
   open_pad(tab, "First Impression")
   expect tally(tab) == "7 of 7 strokes left"
   open_pad(tab, "Bear Down")
@@ -68,7 +68,7 @@ test "a finished pad is found finished, and its last stroke can still be undone"
   open_pad(tab, "First Impression")
   expect prompt(tab) == "Finished in 7 strokes. It can be done in 5."
   expect top_sheet(tab) == "Tuesday" and tab.texts(css(".stamp")) == ["Finished"]
-  expect tab.count(css(".drawn")) == 7
+  expect drawn(tab) == "Mon: rlruld d"
   tab.click("Undo")
   expect tally(tab) == "1 of 7 strokes left" and top_sheet(tab) == "Tuesday"
   expect prompt(tab) == "The pale grooves will catch the pencil and steer it."
@@ -81,8 +81,8 @@ test "two tabs each keep their own game, and neither loses the other's score" {
   open_pad(second, "Crossroads")
   play_keys(second, "rulD ru")
   play_keys(first, "ld d")
-  second.click("Pad 5 of 12")
-  expect second.texts(css(".score")) == ["★ Perfect in 5", "★ Perfect in 6"]
+  expect second.texts(shelf_button) == ["Pad 5 of 12"]
+  expect scores(second) == ["★ Perfect in 5", "★ Perfect in 6"]
 }
 
 test "saved moves that can't be read, or can't be made, are left out" {
@@ -104,7 +104,7 @@ test "a damaged save starts afresh, and its text is copied aside at the next sav
   tab.store(:local, "progress", "not JSON")
   tab.reload()
   expect tally(tab) == "7 of 7 strokes left"
-  tab.click("Pad 1 of 12")
+  tab.click(shelf_button)
   expect tab.is_visible("0 of 12 finished, 0 in the fewest strokes")
   tab.press("escape")
   expect tab.stored(:local, "progress.unread") is none

@@ -1,8 +1,8 @@
 // Whole sittings in which a stroke's pressure is switched from the tally.
 import test_tabs { BrowserTab, css, role, wait }
 import ./page_helpers {
-  ask_hint, box, color_on, dented, drawn, flat, kept, open_game, open_pad, pencil, play_keys,
-  press_times, prompt, put_finger_on, tally,
+  ask_hint, box, color_on, dented, drawn, drawn_boxes, flat, kept, open_game, open_pad, overflow,
+  pencil, play_keys, press_times, prompt, put_finger_on, scores, tally,
 }
 
 with test_tabs
@@ -12,13 +12,6 @@ fn has_dent_on_wednesday(tab: BrowserTab) -> Bool {
   color = color_on(tab, 2, 160.0, 300.0)
   expect color == dented or color == flat
   color == dented
-}
-
-fn shelf_says(tab: BrowserTab, score: Str) -> Bool {
-  tab.click(css("nav button:first-child"))
-  is_shown = tab.has_text(css("dialog"), score)
-  tab.press("escape")
-  is_shown
 }
 
 test "a right click switches an earlier day's stroke, and the player carries on" {
@@ -55,7 +48,7 @@ test "a finished pad's strokes can be switched, and Undo keeps one at its new pr
   tab.right_click(box(5))
   expect drawn(tab) == "Mon: Drul U" and tab.attribute("Light", "aria-pressed") == "true"
   expect prompt(tab) == "Finished in 5 strokes, the fewest possible."
-  expect shelf_says(tab, "★ Perfect in 5")
+  expect scores(tab) == ["★ Perfect in 5"]
   tab.press("z")
   expect kept(tab) == "Tue: U"
 }
@@ -68,7 +61,7 @@ test "a switch stops where Redo all would, and costs neither a stroke nor the st
   tab.reload()
   expect drawn(tab) == "Mon: dLd rUlD U" and pencil(tab) == "Wednesday, column 2, row 4"
   expect kept(tab) == "Wed: d lr l" and tally(tab) == "5 of 13 strokes left"
-  expect shelf_says(tab, "★ Perfect in 12")
+  expect scores(tab) == ["★ Perfect in 12"]
   tab.right_click(box(1))
   tab.press("a")
   expect drawn(tab) == "Mon: DLd rUlD Ud lr l" and prompt(tab).starts_with("Finished in 12")
@@ -115,10 +108,10 @@ test "the warning about the ring ends with a switch back, or with a reload" {
 test "a switch that finishes the pad earns its score" {
   set_time_limit(120s)
   tab = open_game("Bear Down", "lDrU ll u")
-  expect not shelf_says(tab, "★ Perfect in 7")
+  expect scores(tab).is_empty()
   tab.right_click(box(1))
   expect prompt(tab) == "Finished in 7 strokes, the fewest possible."
-  expect shelf_says(tab, "★ Perfect in 7")
+  expect scores(tab) == ["★ Perfect in 7"]
 }
 
 test "of two tabs on one pad, the later one's switch wins, and the other's score stays" {
@@ -127,7 +120,7 @@ test "of two tabs on one pad, the later one's switch wins, and the other's score
   second = open_game("First Impression", "ld d")
   first.right_click(box(2))
   open_pad(second, "First Impression")
-  expect drawn(second) == "Mon: rU" and shelf_says(second, "★ Perfect in 5")
+  expect drawn(second) == "Mon: rU" and scores(second) == ["★ Perfect in 5"]
 }
 
 test "P switches the drawn box that has the focus, even with no strokes left" {
@@ -135,7 +128,7 @@ test "P switches the drawn box that has the focus, even with no strokes left" {
   tab = open_game("First Impression", "udududu")
   tab.press_in(box(3), "p")
   expect drawn(tab) == "Mon: udUdudu" and tally(tab) == "0 of 7 strokes left"
-  expect kept(tab) == "" and tab.count(css(".more")) == 0
+  expect kept(tab) == "" and overflow(tab) == ""
   tab.press("p")
   expect drawn(tab) == "Mon: udududu"
   tab.press("p")
@@ -301,6 +294,6 @@ test "a drawn box's tooltip covers no other box" {
     tab.hover(box(number))
     wait(1s)
     tip = tab.bounding_box(role(:tooltip))
-    expect not tab.bounding_boxes(css(".drawn")).any(it => it.overlaps(tip))
+    expect not tab.bounding_boxes(drawn_boxes).any(it => it.overlaps(tip))
   }
 }
