@@ -1,8 +1,8 @@
 import test_tabs { BrowserTab, css, open_tab }
 import ./grid { Direction }
 import ./page_helpers {
-  ask_hint, box, drawn, look_at, open_game, open_pad, play_keys, point_at, prompt, restart_pad,
-  tally, wait_for_hint,
+  ask_hint, box, drawn, look_at, open_game, open_pad, play_keys, point_at, press_times, prompt,
+  restart_pad, tally, wait_for_hint,
 }
 
 with test_tabs
@@ -34,6 +34,13 @@ test "a hint doesn't try switches, so it gives up on a pad that one would finish
   expect drawn(tab) == "Mon: Lur uld r"
   expect prompt(tab) == "Finished in 7 strokes, the fewest possible."
   expect tab.texts(css(".prompt button")) == ["Next pad"]
+}
+
+test "hints ignore kept strokes" {
+  set_time_limit(120s)
+  tab = open_game("First Impression", "ud")
+  press_times(tab, "z", 2)
+  expect ask_hint(tab, button: "Hint") == "Try a light stroke right."
 }
 
 test "between pages a hint only reassures, and a finished pad has none" {

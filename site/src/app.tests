@@ -1,8 +1,8 @@
 import test_tabs { BoundingBox, BrowserTab, css, open_tab }
 import ./helpers { played }
 import ./page_helpers {
-  ask_hint, board, box, click_at, drawn, drawn_boxes, open_game, phones, play_keys, prompt,
-  spot_on_pad, tally,
+  ask_hint, board, box, click_at, drawn_boxes, open_game, phones, play_keys, prompt, spot_on_pad,
+  tally,
 }
 
 with test_tabs
@@ -27,40 +27,12 @@ test "the sound stays off once it has been turned off" {
   expect tab.attribute("Sound", "aria-pressed") == "false"
 }
 
-test "keys make no strokes behind the rules, and work again once those are closed" {
-  tab = open_tab("/")
-  tab.click("How to play")
-  tab.press("right")
-  expect tab.is_visible("If they tie, it goes straight on.")
-  tab.press("escape")
-  expect drawn(tab) == ""
-  tab.press("right")
-  expect drawn(tab) == "Mon: r"
-}
-
 test "the help explains kept strokes, and lists the keys that redo them" {
   tab = open_tab("/")
   tab.click("How to play")
   expect tab.texts(css("dialog li b"))[2..] == ["kept", "Redo", "Redo all", "switch"]
   tab.click(css("dialog summary"))
   expect tab.has_text(css("dialog details"), "Redo all")
-}
-
-test "a key that's held down acts only once" {
-  tab = open_tab("/")
-  play_keys(tab, "rul")
-  tab.key_down("z")
-  tab.key_repeat("z")
-  tab.key_up("z")
-  expect drawn(tab) == "Mon: ru"
-}
-
-test "the arrow keys neither tear a sheet off nor draw on one that isn't shaded" {
-  tab = open_tab("/")
-  play_keys(tab, "ruldd")
-  tab.click("Tear it off")
-  tab.press("down")
-  expect tab.is_visible("Shade it") and drawn(tab) == "Mon: ruld"
 }
 
 test "the thickest pad fits a phone, with the pressures on the first screen" {

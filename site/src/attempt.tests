@@ -128,7 +128,7 @@ test "a switch lets a stroke reach the ring if that drops nothing" {
   expect attempt.game == played(pads[1], "LDrU ll u") and attempt.game.phase() == :finished
 }
 
-// The rules as the owner worded them, with a list of kept strokes for each day.
+// README.md's rules for kept strokes, Redo and switching, with a list of kept strokes for each day.
 data Model { game: Game, days: List<List<KeptStroke>> }
 
 fn Model.undo(edit self) {

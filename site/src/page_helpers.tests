@@ -1,8 +1,10 @@
 // Steps and questions that the page tests share.
 import json
 import test_tabs { BrowserTab, TestColor, css, open_blank_tab, wait }
+import ./attempt { Attempt }
 import ./grid { Direction }
-import ./helpers { moves }
+import ./helpers { moves, played }
+import ./pads { pads }
 import ./picture/layout { Point, point }
 import ./progress { Progress }
 
@@ -219,4 +221,18 @@ pub fn color_on(tab: BrowserTab, page: Int, x: F64, y: F64) -> TestColor {
   canvas = css(".sheets li:nth-child({page + 1}) canvas")
   scale = tab.bounding_box(canvas).width / 540.0
   tab.color_at(canvas, (x - 50.0) * scale, (y - 126.0) * scale)
+}
+
+pub fn stored_progress(tab: BrowserTab) -> Progress {
+  json.decode<Progress>(tab.stored(:local, "progress") else panic("nothing is saved"))
+}
+
+// Saves a stroke on each of the first two pads, as another tab would. A tab that's frozen, or in
+// the back/forward cache, doesn't hear of that.
+pub fn save_elsewhere(tab: BrowserTab, is_heard: Bool) -> Progress {
+  var elsewhere = Progress()
+  elsewhere.record(Attempt(played(pads[1], "L")))
+  elsewhere.record(Attempt(played(pads[0], "U")))
+  tab.store(:local, "progress", json.encode(elsewhere), is_heard: is_heard)
+  elsewhere
 }

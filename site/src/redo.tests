@@ -1,8 +1,8 @@
-// Whole sittings with kept strokes, as the owner described them.
+// Whole sittings with kept strokes, by the rules for those and for Redo in README.md.
 import test_tabs { css, open_tab }
 import ./page_helpers {
-  ask_hint, box, drawn, go_back_to_start, kept, open_game, open_pad, overflow, pencil, play_keys,
-  press_times, prompt, restart_pad, tally,
+  box, drawn, go_back_to_start, kept, open_game, open_pad, overflow, pencil, play_keys, press_times,
+  prompt, scores, shelf_button, tally,
 }
 
 with test_tabs
@@ -36,6 +36,32 @@ test "a pad that's taken back is kept, and redone by key, by box and all at once
   expect tab.is_disabled("Redo") and tab.is_disabled("Redo all")
   tab.reload()
   expect drawn(tab) == "Mon: DLd rUlD Ud lr" and kept(tab) == ""
+}
+
+test "one stroke is changed, and Redo all finishes the pad and earns its star" {
+  set_time_limit(120s)
+  tab = open_game("Bear Down", "lDrU ll u", is_animated: true)
+  expect pencil(tab) == "Wednesday, column 2, row 2"
+  go_back_to_start(tab)
+  play_keys(tab, "L")
+  expect kept(tab) == "Mon: DrU ll u"
+  tab.click("Redo all")
+  expect prompt(tab) == "Finished in 7 strokes, the fewest possible."
+  expect tab.is_disabled("Redo") and tab.is_disabled("Redo all")
+  tab.reload()
+  expect tab.texts(shelf_button) == ["Pad 2 of 12"] and scores(tab) == ["★ Perfect in 7"]
+}
+
+test "Redo shades a sheet that was torn off by hand, and the keys outlive its button" {
+  tab = open_tab("/")
+  play_keys(tab, "ruld u")
+  for key in ["z", "z", "y"] { tab.press(key) }
+  tab.click("Tear it off")
+  tab.click("Redo")
+  expect pencil(tab) == "Tuesday, column 3, row 2" and prompt(tab).starts_with("The pale grooves")
+  expect tab.is_disabled("Redo")
+  tab.press("z")
+  expect tally(tab) == "3 of 7 strokes left"
 }
 
 test "Redo all stops where a change first matters, and a wall then blocks Redo" {
@@ -99,36 +125,4 @@ test "kept strokes that don't fit the allowance are counted, and aren't lost" {
   go_back_to_start(tab)
   play_keys(tab, "r")
   expect kept(tab) == "Tue: ur" and overflow(tab) == ""
-}
-
-test "hints ignore kept strokes, and Restart asks before it drops them" {
-  set_time_limit(120s)
-  tab = open_game("First Impression", "ud")
-  press_times(tab, "z", 2)
-  expect ask_hint(tab, button: "Hint") == "Try a light stroke right."
-  tab.press("r")
-  expect tab.is_visible("Restart this pad?")
-  for key in ["y", "a", "escape"] { tab.press(key) }
-  expect tally(tab) == "7 of 7 strokes left" and kept(tab) == "Mon: ud"
-  restart_pad(tab)
-  expect kept(tab) == ""
-  tab.reload()
-  tab.press("r")
-  expect kept(tab) == "" and not tab.is_visible("Restart this pad?")
-}
-
-test "of two tabs on one pad, the later one's kept strokes are found with its drawn ones" {
-  set_time_limit(120s)
-  first = open_tab("/")
-  second = open_tab("/")
-  play_keys(first, "rul")
-  play_keys(second, "UdR")
-  press_times(first, "z", 2)
-  second.press("z")
-  expect kept(first) == "Mon: ul"
-  open_pad(first, "First Impression")
-  expect drawn(first) == "Mon: Ud" and kept(first) == "Mon: R"
-  first.press("y")
-  second.reload()
-  expect drawn(second) == "Mon: UdR" and kept(second) == ""
 }

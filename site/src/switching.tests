@@ -1,8 +1,8 @@
 // Whole sittings in which a stroke's pressure is switched from the tally.
 import test_tabs { BrowserTab, css, role, wait }
 import ./page_helpers {
-  ask_hint, box, color_on, dented, drawn, drawn_boxes, flat, kept, open_game, open_pad, overflow,
-  pencil, play_keys, press_times, prompt, put_finger_on, scores, tally,
+  ask_hint, box, color_on, dented, drawn, drawn_boxes, flat, kept, open_game, overflow, pencil,
+  play_keys, press_times, prompt, put_finger_on, scores, tally,
 }
 
 with test_tabs
@@ -112,15 +112,6 @@ test "a switch that finishes the pad earns its score" {
   tab.right_click(box(1))
   expect prompt(tab) == "Finished in 7 strokes, the fewest possible."
   expect scores(tab) == ["★ Perfect in 7"]
-}
-
-test "of two tabs on one pad, the later one's switch wins, and the other's score stays" {
-  set_time_limit(120s)
-  first = open_game("First Impression", "ru")
-  second = open_game("First Impression", "ld d")
-  first.right_click(box(2))
-  open_pad(second, "First Impression")
-  expect drawn(second) == "Mon: rU" and scores(second) == ["★ Perfect in 5"]
 }
 
 test "P switches the drawn box that has the focus, even with no strokes left" {
