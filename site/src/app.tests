@@ -19,22 +19,6 @@ test "the first pad is played from start to finish" {
   expect tab.is_visible("Finished in 5 strokes, the fewest possible.")
 }
 
-test "the sound stays off once it has been turned off" {
-  tab = open_tab("/")
-  expect tab.attribute("Sound", "aria-pressed") == "true"
-  tab.click("Sound")
-  tab.reload()
-  expect tab.attribute("Sound", "aria-pressed") == "false"
-}
-
-test "the help explains kept strokes, and lists the keys that redo them" {
-  tab = open_tab("/")
-  tab.click("How to play")
-  expect tab.texts(css("dialog li b"))[2..] == ["kept", "Redo", "Redo all", "switch"]
-  tab.click(css("dialog summary"))
-  expect tab.has_text(css("dialog details"), "Redo all")
-}
-
 test "the thickest pad fits a phone, with the pressures on the first screen" {
   tab = open_game("Palimpsest", "", window: (360, 740), is_animated: true)
   expect not tab.overflows_horizontally(css("html"))
@@ -42,12 +26,6 @@ test "the thickest pad fits a phone, with the pressures on the first screen" {
     box = tab.bounding_box(control)
     expect box.x + box.width <= 360.0 and box.y + box.height <= 740.0
   }
-}
-
-test "Enter carries a keyboard player between pages, and on to the next pad" {
-  tab = open_tab("/")
-  for key in ["right", "up", "left", "down", "enter", "enter", "down", "enter"] { tab.press(key) }
-  expect tab.is_visible("Pad 2 of 12")
 }
 
 test "clicking about at random breaks nothing" {

@@ -236,3 +236,10 @@ pub fn save_elsewhere(tab: BrowserTab, is_heard: Bool) -> Progress {
   tab.store(:local, "progress", json.encode(elsewhere), is_heard: is_heard)
   elsewhere
 }
+
+// On Bear Down, whether Wednesday's small page has a dent in row 2, between columns 1 and 2.
+pub fn has_dent_on_wednesday(tab: BrowserTab) -> Bool {
+  color = color_on(tab, 2, 160.0, 300.0)
+  expect color == dented or color == flat
+  color == dented
+}

@@ -65,3 +65,11 @@ test "Redo sounds like a stroke, and Redo all like one tear and its last stroke"
   // The chime has four notes.
   expect Sounds.play.calls.size == before + 7
 }
+
+test "the sound stays off once it has been turned off" {
+  tab = open_tab("/")
+  expect tab.attribute("Sound", "aria-pressed") == "true"
+  tab.click("Sound")
+  tab.reload()
+  expect tab.attribute("Sound", "aria-pressed") == "false"
+}

@@ -1,11 +1,17 @@
-// What Enter and Space act on, once a mouse or a finger has been used.
-import test_tabs { BrowserTab, css, wait }
+// Where the focus is left, and so what Enter, Space and P act on.
+import test_tabs { BrowserTab, css, open_tab, wait }
 import ./page_helpers {
   board, box, click_at, drawn, drawn_boxes, go_back_to_start, kept, open_game, play_keys, prompt,
   put_finger_on, spot_on_pad, top_sheet, wait_for_hint,
 }
 
 with test_tabs
+
+test "Enter carries a keyboard player between pages, and on to the next pad" {
+  tab = open_tab("/")
+  for key in ["right", "up", "left", "down", "enter", "enter", "down", "enter"] { tab.press(key) }
+  expect tab.is_visible("Pad 2 of 12")
+}
 
 test "after a right click Enter tears and shades, and after P it goes back to that box" {
   set_time_limit(120s)
@@ -102,13 +108,15 @@ fn press_enter(tab: BrowserTab) {
 test "a box that's switched from the keyboard keeps the focus, and answers Enter and Space" {
   set_time_limit(120s)
   tab = open_game("Bear Down", "lDrU ll u")
-  tab.right_click(box(1))
-  tab.right_click(box(1))
+  for _ in 0..each(0, 2) { tab.right_click(box(1)) }
   tab.focus(box(1))
+  is_by_p = each(true, false)
+  for brings_up_button in [true, false, true] {
+    // The menu key sends this event, with no press of a pointer before it.
+    if is_by_p { tab.press("p") } else { tab.fire_event(box(1), "contextmenu") }
+    expect tab.is_visible("Next pad") == brings_up_button and tab.is_focused(box(1))
+  }
 
-  // The menu key sends this event, with no press of a pointer before it.
-  if each(true, false) { tab.press("p") } else { tab.fire_event(box(1), "contextmenu") }
-  expect tab.is_visible("Next pad") and tab.is_focused(box(1))
   tab.press(each("enter", "space"))
   expect drawn(tab) == "" and kept(tab) == "Mon: LDrU ll u"
 }
