@@ -1,4 +1,4 @@
-import ./game { Pad, Phase }
+import ./game { Pad }
 import ./helpers { moves, played, spelled }
 import ./pads { pads }
 
@@ -56,76 +56,6 @@ test "starting again leaves nothing drawn or kept" {
   expect not attempt.is_blank()
   attempt.start_again()
   expect attempt == Attempt(Game(pads[0])) and attempt.is_blank()
-}
-
-test "Redo tears and shades on its way, and goes no further than it's asked" {
-  var attempt = taken_back("rUld ur")
-  expect attempt.redo_first(4) is none and attempt.game == played(pads[0], "rUld")
-  if each(false, true) { attempt.tear() }
-  expect attempt.redo_first(1) is none and attempt.game == played(pads[0], "rUld u")
-  expect spelled(attempt.kept) == " r"
-}
-
-test "Redo stops after a stroke that ends somewhere else, and then at a wall" {
-  var attempt = by_hand(taken_back("DLd rUlD Ud lr l", pad: pads[11]), "d")
-  expect attempt.redo_first(11) == :ended_elsewhere
-  expect attempt.game == played(pads[11], "dLd rUlD U") and spelled(attempt.kept) == "  d lr l"
-  before = copy attempt
-  expect attempt.redo_first(4) == :blocked and attempt == before
-}
-
-test "with no stroke for the day, or no allowance, Redo doesn't even tear" {
-  (first, second, phase) = each(
-    ("ruld d", "u", Phase.drawing),
-    ("ruld", "ruld", Phase.page_solved),
-    ("ruld d", "udruld", Phase.out_of_strokes),
-  )
-  before = by_hand(taken_back(first, pad: Pad { ..pads[0], allowance: 6 }), second)
-  expect before.game.phase() == phase and before.game.is_page_solved() == (phase != :drawing)
-  var attempt = copy before
-  expect attempt.next_to_redo() is none and attempt.redo_first(7) is none and attempt == before
-}
-
-test "a switch that changes no stroke's end leaves the top sheet and the kept strokes alone" {
-  var attempt = Attempt(played(pads[0], "ruld ur"))
-  attempt.rewind(3)
-  attempt.draw(moves("d")[0])
-  var expected = played(pads[0], "rUld")
-  steps = each(0..3)
-  if steps > 0 {
-    attempt.tear()
-    expected.tear()
-  }
-
-  if steps > 1 {
-    attempt.shade()
-    expected.shade()
-  }
-
-  expect attempt.switch_pressure(1) is none
-  expect attempt.game == expected and spelled(attempt.kept) == " ur"
-}
-
-test "a switch stops after a stroke that now ends somewhere else, and keeps the rest" {
-  var attempt = Attempt(played(pads[11], "DLd rUlD Ud lr l"))
-  attempt.rewind(each(8, 9, 12))
-  expect attempt.switch_pressure(0) == :ended_elsewhere
-  expect attempt.game == played(pads[11], "dLd rUlD U") and spelled(attempt.kept) == "  d lr l"
-}
-
-test "a switch stops short of a ring that would drop the day's other strokes, drawn or kept" {
-  var attempt = Attempt(played(pads[11], "DLd rUlD Ud lr l"))
-  attempt.rewind(each(10, 11, 12))
-  expect attempt.switch_pressure(6) == :short_of_ring
-  expect attempt.game.strokes == played(pads[11], "DLd rUld Ud").strokes
-  expect attempt.game.page == 3 and attempt.game.phase() == :drawing
-  expect spelled(attempt.kept) == "   lr l"
-}
-
-test "a switch lets a stroke reach the ring if that drops nothing" {
-  var attempt = Attempt(played(pads[1], "lDrU ll u"))
-  expect attempt.game.phase() == :drawing and attempt.switch_pressure(0) == :ended_elsewhere
-  expect attempt.game == played(pads[1], "LDrU ll u") and attempt.game.phase() == :finished
 }
 
 // README.md's rules for kept strokes, Redo and switching, with a list of kept strokes for each day.
@@ -246,28 +176,5 @@ test "keeping and redoing agree with a plain model, and what's taken back can be
     again.rewind(attempt.game.strokes.size - count)
     for _ in 0..count { expect again.redo_first(1) is none }
     expect again.game.strokes == attempt.game.strokes and again.kept == attempt.kept
-  }
-}
-
-// Every stroke that the player has, drawn or kept, as in "rU d".
-fn all_spelled(attempt: Attempt) -> Text { spelled(attempt.game.strokes.map(keep) + attempt.kept) }
-
-test "wherever the player has got to, two switches lose no stroke and none of the allowance" {
-  game = finished[each(0..finished.size)]
-  for drawn in 1..=game.strokes.size {
-    var start = Attempt(game)
-    start.rewind(drawn)
-    for first in 0..drawn {
-      var once = copy start
-      _ = once.switch_pressure(first)
-      expect once.game.strokes_left() >= start.game.strokes_left()
-      for second in 0..once.game.strokes.size {
-        var twice = copy once
-        _ = twice.switch_pressure(second)
-        expect twice.game.strokes_left() >= once.game.strokes_left()
-        expect all_spelled(twice).lower_ascii() == all_spelled(start).lower_ascii()
-        expect (all_spelled(twice) == all_spelled(start)) == (second == first)
-      }
-    }
   }
 }

@@ -1,11 +1,42 @@
-// Whole sittings with kept strokes, by the rules for those and for Redo in README.md.
+// README.md's rules for Redo: first on an Attempt, and then in whole sittings at the page.
 import test_tabs { css, open_tab }
+import ./game { Pad, Phase }
+import ./helpers { played, spelled }
+import ./pads { pads }
 import ./page_helpers {
   box, drawn, go_back_to_start, kept, open_game, open_pad, overflow, pencil, play_keys, press_times,
   prompt, scores, shelf_button, tally,
 }
 
 with test_tabs
+
+test "Redo tears and shades on its way, and goes no further than it's asked" {
+  var attempt = taken_back("rUld ur")
+  expect attempt.redo_first(4) is none and attempt.game == played(pads[0], "rUld")
+  if each(false, true) { attempt.tear() }
+  expect attempt.redo_first(1) is none and attempt.game == played(pads[0], "rUld u")
+  expect spelled(attempt.kept) == " r"
+}
+
+test "Redo stops after a stroke that ends somewhere else, and then at a wall" {
+  var attempt = by_hand(taken_back("DLd rUlD Ud lr l", pad: pads[11]), "d")
+  expect attempt.redo_first(11) == :ended_elsewhere
+  expect attempt.game == played(pads[11], "dLd rUlD U") and spelled(attempt.kept) == "  d lr l"
+  before = copy attempt
+  expect attempt.redo_first(4) == :blocked and attempt == before
+}
+
+test "with no stroke for the day, or no allowance, Redo doesn't even tear" {
+  (first, second, phase) = each(
+    ("ruld d", "u", Phase.drawing),
+    ("ruld", "ruld", Phase.page_solved),
+    ("ruld d", "udruld", Phase.out_of_strokes),
+  )
+  before = by_hand(taken_back(first, pad: Pad { ..pads[0], allowance: 6 }), second)
+  expect before.game.phase() == phase and before.game.is_page_solved() == (phase != :drawing)
+  var attempt = copy before
+  expect attempt.next_to_redo() is none and attempt.redo_first(7) is none and attempt == before
+}
 
 test "a pad that's taken back is kept, and redone by key, by box and all at once" {
   set_time_limit(120s)

@@ -1,11 +1,78 @@
-// Whole sittings in which a stroke's pressure is switched from the tally.
+// README.md's rules for a switch: first on an Attempt, and then in whole sittings at the page.
 import test_tabs
+import ./helpers { moves, played, spelled }
+import ./pads { pads }
 import ./page_helpers {
   ask_hint, box, drawn, has_dent_on_wednesday, kept, open_game, pencil, play_keys, press_times,
   prompt, scores, tally,
 }
 
 with test_tabs
+
+test "a switch that changes no stroke's end leaves the top sheet and the kept strokes alone" {
+  var attempt = Attempt(played(pads[0], "ruld ur"))
+  attempt.rewind(3)
+  attempt.draw(moves("d")[0])
+  var expected = played(pads[0], "rUld")
+  steps = each(0..3)
+  if steps > 0 {
+    attempt.tear()
+    expected.tear()
+  }
+
+  if steps > 1 {
+    attempt.shade()
+    expected.shade()
+  }
+
+  expect attempt.switch_pressure(1) is none
+  expect attempt.game == expected and spelled(attempt.kept) == " ur"
+}
+
+test "a switch stops after a stroke that now ends somewhere else, and keeps the rest" {
+  var attempt = Attempt(played(pads[11], "DLd rUlD Ud lr l"))
+  attempt.rewind(each(8, 9, 12))
+  expect attempt.switch_pressure(0) == :ended_elsewhere
+  expect attempt.game == played(pads[11], "dLd rUlD U") and spelled(attempt.kept) == "  d lr l"
+}
+
+test "a switch stops short of a ring that would drop the day's other strokes, drawn or kept" {
+  var attempt = Attempt(played(pads[11], "DLd rUlD Ud lr l"))
+  attempt.rewind(each(10, 11, 12))
+  expect attempt.switch_pressure(6) == :short_of_ring
+  expect attempt.game.strokes == played(pads[11], "DLd rUld Ud").strokes
+  expect attempt.game.page == 3 and attempt.game.phase() == :drawing
+  expect spelled(attempt.kept) == "   lr l"
+}
+
+test "a switch lets a stroke reach the ring if that drops nothing" {
+  var attempt = Attempt(played(pads[1], "lDrU ll u"))
+  expect attempt.game.phase() == :drawing and attempt.switch_pressure(0) == :ended_elsewhere
+  expect attempt.game == played(pads[1], "LDrU ll u") and attempt.game.phase() == :finished
+}
+
+// Every stroke that the player has, drawn or kept, as in "rU d".
+fn all_spelled(attempt: Attempt) -> Text { spelled(attempt.game.strokes.map(keep) + attempt.kept) }
+
+test "wherever the player has got to, two switches lose no stroke and none of the allowance" {
+  game = finished[each(0..finished.size)]
+  for drawn in 1..=game.strokes.size {
+    var start = Attempt(game)
+    start.rewind(drawn)
+    for first in 0..drawn {
+      var once = copy start
+      _ = once.switch_pressure(first)
+      expect once.game.strokes_left() >= start.game.strokes_left()
+      for second in 0..once.game.strokes.size {
+        var twice = copy once
+        _ = twice.switch_pressure(second)
+        expect twice.game.strokes_left() >= once.game.strokes_left()
+        expect all_spelled(twice).lower_ascii() == all_spelled(start).lower_ascii()
+        expect (all_spelled(twice) == all_spelled(start)) == (second == first)
+      }
+    }
+  }
+}
 
 test "a right click switches an earlier day's stroke, and the player carries on" {
   set_time_limit(120s)
