@@ -1,5 +1,5 @@
 import test_tabs { open_tab }
-import ./page_helpers { board, play_keys }
+import ./page_helpers { board, play_keys, prompt }
 
 with test_tabs
 
@@ -13,6 +13,19 @@ test "the first pad is played from start to finish" {
     == "Tuesday's maze. The pencil is at column 3, row 3, and the ring is at column 1, row 4. Open ways: up, down."
   tab.press("down")
   expect tab.is_visible("Finished in 5 strokes, the fewest possible.")
+}
+
+test "README.md's example goes as it's shown" {
+  tab = open_tab("/")
+  for (pressed, said) in [
+    ("right up left down", "Monday is done."),
+    ("enter", "Rub the page to reveal yesterday's dents."),
+    ("enter", "The pale grooves will catch the pencil and steer it."),
+    ("down", "Finished in 5 strokes, the fewest possible."),
+  ] {
+    for key in pressed.words() { tab.press(key) }
+    expect prompt(tab) == said
+  }
 }
 
 test "clicking about at random breaks nothing" {
