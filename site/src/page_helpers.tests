@@ -105,7 +105,11 @@ pub fn look_at(tab: BrowserTab, x: F64, y: F64) -> Look {
   if red > 210 { :paper } else if red > 105 { :shading } else { :lead }
 }
 
-pub fn go_back_to_start(tab: BrowserTab) { tab.click(box(1)) }
+pub fn go_back_to_start(tab: BrowserTab) {
+  // If the first box were a kept one, the click would redo it.
+  expect tab.count(drawn_boxes) > 0
+  tab.click(box(1))
+}
 
 pub fn restart_pad(tab: BrowserTab) {
   tab.click("Restart")
